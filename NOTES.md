@@ -1,0 +1,26 @@
+# Notes
+
+## Open questions about the spec
+1. **Do rights marked for sale feed the extra applications?** The summary says "unexercised rights",
+   and the body says "lapsed rights". Only lapsed rights do here. A buyer may exercise a right that
+   was sold, so giving its share to an applicant too could issue more than was offered. The portal
+   doesn't sell rights or know their buyers. It reports them to the registrar.
+2. **What happens to the rights left over from an exercise?** They lapse. They're added to everyone's
+   other lapsed rights before the total is divided by the ratio and rounded down.
+3. **What if fewer extra shares are applied for than are left?** An exact proportional share would
+   then be more than the application, so two of the spec's rules conflict. Each applicant gets
+   exactly what they applied for, and the rest is not allotted.
+4. **Who may apply for extra shares, and for how many?** The spec sets no condition, so any holder
+   may, for any number, even without exercising. Real offers often ask for full exercise first, or
+   cap the application, since one huge application takes nearly all that's left.
+
+## Rules that must always hold
+1. The shares allotted, from exercised rights and extra applications, never exceed the shares offered.
+2. Nobody gets more extra shares than they applied for.
+3. Each extra allotment is less than one share away from its exact proportional share.
+4. Exercising r rights gives r divided by the ratio, rounded down, and the rights left over are
+   reported. Nobody exercises or sells rights that they don't have.
+5. No choice changes after the deadline, and every choice that was accepted counts.
+6. Only I can make my choice, and no other shareholder sees it.
+7. An issue is allotted once. Each shareholder is then mailed a confirmation, and the registrar gets
+   the final allocation.
