@@ -1,0 +1,18 @@
+// The tables, and the constraints that the database itself enforces.
+import server/db
+import server/idempotency_sql
+import server/members_sql
+import server/session_sql
+
+pub type Migrations {}
+
+// At startup the server runs any of these that it hasn't run before. To change a table, add a step
+// at the end, and never edit one that has run.
+pub Migrations is db.Schema {
+  steps = [
+    db.app_id("873b8a0fd3bcf6be"),
+    members_sql.create_table,
+    session_sql.create_table,
+    idempotency_sql.create_table,
+  ]
+}
