@@ -5,3 +5,4 @@ limits src/main.stet
   may listen on ($HOST or 127.0.0.1):($PORT or 8080)
   may connect to $DATABASE_URL
   nobody may use db.unchecked
+  only src/access may use server/tables

@@ -1,5 +1,6 @@
 // The tables, and the constraints that the database itself enforces.
 import server/db
+import server/db_rules
 import server/idempotency_sql
 import server/members_sql
 import server/session_sql
@@ -14,5 +15,29 @@ pub Migrations is db.Schema {
     members_sql.create_table,
     session_sql.create_table,
     idempotency_sql.create_table,
+    db.step(
+      "create_issue",
+      """
+        create table issue (
+          id bigserial primary key,
+          company text not null,
+          shares_offered bigint not null check (shares_offered > 0),
+          rights_per_held_share bigint not null check (rights_per_held_share > 0),
+          rights_per_new_share bigint not null check (rights_per_new_share > 0),
+          price numeric not null check (price > 0),
+          currency text not null,
+          deadline timestamptz not null)
+        """,
+    ),
+    db_rules.on_update(
+      "terms_are_final",
+      "issue",
+      """
+        (new.company, new.shares_offered, new.rights_per_held_share, new.rights_per_new_share,
+          new.price, new.currency, new.deadline)
+        = (old.company, old.shares_offered, old.rights_per_held_share, old.rights_per_new_share,
+          old.price, old.currency, old.deadline)
+        """,
+    ),
   ]
 }

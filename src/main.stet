@@ -12,9 +12,11 @@ import server/session
 import server/session_sql
 import ./accounts
 import ./database
+import ./issues
 
 fn add_routes(edit router: http.Router<Text>) {
   accounts.add_routes(edit router)
+  issues.add_routes(edit router)
   router.health("/healthz", () => true)
 }
 

@@ -1,0 +1,80 @@
+// A rights issue and its terms, which the registrar sets once.
+import error
+import json { Json }
+import sql { Row }
+import server/db { Page, Tx }
+import server/http { Created }
+import server/owned
+import server/row
+import server/row_ids { Id }
+import server/verbs { Verbs }
+import ./access { Issues, Registrar }
+import ./rights { PositiveCount, Ratio }
+
+pub fn add_routes(edit router: http.Router<Text>) {
+  router.change("POST /issues", add_issue)
+  router.read("GET /issues", list_issues)
+  router.read("GET /issues/:id", show_issue)
+}
+
+// Names go into mail, so a line break or another control character isn't allowed.
+pub type Name = Text where is_name(it), "must be 1 to 200 printable characters"
+
+fn is_name(text: Str) -> Bool {
+  not text.is_blank()
+    and text.char_count() <= 200
+    and not text.char_list().any(char => char < ' ' or char.is_unsafe_to_print())
+}
+
+type Money = Decimal(6)
+type Price = Money where it > 0, "must be more than 0"
+
+type Currency = Text
+  where it.size == 3 and it.bytes.all(letter => letter is 'A'..='Z'),
+    "must be three capital letters, such as GBP"
+
+data NewIssue is Json, Row {
+  company: Name,
+  shares_offered: PositiveCount,
+  rights_per_held_share: PositiveCount = 1,
+  rights_per_new_share: Ratio,
+  price: Price,
+  currency: Currency,
+  deadline: Moment,
+}
+
+pub data Issue is Json, Row {
+  id: Id<Issues>,
+  company: Text,
+  shares_offered: PositiveCount,
+  rights_per_held_share: PositiveCount,
+  rights_per_new_share: Ratio,
+  price: Money,
+  currency: Text,
+  deadline: Moment,
+}
+
+pub type Paging = owned.Wanted<1000>
+
+// Deadlines go by the database's clock, so that every copy of the server agrees. It's the time at
+// this call, and not when the transaction began, which may have been before a wait for a lock.
+pub fn time_now(edit tx: Tx) -> Moment { row.required(tx.one<Moment>("select clock_timestamp()")) }
+
+fn add_issue(registrar: Registrar, edit tx: Tx, new: NewIssue) -> Created<Issue> {
+  error.check(time_now(edit tx) < new.deadline, "The deadline must be in the future.")
+  Created(row.required(tx.execute_one<Issue>("""
+    insert into {access.all_issues(registrar)}
+      (company, shares_offered, rights_per_held_share, rights_per_new_share, price, currency, deadline)
+    values ({new.company}, {new.shares_offered}, {new.rights_per_held_share},
+      {new.rights_per_new_share}, {new.price}, {new.currency}, {new.deadline})
+    returning *
+    """)))
+}
+
+fn list_issues(registrar: Registrar, paging: Paging) -> Page<Issue> {
+  db.page<Issue>(access.all_issues(registrar), "id", paging.page())
+}
+
+fn show_issue(registrar: Registrar, id: Int) -> Issue {
+  error.found(db.find<Issue>(access.all_issues(registrar), id))
+}

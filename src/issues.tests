@@ -1,0 +1,41 @@
+import server/scenarios { anonymous }
+import ./scenes { new_issue, is_refused, log_in, terms, with_server }
+
+with scenarios
+
+test "the registrar sets up an issue, whose terms are then final" {
+  with_server(() => {
+    registrar = log_in("registrar")
+    expect anonymous().post("/issues", terms).status() == 401
+    issue = new_issue(registrar)
+    expect registrar.get(issue).text_at("company") == "Acme plc"
+    expect registrar.get(issue).int_at("rights_per_held_share") == 1
+    expect registrar.get("/issues").int_at("items.size") == 1
+    expect registrar.get("/issues/2").status() == 404
+
+    expect not is_refused("update issue set deadline = deadline")
+    expect is_refused("update issue set deadline = deadline + interval '1 day'")
+    expect is_refused("update issue set rights_per_new_share = 4")
+  })
+}
+
+test "terms that make no sense are refused" {
+  with_server(() => {
+    registrar = log_in("registrar")
+    for (good, bad) in [
+      (`:40`, `:0`),
+      (`:40`, `:1000000000001`),
+      (`:5`, `:0`),
+      (`:5`, `:1.5`),
+      (`2.5`, `0`),
+      (`GBP`, `gbp`),
+      (`Acme plc`, ` `),
+      (`Acme plc`, `Acme\nplc`),
+      (`T12:00`, `T08:00`),
+    ] {
+      expect registrar.post("/issues", terms.replace(good, bad)).status() == 400
+    }
+
+    expect registrar.get("/issues").int_at("items.size") == 0
+  })
+}
