@@ -15,3 +15,14 @@ pub Issues is row_ids.Table {
 }
 
 pub fn all_issues(_: Registrar) -> sql.Writable<Issues, sql.Everyone> { Issues.rows() }
+
+pub type Shareholders {}
+
+Shareholders is tables.OfMember {
+  name = "shareholder"
+  member_column = "member_id"
+}
+
+pub fn all_shareholders(registrar: Registrar) -> sql.Writable<Shareholders, sql.Everyone> {
+  Shareholders.whole().for_staff(registrar)
+}

@@ -1,19 +1,36 @@
 // Signing in, for the registrar and for shareholders. An account is named by its email address.
+// Nobody signs up by themselves. A shareholder is invited, and chooses a password with a code that
+// is mailed to them, so that the registrar never knows it.
+import json { Json }
+import smtp
+import unicode
+import server/account
 import server/auth
-import server/http { Anyone, NoLimit, Request, Response }
+import server/db { Tx }
+import server/http { Anyone, NoLimit, Request, Response, SignedIn }
 import server/members
 import server/members_sql
+import server/password_reset
 import server/verbs { Verbs }
+import ./access { Registrar }
 
-pub const accounts: members_sql.Accounts = members_sql.Accounts {
+const accounts: members_sql.Accounts = members_sql.Accounts {
   options: members.Options { names: :emails, lifetime: 24h },
 }
 
 // Shareholders have role 0.
 pub const registrar_role = 1
 
+// The public routes take `NoLimit` because the library limits each of their calls itself.
 pub fn add_routes(edit router: http.Router<Text>) {
-  router.with(members.slow, group => { group.write("POST /login", log_in) })
+  router.with(members.slow, group => {
+    group.write("POST /login", log_in)
+    group.write("POST /password", set_password)
+  })
+
+  router.write("POST /forgot-password", send_reset_code)
+  router.write("POST /logout", log_out)
+  router.change("POST /invitations", send_invitation)
 }
 
 pub fn add_registrar() {
@@ -24,12 +41,57 @@ pub fn identify(request: http.SignInRequest) -> auth.SignIn<Text> {
   members_sql.identify_caller(request, accounts)
 }
 
-// The library slows down wrong guesses, and adds the session's token to the reply.
+// The library adds the session's token to the reply.
 fn log_in(_: Anyone<NoLimit>, request: Request) -> Response {
-  members.log_in(
-    request,
-    members.login_in(request, "email"),
+  login = members.login_in(request, "email")
+  members.log_in(request, login, accounts, (_, _) => http.json(200, `{}`))
+}
+
+fn log_out(caller: SignedIn<Text>, request: Request) -> Response {
+  members.log_out(request, caller, accounts)
+}
+
+data NewPassword is Json { code: Text, password: account.Password }
+
+fn set_password(_: Anyone<NoLimit>, request: Request, new: NewPassword) -> Response {
+  password_reset.finish(request, new.code, new.password, accounts, (_, _) => http.empty(204))
+}
+
+pub type Email = Text
+  where account.is_email(it) and smtp.Address.parse_international(it) is not none,
+    "must be an email address"
+
+data Recipient is Json { email: Email }
+
+// The reply is the same whether or not the address has an account.
+fn send_reset_code(_: Anyone<NoLimit>, request: Request, to: Recipient) -> Response {
+  password_reset.request_code(request, to.email, accounts)
+  http.empty(202)
+}
+
+fn send_invitation(registrar: Registrar, edit tx: Tx, to: Recipient) {
+  _ = invite(registrar, edit tx, to.email)
+}
+
+// Returns the account's id. This fails with 409 if the account already has a password.
+fn invite(registrar: Registrar, edit tx: Tx, email: Email) -> Text {
+  member = password_reset.invite(edit tx, email, members.as_staff(registrar), accounts)
+  tx.execute("""
+    insert into {access.all_shareholders(registrar)} (member_id, email)
+    values ({member.id}, {unicode.fold_simple(email)})
+    on conflict (member_id) do nothing
+    """)
+  copy member.id
+}
+
+// Runs until the server stops. An invitation lasts long enough for any likely offer period.
+pub fn mail_codes(sender: smtp.Address) {
+  password_reset.mail_codes(
+    sender.as_str(),
     accounts,
-    (_, _) => http.json(200, `{}`),
+    code => "Use this code within an hour to choose a new password:\n\n{code}\n",
+    invitation_lifetime: 24h * 90,
+    invitation_subject: "Your invitation to the rights portal",
+    invitation_text: code => "Use this code within 90 days to choose your password:\n\n{code}\n",
   )
 }

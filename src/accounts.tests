@@ -1,5 +1,5 @@
-import server/scenarios
-import ./scenes { try_password, with_server }
+import server/scenarios { anonymous, checkpoint, day, move_clock }
+import ./scenes { accept_invitation, email_of, mail_to, terms, use_code, try_password, with_server }
 
 with scenarios
 
@@ -8,5 +8,52 @@ test "the registrar signs in with their password, and no other" {
     expect not try_password("registrar", "the password of registrar").text_at("token").is_empty()
     expect try_password("registrar", "a wrong password").status() == 401
     expect try_password("stranger", "the password of registrar").status() == 401
+  })
+}
+
+test "an invited shareholder chooses a password, and can't act as the registrar" {
+  with_server(() => {
+    (registrar, since) = (scenes.log_in("registrar"), checkpoint())
+    expect registrar.post("/invitations", email_of("ann")).status() == 204
+    expect try_password("ann", "the password of ann").status() == 401
+    ann = accept_invitation("ann", since)
+
+    expect use_code(mail_to("ann", since), "another password").status() == 403
+    expect registrar.post("/invitations", email_of("ann")).status() == 409
+    expect ann.post("/invitations", email_of("bo")).status() == 403
+    expect ann.post("/issues", terms).status() == 403
+    expect ann.post("/logout", "").status() == 204
+    expect ann.post("/logout", "").status() == 401
+  })
+}
+
+test "an invitation lasts 90 days, and can be sent again" {
+  with_server(() => {
+    since = checkpoint()
+    for name in ["ann", "bo"] {
+      _ = scenes.log_in("registrar").post("/invitations", email_of(name))
+      _ = mail_to(name, since)
+    }
+
+    move_clock(day * 89)
+    _ = accept_invitation("ann", since)
+    move_clock(day * 2)
+    expect use_code(mail_to("bo", since), "the password of bo").status() == 403
+
+    later = checkpoint()
+    expect scenes.log_in("registrar").post("/invitations", email_of("bo")).status() == 204
+    _ = accept_invitation("bo", later)
+  })
+}
+
+test "a forgotten password is replaced by mail, which ends the old sessions" {
+  with_server(() => {
+    (registrar, since) = (scenes.log_in("registrar"), checkpoint())
+    expect anonymous().post("/forgot-password", email_of("stranger")).status() == 202
+    expect anonymous().post("/forgot-password", email_of("registrar")).status() == 202
+    expect use_code(mail_to("registrar", since), "a new password").status() == 204
+    expect since.outgoing_calls("MAIL").size == 1
+    expect registrar.get("/issues").status() == 401
+    expect try_password("registrar", "a new password").status() == 200
   })
 }

@@ -2,6 +2,7 @@
 import server/db
 import server/db_rules
 import server/idempotency_sql
+import server/jobs_sql
 import server/members_sql
 import server/session_sql
 
@@ -37,6 +38,17 @@ pub Migrations is db.Schema {
           new.price, new.currency, new.deadline)
         = (old.company, old.shares_offered, old.rights_per_held_share, old.rights_per_new_share,
           old.price, old.currency, old.deadline)
+        """,
+    ),
+    jobs_sql.create_calls_table,
+    members_sql.create_reset_table,
+    // The address has its case folded, so that each spelling of it finds the same account.
+    db.step(
+      "create_shareholder",
+      """
+        create table shareholder (
+          member_id text primary key references st_member,
+          email text not null unique)
         """,
     ),
   ]

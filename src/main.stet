@@ -8,11 +8,13 @@ import server/account
 import server/config
 import server/db { Db }
 import server/http
+import server/mail
 import server/session
 import server/session_sql
 import ./accounts
 import ./database
 import ./issues
+import ./mailer
 
 fn add_routes(edit router: http.Router<Text>) {
   accounts.add_routes(edit router)
@@ -30,14 +32,26 @@ fn main() {
 
   // Check the settings first, since a migration can't be undone.
   http_config.validate(host)
+  addresses = mailer.addresses()
+  _ = mailer.relay()
 
   var opened = db.open_from_settings(db.all_serializable())
   opened.migrate<database.Migrations>()
   with Db = opened { accounts.add_registrar() }
 
   cores.each(config.core_count(port), _ => {
-    with Db = opened, session.Sessions = session_sql.in_db() {
-      http.serve(host, port, http_config, accounts.identify, http.json_errors, add_routes)
+    with Db = opened, session.Sessions = session_sql.in_db(), mail.Transport = mailer.relay() {
+      http.serve(
+        host,
+        port,
+        http_config,
+        accounts.identify,
+        http.json_errors,
+        (edit router: http.Router<Text>) => {
+          add_routes(edit router)
+          router.background(() => accounts.mail_codes(addresses.sender))
+        },
+      )
     }
   })
 }

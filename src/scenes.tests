@@ -3,13 +3,19 @@
 import json
 import sql
 import server/db { Schema }
-import server/scenarios { Reply, TestClient, anonymous, as_user }
+import server/scenarios {
+  Checkpoint, Reply, TestClient, anonymous, as_user, becomes_true, last_as_reply,
+  mail_relay_address,
+}
 import server/test_db
 import ./database
 import ./main
 
 pub fn with_server(scene: fn()) {
+  relay = "SMTP={mail_relay_address("smtp")}"
   settings: [Str] = [
+    relay,
+    "MAIL_FROM=portal@example.com",
     "REGISTRAR_EMAIL=registrar@example.com",
     "REGISTRAR_PASSWORD=the password of registrar",
   ]
@@ -24,6 +30,24 @@ pub fn try_password(name: Str, password: Str) -> Reply {
 
 pub fn log_in(name: Str) -> TestClient {
   as_user(name).with_login(try_password(name, "the password of {name}"))
+}
+
+pub fn email_of(name: Str) -> Text { json.object().put("email", "{name}@example.com").finish() }
+
+// Waits for mail to this person, and returns the latest.
+pub fn mail_to(name: Str, since: Checkpoint) -> Reply {
+  expect becomes_true(1m, () => not since.outgoing_calls("MAIL {name}@example.com").is_empty())
+  last_as_reply(since.outgoing_calls("MAIL {name}@example.com"))
+}
+
+pub fn use_code(mail: Reply, password: Str) -> Reply {
+  code = mail.body.trim().lines().last() else panic("the mail ends with its code")
+  anonymous().post("/password", json.object().put("code", code).put("password", password).finish())
+}
+
+pub fn accept_invitation(name: Str, since: Checkpoint) -> TestClient {
+  expect use_code(mail_to(name, since), "the password of {name}").status() == 204
+  log_in(name)
 }
 
 // A scene starts just after 09:00, so this leaves three hours. Five rights buy one of 40 shares.
