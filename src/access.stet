@@ -1,10 +1,11 @@
 // Which rows each caller may reach. A statement can only take a table from one of these functions.
 import sql
-import server/http { Staff }
+import server/http { MaybeStaff, SignedIn, Staff }
 import server/row_ids
 import server/tables
 
 pub type Registrar = Staff<Text>
+pub type Holder = SignedIn<Text>
 
 pub type Issues {}
 Issues is tables.Shared { name = "issue" }
@@ -25,4 +26,46 @@ Shareholders is tables.OfMember {
 
 pub fn all_shareholders(registrar: Registrar) -> sql.Writable<Shareholders, sql.Everyone> {
   Shareholders.whole().for_staff(registrar)
+}
+
+pub type Holdings {}
+
+Holdings is tables.OfMember {
+  name = "holding"
+  member_column = "member_id"
+}
+
+pub fn all_holdings(registrar: Registrar) -> sql.Writable<Holdings, sql.Everyone> {
+  Holdings.whole().for_staff(registrar)
+}
+
+// The issues in which the caller has rights.
+pub fn own_issues(holder: Holder) -> sql.Rows<Issues> {
+  holdings = Holdings.readable(holder.owner())
+  Issues.rows().where("id in (select holding.issue_id from {holdings})").read_only()
+}
+
+pub fn visible_issues(user: MaybeStaff<Text>) -> sql.Rows<Issues> {
+  if user.staff is some(registrar) {
+    all_issues(registrar).read_only()
+  } else {
+    own_issues(user.caller)
+  }
+}
+
+// The part of the register that someone may read.
+pub data Register { shareholders: sql.Rows<Shareholders>, holdings: sql.Rows<Holdings> }
+
+pub fn whole_register(registrar: Registrar) -> Register {
+  Register {
+    shareholders: all_shareholders(registrar).read_only(),
+    holdings: all_holdings(registrar).read_only(),
+  }
+}
+
+pub fn own_register(holder: Holder) -> Register {
+  Register {
+    shareholders: Shareholders.readable(holder.owner()),
+    holdings: Holdings.readable(holder.owner()),
+  }
 }

@@ -73,6 +73,13 @@ fn send_invitation(registrar: Registrar, edit tx: Tx, to: Recipient) {
   _ = invite(registrar, edit tx, to.email)
 }
 
+// Returns the id of the shareholder's account, which serves for all of their issues.
+pub fn find_or_invite(registrar: Registrar, edit tx: Tx, email: Email) -> Text {
+  shareholders = access.all_shareholders(registrar)
+  tx.one<Text>("select member_id from {shareholders} where email = {unicode.fold_simple(email)}")
+    else invite(registrar, edit tx, email)
+}
+
 // Returns the account's id. This fails with 409 if the account already has a password.
 fn invite(registrar: Registrar, edit tx: Tx, email: Email) -> Text {
   member = password_reset.invite(edit tx, email, members.as_staff(registrar), accounts)

@@ -51,5 +51,29 @@ pub Migrations is db.Schema {
           email text not null unique)
         """,
     ),
+    db.step(
+      "create_holding",
+      """
+        create table holding (
+          id bigserial primary key,
+          member_id text not null references shareholder,
+          issue_id bigint not null references issue,
+          name text not null,
+          shares_held bigint not null check (shares_held > 0),
+          rights bigint not null check (rights > 0),
+          unique (member_id, issue_id));
+        create index holding_by_issue on holding (issue_id, id)
+        """,
+    ),
+    db_rules.always(
+      "rights_fit_offer",
+      "issue",
+      """
+        shares_offered
+          >= div((select coalesce(sum(rights), 0) from holding where issue_id = issue.id), rights_per_new_share)
+        """,
+      message: "The register's rights would buy more shares than are offered.",
+    ),
+    db_rules.on_update("holding_is_final", "holding", "false"),
   ]
 }

@@ -3,13 +3,13 @@ import error
 import json { Json }
 import sql { Row }
 import server/db { Page, Tx }
-import server/http { Created }
+import server/http { Created, MaybeStaff }
 import server/owned
 import server/row
 import server/row_ids { Id }
 import server/verbs { Verbs }
 import ./access { Issues, Registrar }
-import ./rights { PositiveCount, Ratio }
+import ./rights { Count, PositiveCount, Ratio }
 
 pub fn add_routes(edit router: http.Router<Text>) {
   router.change("POST /issues", add_issue)
@@ -54,6 +54,20 @@ pub data Issue is Json, Row {
   deadline: Moment,
 }
 
+// Returns none if that's more rights than can be counted.
+pub fn Issue.rights_for(self, shares_held: Count) -> Count? {
+  Count.of(try shares_held.checked_mul(@rights_per_held_share))
+}
+
+// The deadline itself is already too late.
+pub fn Issue.check_open(self, now: Moment) {
+  claim succeeds == (now < @deadline)
+
+  if now >= @deadline {
+    fail error.conflict("The deadline has passed.", code: "closed")
+  }
+}
+
 pub type Paging = owned.Wanted<1000>
 
 // Deadlines go by the database's clock, so that every copy of the server agrees. It's the time at
@@ -71,10 +85,10 @@ fn add_issue(registrar: Registrar, edit tx: Tx, new: NewIssue) -> Created<Issue>
     """)))
 }
 
-fn list_issues(registrar: Registrar, paging: Paging) -> Page<Issue> {
-  db.page<Issue>(access.all_issues(registrar), "id", paging.page())
+fn list_issues(user: MaybeStaff<Text>, paging: Paging) -> Page<Issue> {
+  db.page<Issue>(access.visible_issues(user), "id", paging.page())
 }
 
-fn show_issue(registrar: Registrar, id: Int) -> Issue {
-  error.found(db.find<Issue>(access.all_issues(registrar), id))
+fn show_issue(user: MaybeStaff<Text>, id: Int) -> Issue {
+  error.found(db.find<Issue>(access.visible_issues(user), id))
 }

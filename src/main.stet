@@ -13,12 +13,16 @@ import server/session
 import server/session_sql
 import ./accounts
 import ./database
+import ./holdings
 import ./issues
 import ./mailer
+import ./register
 
 fn add_routes(edit router: http.Router<Text>) {
   accounts.add_routes(edit router)
   issues.add_routes(edit router)
+  register.add_routes(edit router)
+  holdings.add_routes(edit router)
   router.health("/healthz", () => true)
 }
 

@@ -4,7 +4,7 @@ import json
 import sql
 import server/db { Schema }
 import server/scenarios {
-  Checkpoint, Reply, TestClient, anonymous, as_user, becomes_true, last_as_reply,
+  Checkpoint, Reply, TestClient, anonymous, as_user, becomes_true, checkpoint, last_as_reply,
   mail_relay_address,
 }
 import server/test_db
@@ -56,6 +56,25 @@ pub const terms: Str = `{"company":"Acme plc","shares_offered":40,"rights_per_ne
 // Returns the new issue's path.
 pub fn new_issue(registrar: TestClient, body: Str = terms) -> Text {
   "/issues/{registrar.post("/issues", body).int_at("id")}"
+}
+
+pub fn holders_json(holders: [(Str, Int)]) -> Text {
+  items = holders.map(((name, shares_held)) => {
+    json.object()
+      .put("name", name)
+      .put("email", "{name}@example.com")
+      .put("shares_held", shares_held)
+      .finish()
+  })
+
+  "\{\"holders\":[{items.join(",")}]}"
+}
+
+// Puts a new shareholder on the issue's register, and signs them in.
+pub fn new_holder(registrar: TestClient, issue: Str, name: Str, shares_held: Int) -> TestClient {
+  since = checkpoint()
+  expect registrar.post("{issue}/holders", holders_json([(name, shares_held)])).status() == 201
+  accept_invitation(name, since)
 }
 
 // Whether the database itself rejects a statement, as it should if a route had a bug.

@@ -1,0 +1,70 @@
+// The registrar enters who holds how many shares, which gives each of them their rights.
+import error
+import json { Json }
+import sql { Row }
+import server/db { Tx }
+import server/http { Created }
+import server/row
+import server/verbs { Verbs }
+import ./access { Registrar }
+import ./accounts { Email }
+import ./issues { Issue, Name }
+import ./rights { PositiveCount }
+
+// An issue is allotted in one transaction, with its whole register in memory.
+const max_holders = 100_000
+
+pub fn add_routes(edit router: http.Router<Text>) {
+  router.with(http.Options { max_body: 2_000_000 }, group => {
+    group.change("POST /issues/:id/holders", add_holders)
+  })
+}
+
+data NewHolder is Json { name: Name, email: Email, shares_held: PositiveCount }
+type Batch = List<NewHolder> where 1 <= it.size <= 1000, "must have 1 to 1000 holders"
+data NewHolders is Json { holders: Batch }
+data RegisterSize is Json, Row { holders: Int, rights: Int }
+
+// Adds all of the holders, or none. The database refuses rights that would buy more than is
+// offered.
+fn add_holders(
+  registrar: Registrar,
+  edit tx: Tx,
+  id: Int,
+  new: NewHolders,
+) -> Created<RegisterSize> {
+  issue = lock_open_issue(registrar, edit tx, id)
+  holdings = access.all_holdings(registrar)
+  for at, holder in new.holders {
+    rights = issue.rights_for(holder.shares_held)
+      else fail error.bad_request("holders[{at}] would have over a trillion rights.")
+    member_id = accounts.find_or_invite(registrar, edit tx, holder.email)
+    added = tx.execute_and_count("""
+      insert into {holdings} (member_id, issue_id, name, shares_held, rights)
+      values ({member_id}, {id}, {holder.name}, {holder.shares_held}, {rights})
+      on conflict (member_id, issue_id) do nothing
+      """)
+
+    if added == 0 {
+      fail error.conflict("holders[{at}] is already on the register.", code: "already_listed")
+    }
+  }
+
+  size = row.required(tx.one<RegisterSize>("""
+    select count(*) as holders, coalesce(sum(rights), 0)::bigint as rights
+    from {holdings} where issue_id = {id}
+    """))
+
+  if size.holders > max_holders {
+    fail error.conflict("An issue can have at most {max_holders} holders.", code: "register_full")
+  }
+
+  Created(size)
+}
+
+// Changes to one register take turns.
+fn lock_open_issue(registrar: Registrar, edit tx: Tx, id: Int) -> Issue {
+  issue = error.found(tx.find_for_update<Issue>(access.all_issues(registrar), id))
+  issue.check_open(issues.time_now(edit tx))
+  issue
+}

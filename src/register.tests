@@ -1,0 +1,96 @@
+import tasks
+import server/scenarios { checkpoint, consistently, move_clock }
+import ./scenes { holders_json, is_refused, log_in, new_holder, new_issue, terms, with_server }
+
+with scenarios
+
+test "rights are in proportion to shares, and a holder sees only their own" {
+  with_server(() => {
+    registrar = log_in("registrar")
+    issue = new_issue(registrar, terms.replace(`"price"`, `"rights_per_held_share":2,"price"`))
+    other_issue = new_issue(registrar)
+    (ann, bo) = (new_holder(registrar, issue, "ann", 60), new_holder(registrar, issue, "bo", 7))
+    expect ann.get("{issue}/holding").int_at("rights") == 120
+    expect bo.get("{issue}/holding").int_at("rights") == 14
+    expect registrar.get("{issue}/holders").int_at("items.size") == 2
+
+    expect ann.get("/issues").int_at("items.size") == 1
+    expect ann.get(other_issue).status() == 404 and ann.get("{other_issue}/holding").status() == 404
+    expect ann.get("{issue}/holders").status() == 403
+    expect ann.post("{issue}/holders", holders_json([("cy", 1)])).status() == 403
+    expect is_refused("update holding set rights = 1")
+  })
+}
+
+test "one account serves for every issue, however its address is spelled" {
+  with_server(() => {
+    registrar = log_in("registrar")
+    (first, second) = (new_issue(registrar), new_issue(registrar))
+    ann = new_holder(registrar, first, "ann", 10)
+    expect registrar.post("{first}/holders", holders_json([("ANN", 20)])).status() == 409
+    expect registrar.post("{second}/holders", holders_json([("ANN", 20)])).status() == 201
+    expect ann.get("{second}/holding").int_at("rights") == 20
+  })
+}
+
+test "a batch that's refused adds nobody, and invites nobody" {
+  with_server(() => {
+    (registrar, since) = (log_in("registrar"), checkpoint())
+    path = "{new_issue(registrar)}/holders"
+    expect registrar.post(path, holders_json([("ann", 200), ("bo", 5)])).status() == 409
+    expect registrar.post(path, holders_json([("ann", 1), ("ann", 1)])).status() == 409
+    expect registrar.post(path, holders_json([("ann", 1), ("registrar", 1)])).status() == 409
+    expect registrar.post(path, holders_json([("ann", 1), ("b o", 1)])).status() == 400
+    expect registrar.post(path, holders_json([("ann", 1), ("bo", 0)])).status() == 400
+    expect registrar.get(path).int_at("items.size") == 0
+    expect consistently(5s, () => since.outgoing_calls("MAIL").is_empty())
+
+    // 204 rights still buy only the 40 shares that are offered.
+    expect registrar.post(path, holders_json([("ann", 200), ("bo", 4)])).int_at("rights") == 204
+    _ = scenes.mail_to("bo", since)
+  })
+}
+
+test "too many rights to count are refused" {
+  with_server(() => {
+    registrar = log_in("registrar")
+    issue = new_issue(
+      registrar,
+      terms.replace(`"price"`, `"rights_per_held_share":1000000000000,"price"`),
+    )
+    for shares_held in [2, 1_000_000_000_000] {
+      expect registrar.post("{issue}/holders", holders_json([("ann", shares_held)])).status() == 400
+    }
+  })
+}
+
+test "two batches at once can't exceed the offer together" {
+  with_server(() => {
+    registrar = log_in("registrar")
+    path = "{new_issue(registrar)}/holders"
+    statuses =
+      tasks.map_index(2, i => registrar.post(path, holders_json([("holder{i}", 150)])).status())
+    expect statuses.sorted() == [201, 409]
+  })
+}
+
+test "two registers can list the same new shareholder at once" {
+  with_server(() => {
+    registrar = log_in("registrar")
+    paths = [new_issue(registrar), new_issue(registrar)]
+    statuses = tasks.map_index(
+      2,
+      i => registrar.post("{paths[i]}/holders", holders_json([("ann", 1)])).status(),
+    )
+    expect statuses == [201, 201]
+  })
+}
+
+test "nobody is added after the deadline" {
+  with_server(() => {
+    registrar = log_in("registrar")
+    issue = new_issue(registrar)
+    move_clock(3h)
+    expect registrar.post("{issue}/holders", holders_json([("ann", 1)])).status() == 409
+  })
+}
