@@ -6,3 +6,4 @@ limits src/main.stet
   may connect to $DATABASE_URL, $SMTP
   nobody may use db.unchecked
   only src/access may use server/tables
+  only src/elections may use src/access.own_stake, src/access.own_issues_to_lock

@@ -1,5 +1,6 @@
 // Which rows each caller may reach. A statement can only take a table from one of these functions.
 import sql
+import server/db_group
 import server/http { MaybeStaff, SignedIn, Staff }
 import server/row_ids
 import server/tables
@@ -40,9 +41,12 @@ pub fn all_holdings(registrar: Registrar) -> sql.Writable<Holdings, sql.Everyone
 }
 
 // The issues in which the caller has rights.
-pub fn own_issues(holder: Holder) -> sql.Rows<Issues> {
+pub fn own_issues(holder: Holder) -> sql.Rows<Issues> { own_issues_to_lock(holder).read_only() }
+
+// Only writable rows can be locked, but a holder's request must never write these.
+pub fn own_issues_to_lock(holder: Holder) -> sql.Writable<Issues, sql.Everyone> {
   holdings = Holdings.readable(holder.owner())
-  Issues.rows().where("id in (select holding.issue_id from {holdings})").read_only()
+  Issues.rows().where("id in (select holding.issue_id from {holdings})")
 }
 
 pub fn visible_issues(user: MaybeStaff<Text>) -> sql.Rows<Issues> {
@@ -53,13 +57,32 @@ pub fn visible_issues(user: MaybeStaff<Text>) -> sql.Rows<Issues> {
   }
 }
 
+pub type Elections {}
+
+Elections is tables.OfMember {
+  name = "election"
+  member_column = "member_id"
+}
+
+// The caller's holding and election in one issue. There's no other way to write an election.
+pub fn own_stake(holder: Holder, issue_id: Int) -> db_group.Key {
+  db_group.owned_tables(Holdings.writable(holder.owner()))
+    .with_table(Elections.writable(holder.owner()))
+    .key(["{issue_id}"])
+}
+
 // The part of the register that someone may read.
-pub data Register { shareholders: sql.Rows<Shareholders>, holdings: sql.Rows<Holdings> }
+pub data Register {
+  shareholders: sql.Rows<Shareholders>,
+  holdings: sql.Rows<Holdings>,
+  elections: sql.Rows<Elections>,
+}
 
 pub fn whole_register(registrar: Registrar) -> Register {
   Register {
     shareholders: all_shareholders(registrar).read_only(),
     holdings: all_holdings(registrar).read_only(),
+    elections: Elections.whole().for_staff(registrar).read_only(),
   }
 }
 
@@ -67,5 +90,6 @@ pub fn own_register(holder: Holder) -> Register {
   Register {
     shareholders: Shareholders.readable(holder.owner()),
     holdings: Holdings.readable(holder.owner()),
+    elections: Elections.readable(holder.owner()),
   }
 }

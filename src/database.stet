@@ -1,5 +1,6 @@
 // The tables, and the constraints that the database itself enforces.
 import server/db
+import server/db_group
 import server/db_rules
 import server/idempotency_sql
 import server/jobs_sql
@@ -75,5 +76,43 @@ pub Migrations is db.Schema {
       message: "The register's rights would buy more shares than are offered.",
     ),
     db_rules.on_update("holding_is_final", "holding", "false"),
+    db_group.create_table,
+    db.step(
+      "create_election",
+      """
+        create table election (
+          member_id text not null,
+          issue_id bigint not null,
+          exercise bigint not null check (exercise >= 0),
+          sell bigint not null check (sell >= 0),
+          extra_shares bigint not null check (extra_shares >= 0),
+          chosen_at timestamptz not null,
+          primary key (member_id, issue_id),
+          foreign key (member_id, issue_id) references holding (member_id, issue_id))
+        """,
+    ),
+    db_rules.always(
+      "choice_fits_rights",
+      "election",
+      """
+        exercise + sell <= (
+          select rights from holding
+          where holding.member_id = election.member_id and holding.issue_id = election.issue_id)
+        """,
+    ),
+    // These are checked at the commit, so they also stop a request that began in time and was slow.
+    db_rules.on_insert(
+      "chosen_in_time",
+      "election",
+      "clock_timestamp() < (select deadline from issue where id = new.issue_id)",
+      message: "The deadline has passed.",
+    ),
+    db_rules.on_update(
+      "changed_in_time",
+      "election",
+      "clock_timestamp() < (select deadline from issue where id = old.issue_id)",
+      message: "The deadline has passed.",
+    ),
+    db_rules.on_delete("election_is_kept", "election", "false"),
   ]
 }

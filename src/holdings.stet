@@ -1,5 +1,6 @@
 // Shows a holder's position in an issue, to them and to the registrar.
 import error
+import format
 import json { Json }
 import sql { Row }
 import server/db { Page, Tx }
@@ -7,36 +8,54 @@ import server/http
 import server/verbs { Verbs }
 import ./access { Holder, Register, Registrar }
 import ./issues { Issue, Paging }
-import ./rights { Count }
+import ./rights { Choice, Count, Outcome }
 
 pub fn add_routes(edit router: http.Router<Text>) {
   router.query("GET /issues/:id/holding", show_own)
   router.query("GET /issues/:id/holders", list_holders)
 }
 
-pub data Position is Json, Row {
+// Until the holder has chosen, `chosen_at` is none and all of their rights are set to lapse.
+pub data Position is Row {
   id: Int,
   name: Text,
   email: Text,
   shares_held: Count,
   rights: Count,
-}
+  choice: Choice,
+  chosen_at: Moment?,
+} where choice.fits(rights)
 
 fn positions(register: Register, issue: Issue) -> sql.Rows<Position> {
   """
-    select holding.id, name, email, shares_held, rights
+    select holding.id, name, email, shares_held, rights, coalesce(exercise, 0) as exercise,
+      coalesce(sell, 0) as sell, coalesce(extra_shares, 0) as extra_shares, chosen_at
     from {register.holdings}
     join {register.shareholders} using (member_id)
+    left join {register.elections} using (member_id, issue_id)
     where issue_id = {issue.id}
     """
 }
 
-fn show_own(holder: Holder, edit tx: Tx, id: Int) -> Position {
-  issue = error.found(tx.find<Issue>(access.own_issues(holder), id))
-  error.found(tx.one<Position>("select * from {positions(access.own_register(holder), issue)} own"))
+pub fn Position.outcome(self, issue: Issue) -> Outcome {
+  @choice.outcome(@rights, issue.rights_per_new_share)
 }
 
-fn list_holders(registrar: Registrar, edit tx: Tx, id: Int, paging: Paging) -> Page<Position> {
+data PositionView is Json { position: format.Flat<Position>, outcome: Outcome }
+Position is Json { writes_null = true }
+
+fn Position.view(self, issue: Issue) -> PositionView {
+  PositionView { position: format.Flat(copy self), outcome: @outcome(issue) }
+}
+
+fn show_own(holder: Holder, edit tx: Tx, id: Int) -> PositionView {
+  issue = error.found(tx.find<Issue>(access.own_issues(holder), id))
+  own = positions(access.own_register(holder), issue)
+  error.found(tx.one<Position>("select * from {own} own")).view(issue)
+}
+
+fn list_holders(registrar: Registrar, edit tx: Tx, id: Int, paging: Paging) -> Page<PositionView> {
   issue = error.found(tx.find<Issue>(access.all_issues(registrar), id))
-  tx.page<Position>(positions(access.whole_register(registrar), issue), "id", paging.page())
+  page = tx.page<Position>(positions(access.whole_register(registrar), issue), "id", paging.page())
+  Page { items: page.items.map(position => position.view(issue)), next: page.next }
 }

@@ -60,10 +60,10 @@ pub fn Issue.rights_for(self, shares_held: Count) -> Count? {
 }
 
 // The deadline itself is already too late.
-pub fn Issue.check_open(self, now: Moment) {
-  claim succeeds == (now < @deadline)
+pub fn Issue.is_open(self, now: Moment) -> Bool { now < @deadline }
 
-  if now >= @deadline {
+pub fn Issue.check_open(self, now: Moment) {
+  if not @is_open(now) {
     fail error.conflict("The deadline has passed.", code: "closed")
   }
 }

@@ -13,6 +13,7 @@ import server/session
 import server/session_sql
 import ./accounts
 import ./database
+import ./elections
 import ./holdings
 import ./issues
 import ./mailer
@@ -23,6 +24,7 @@ fn add_routes(edit router: http.Router<Text>) {
   issues.add_routes(edit router)
   register.add_routes(edit router)
   holdings.add_routes(edit router)
+  elections.add_routes(edit router)
   router.health("/healthz", () => true)
 }
 
@@ -39,7 +41,9 @@ fn main() {
   addresses = mailer.addresses()
   _ = mailer.relay()
 
-  var opened = db.open_from_settings(db.all_serializable())
+  // Each write to an issue locks its row first, and a choice also locks its holder's rows. At the
+  // serializable level, a rush on one issue could keep restarting the allotment of another.
+  var opened = db.open_from_settings(db.all_read_committed())
   opened.migrate<database.Migrations>()
   with Db = opened { accounts.add_registrar() }
 

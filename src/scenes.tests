@@ -77,6 +77,17 @@ pub fn new_holder(registrar: TestClient, issue: Str, name: Str, shares_held: Int
   accept_invitation(name, since)
 }
 
+pub fn choose(
+  holder: TestClient,
+  issue: Str,
+  exercise: Int = 0,
+  sell: Int = 0,
+  extra_shares: Int = 0,
+) -> Reply {
+  body = json.object().put("exercise", exercise).put("sell", sell).put("extra_shares", extra_shares)
+  holder.put("{issue}/choice", body.finish())
+}
+
 // Whether the database itself rejects a statement, as it should if a route had a bug.
 pub fn is_refused(statement: sql.Statement) -> Bool {
   with db.Pool = db.new_pool(), db.Db = test_db.of_scene() {

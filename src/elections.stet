@@ -1,0 +1,73 @@
+// A holder's election is their latest choice. They can replace it until the deadline.
+import error
+import json { Json }
+import sql { Row }
+import server/db { Tx }
+import server/db_group
+import server/http
+import server/verbs { Verbs }
+import ./access { Holder }
+import ./issues { Issue }
+import ./rights { Choice, Count, Outcome }
+
+pub fn add_routes(edit router: http.Router<Text>) {
+  router.change("PUT /issues/:id/choice", save_choice)
+}
+
+data Holding is Row { rights: Count }
+data Election is Row { choice: Choice, chosen_at: Moment }
+
+// The rows that are locked while one choice is saved.
+data Stake { holding: Holding = Holding { rights: 0 }, election: Election? = none }
+
+fn Stake.tables(edit self, edit tables: db_group.Tables) {
+  tables.required_row("holding (member_id, issue_id)", edit @holding)
+  tables.row("election (member_id, issue_id)", edit @election)
+}
+
+fn Stake.is_valid(self) -> Bool {
+  election = @election else return true
+  election.choice.fits(@holding.rights)
+}
+
+fn Stake.choose(edit self, choice: Choice, issue: Issue, now: Moment) -> Outcome {
+  claim if now >= issue.deadline { fails }
+  claim succeeds == (issue.is_open(now) and choice.exercise + choice.sell <= @holding.rights)
+  claim if fails { identical(self, old self) }
+  claim @holding == old @holding
+  claim if succeeds {
+    @election == some(Election { choice, chosen_at: now })
+      and result == choice.outcome(@holding.rights, issue.rights_per_new_share)
+  }
+
+  issue.check_open(now)
+  if not choice.fits(@holding.rights) {
+    fail error.conflict("That's more rights than you have.", code: "too_few_rights")
+  }
+
+  @election = Election { choice, chosen_at: now }
+  choice.outcome(@holding.rights, issue.rights_per_new_share)
+}
+
+// No field has a default, or applying for extra shares alone would undo an earlier exercise.
+data NewChoice is Json { exercise: Count, sell: Count, extra_shares: Count }
+data Receipt is Json { choice: Choice, chosen_at: Moment, outcome: Outcome }
+
+fn save_choice(holder: Holder, edit tx: Tx, id: Int, new: NewChoice) -> Receipt {
+  // A late request is refused before it takes a lock, so that it can't hold up the allotment.
+  error.found(tx.find<Issue>(access.own_issues(holder), id)).check_open(issues.time_now(edit tx))
+
+  // Holders share this lock, and the allotment waits for it, so it sees every accepted choice.
+  issue = error.found(
+    tx.one<Issue>("select * from {access.own_issues_to_lock(holder)} where id = {id} for key share")
+  )
+
+  now = issues.time_now(edit tx)
+  choice = Choice { exercise: new.exercise, sell: new.sell, extra_shares: new.extra_shares }
+  key = access.own_stake(holder, id)
+  (outcome, _) = db_group.update(edit tx, key, Stake {}, Stake.tables, Stake.is_valid, stake => {
+    stake.choose(choice, issue, now)
+  })
+
+  Receipt { choice, chosen_at: now, outcome }
+}

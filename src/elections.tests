@@ -1,0 +1,73 @@
+import tasks
+import server/scenarios { move_clock }
+import ./scenes { choose, is_refused, log_in, new_holder, new_issue, with_server }
+
+with scenarios
+
+test "a holder exercises, sells and lapses, and can change their mind" {
+  with_server(() => {
+    registrar = log_in("registrar")
+    issue = new_issue(registrar)
+    (ann, bo) = (new_holder(registrar, issue, "ann", 40), new_holder(registrar, issue, "bo", 9))
+    expect choose(ann, issue, exercise: 40).int_at("outcome.shares_from_rights") == 8
+
+    outcome = `{"shares_from_rights":4,"rights_left_over":3,"rights_lapsed":10}`
+    expect choose(ann, issue, exercise: 23, sell: 7, extra_shares: 2).json_at("outcome") == outcome
+    expect ann.get("{issue}/holding").json_at("outcome") == outcome
+    expect registrar.get("{issue}/holders").json_at("items.0.choice")
+      == `{"exercise":23,"sell":7,"extra_shares":2}`
+
+    expect bo.get("{issue}/holding").int_at("outcome.rights_lapsed") == 9
+    expect bo.get("{issue}/holding").json_at("chosen_at") == "null"
+  })
+}
+
+test "a choice that's refused leaves the last one standing" {
+  with_server(() => {
+    registrar = log_in("registrar")
+    issue = new_issue(registrar)
+    ann = new_holder(registrar, issue, "ann", 40)
+    expect choose(ann, issue, exercise: 30, sell: 10).status() == 200
+    expect choose(ann, issue, exercise: 30, sell: 11).status() == 409
+    expect choose(ann, issue, exercise: 41, sell: -1).status() == 400
+    expect ann.put("{issue}/choice", `{"extra_shares":1}`).status() == 400
+    expect choose(ann, new_issue(registrar)).status() == 404
+    expect choose(registrar, issue).status() == 404
+    expect is_refused("update election set sell = 11")
+    expect ann.get("{issue}/holding").json_at("choice")
+      == `{"exercise":30,"sell":10,"extra_shares":0}`
+  })
+}
+
+test "no choice changes after the deadline, even by a statement that skips the routes" {
+  with_server(() => {
+    registrar = log_in("registrar")
+    issue = new_issue(registrar)
+    (ann, bo) = (new_holder(registrar, issue, "ann", 40), new_holder(registrar, issue, "bo", 9))
+    expect choose(ann, issue, exercise: 5).status() == 200
+    expect not is_refused("update election set exercise = 10")
+
+    move_clock(3h)
+    expect choose(ann, issue, exercise: 40).status() == 409
+    expect choose(bo, issue, exercise: 5).status() == 409
+    expect is_refused("update election set exercise = 15")
+    expect is_refused("delete from election")
+    expect is_refused("""
+      insert into election select member_id, issue_id, 5, 0, 0, now() from holding where name = 'bo'
+      """)
+
+    expect ann.get("{issue}/holding").int_at("choice.exercise") == 10
+  })
+}
+
+test "when a holder sends several choices at once, one of them stands whole" {
+  with_server(() => {
+    registrar = log_in("registrar")
+    issue = new_issue(registrar)
+    ann = new_holder(registrar, issue, "ann", 40)
+    replies = tasks.map_index(4, i => choose(ann, issue, exercise: 10 * i, sell: 40 - 10 * i))
+    expect replies.all(reply => reply.status() == 200)
+    saved = ann.get("{issue}/holding").json_at("choice")
+    expect replies.any(reply => reply.json_at("choice") == saved)
+  })
+}
