@@ -18,6 +18,8 @@ pub fn add_routes(edit router: http.Router<Text>) {
   router.with(http.Options { max_body: 2_000_000 }, group => {
     group.change("POST /issues/:id/holders", add_holders)
   })
+
+  router.change("DELETE /issues/:id/holders/:holder_id", remove_holder)
 }
 
 data NewHolder is Json { name: Name, email: Email, shares_held: PositiveCount }
@@ -62,6 +64,24 @@ fn add_holders(
   }
 
   Created(size)
+}
+
+// Undoes a wrong entry. Once the holder has chosen it's too late, since that would drop their
+// choice.
+fn remove_holder(registrar: Registrar, edit tx: Tx, id: Int, holder_id: Int) {
+  _ = lock_open_issue(registrar, edit tx, id)
+  holdings = access.all_holdings(registrar)
+  member_id = error.found(tx.one<Text>("""
+    select member_id from {holdings} where issue_id = {id} and id = {holder_id} for update
+    """))
+
+  elections = access.whole_register(registrar).elections
+  if tx.one<Int>("select 1 from {elections} where member_id = {member_id} and issue_id = {id}")
+      is not none {
+    fail error.conflict("That holder has already made a choice.", code: "already_chosen")
+  }
+
+  tx.must_change("delete from {holdings} where id = {holder_id}")
 }
 
 // Changes to one register take turns.

@@ -1,6 +1,8 @@
 import tasks
 import server/scenarios { checkpoint, consistently, move_clock }
-import ./scenes { holders_json, is_refused, log_in, new_holder, new_issue, terms, with_server }
+import ./scenes {
+  choose, holders_json, is_refused, log_in, new_holder, new_issue, terms, with_server,
+}
 
 with scenarios
 
@@ -86,11 +88,51 @@ test "two registers can list the same new shareholder at once" {
   })
 }
 
-test "nobody is added after the deadline" {
+test "a wrong entry can be removed and made again, until its holder has chosen" {
   with_server(() => {
     registrar = log_in("registrar")
     issue = new_issue(registrar)
+    ann = new_holder(registrar, issue, "ann", 200)
+    entry = "holders/{ann.get("{issue}/holding").int_at("id")}"
+    expect ann.delete("{issue}/{entry}").status() == 403
+    expect registrar.delete("{new_issue(registrar)}/{entry}").status() == 404
+    expect registrar.delete("{issue}/{entry}").status() == 204
+    expect choose(ann, issue, exercise: 5).status() == 404
+
+    expect registrar.post("{issue}/holders", holders_json([("ann", 20)])).status() == 201
+    expect choose(ann, issue, exercise: 20).status() == 200
+    refusal = registrar.delete("{issue}/holders/{ann.get("{issue}/holding").int_at("id")}")
+    expect refusal.text_at("code") == "already_chosen"
+  })
+}
+
+test "when a choice and a removal race, exactly one of them succeeds" {
+  with_server(() => {
+    registrar = log_in("registrar")
+    issue = new_issue(registrar)
+    ann = new_holder(registrar, issue, "ann", 20)
+    (chosen, removed) = simulate(
+      only: [],
+      () => tasks.all(
+        () => choose(ann, issue, exercise: 20).status(),
+        () => registrar.delete("{issue}/holders/1").status(),
+      ),
+    )
+
+    expect (chosen == 200) != (removed == 204)
+    expect chosen < 500 and removed < 500
+    expect registrar.get("{issue}/holders").int_at("items.size")
+      == if chosen == 200 { 1 } else { 0 }
+  })
+}
+
+test "nobody is added or removed after the deadline" {
+  with_server(() => {
+    registrar = log_in("registrar")
+    issue = new_issue(registrar)
+    expect registrar.post("{issue}/holders", holders_json([("bo", 1)])).status() == 201
     move_clock(3h)
+    expect registrar.delete("{issue}/holders/1").status() == 409
     expect registrar.post("{issue}/holders", holders_json([("ann", 1)])).status() == 409
   })
 }
