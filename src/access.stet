@@ -2,6 +2,7 @@
 import sql
 import server/db_group
 import server/http { MaybeStaff, SignedIn, Staff }
+import server/jobs_sql
 import server/row_ids
 import server/tables
 
@@ -71,11 +72,24 @@ pub fn own_stake(holder: Holder, issue_id: Int) -> db_group.Key {
     .key(["{issue_id}"])
 }
 
+pub type Allotments {}
+
+Allotments is tables.OfMember {
+  name = "allotment"
+  member_column = "member_id"
+}
+
+pub type Allocations {}
+Allocations is tables.Shared { name = "allocation" }
+
+pub fn allocations(_: Registrar) -> sql.Rows<Allocations> { Allocations.rows().read_only() }
+
 // The part of the register that someone may read.
 pub data Register {
   shareholders: sql.Rows<Shareholders>,
   holdings: sql.Rows<Holdings>,
   elections: sql.Rows<Elections>,
+  allotments: sql.Rows<Allotments>,
 }
 
 pub fn whole_register(registrar: Registrar) -> Register {
@@ -83,6 +97,7 @@ pub fn whole_register(registrar: Registrar) -> Register {
     shareholders: all_shareholders(registrar).read_only(),
     holdings: all_holdings(registrar).read_only(),
     elections: Elections.whole().for_staff(registrar).read_only(),
+    allotments: Allotments.whole().for_staff(registrar).read_only(),
   }
 }
 
@@ -91,5 +106,32 @@ pub fn own_register(holder: Holder) -> Register {
     shareholders: Shareholders.readable(holder.owner()),
     holdings: Holdings.readable(holder.owner()),
     elections: Elections.readable(holder.owner()),
+    allotments: Allotments.readable(holder.owner()),
   }
+}
+
+pub data JobTables {
+  register: Register,
+  issues: sql.Writable<Issues, sql.Everyone>,
+  allotments: sql.Writable<Allotments, sql.Everyone>,
+  allocations: sql.Writable<Allocations, sql.Everyone>,
+}
+
+// Everyone's rows, with no caller. package.stet lets only the background jobs call this.
+pub fn for_job() -> JobTables {
+  JobTables {
+    register: Register {
+      shareholders: Shareholders.whole().shared().read_only(),
+      holdings: Holdings.whole().shared().read_only(),
+      elections: Elections.whole().shared().read_only(),
+      allotments: Allotments.whole().shared().read_only(),
+    },
+    issues: Issues.rows(),
+    allotments: Allotments.whole().shared(),
+    allocations: Allocations.rows(),
+  }
+}
+
+pub fn allotment_times() -> jobs_sql.Times<Issues, tables.Nobody> {
+  jobs_sql.times(Issues.whole(), "allot_at", key: "id")
 }

@@ -114,5 +114,47 @@ pub Migrations is db.Schema {
       message: "The deadline has passed.",
     ),
     db_rules.on_delete("election_is_kept", "election", "false"),
+    // `allot_at` is the deadline until the issue has been allotted, and is then null.
+    db.step(
+      "create_allocation",
+      """
+        alter table issue
+          add column allot_at timestamptz check (allot_at = deadline),
+          add column is_allotted boolean not null generated always as (allot_at is null) stored;
+        update issue set allot_at = deadline;
+        create index issue_by_allot_at on issue (allot_at, id) where allot_at is not null;
+        create table allotment (
+          member_id text not null,
+          issue_id bigint not null,
+          shares_from_rights bigint not null check (shares_from_rights >= 0),
+          extra_shares_allotted bigint not null check (extra_shares_allotted >= 0),
+          primary key (issue_id, member_id),
+          foreign key (member_id, issue_id) references holding (member_id, issue_id));
+        create table allocation (
+          issue_id bigint primary key references issue,
+          shares_from_rights bigint not null,
+          rights_for_sale bigint not null,
+          extra_shares_available bigint not null,
+          extra_shares_applied_for bigint not null,
+          extra_shares_allotted bigint not null)
+        """,
+    ),
+    db_rules.on_insert(
+      "allotments_fit_offer",
+      "allocation",
+      """
+        (select shares_offered from issue where id = new.issue_id) >= (
+          select coalesce(sum(shares_from_rights + extra_shares_allotted), 0)
+          from allotment where issue_id = new.issue_id)
+        """,
+    ),
+    db_rules.on_update(
+      "allotment_is_final",
+      "allotment",
+      """
+        (new.member_id, new.issue_id, new.shares_from_rights, new.extra_shares_allotted)
+        = (old.member_id, old.issue_id, old.shares_from_rights, old.extra_shares_allotted)
+        """,
+    ),
   ]
 }

@@ -31,8 +31,10 @@ fn Stake.is_valid(self) -> Bool {
 }
 
 fn Stake.choose(edit self, choice: Choice, issue: Issue, now: Moment) -> Outcome {
-  claim if now >= issue.deadline { fails }
-  claim succeeds == (issue.is_open(now) and choice.exercise + choice.sell <= @holding.rights)
+  claim succeeds
+    == (now < issue.deadline
+      and not issue.is_allotted
+      and choice.exercise + choice.sell <= @holding.rights)
   claim if fails { identical(self, old self) }
   claim @holding == old @holding
   claim if succeeds {

@@ -7,15 +7,18 @@ import server/db { Page, Tx }
 import server/http
 import server/verbs { Verbs }
 import ./access { Holder, Register, Registrar }
+import ./allotment { Totals }
 import ./issues { Issue, Paging }
 import ./rights { Choice, Count, Outcome }
 
 pub fn add_routes(edit router: http.Router<Text>) {
   router.query("GET /issues/:id/holding", show_own)
   router.query("GET /issues/:id/holders", list_holders)
+  router.read("GET /issues/:id/allocation", show_allocation)
 }
 
 // Until the holder has chosen, `chosen_at` is none and all of their rights are set to lapse.
+// `extra_shares_allotted` is none until the issue is allotted.
 pub data Position is Row {
   id: Int,
   name: Text,
@@ -24,15 +27,18 @@ pub data Position is Row {
   rights: Count,
   choice: Choice,
   chosen_at: Moment?,
+  extra_shares_allotted: Count?,
 } where choice.fits(rights)
 
 fn positions(register: Register, issue: Issue) -> sql.Rows<Position> {
   """
     select holding.id, name, email, shares_held, rights, coalesce(exercise, 0) as exercise,
-      coalesce(sell, 0) as sell, coalesce(extra_shares, 0) as extra_shares, chosen_at
+      coalesce(sell, 0) as sell, coalesce(extra_shares, 0) as extra_shares, chosen_at,
+      extra_shares_allotted
     from {register.holdings}
     join {register.shareholders} using (member_id)
     left join {register.elections} using (member_id, issue_id)
+    left join {register.allotments} using (member_id, issue_id)
     where issue_id = {issue.id}
     """
 }
@@ -58,4 +64,10 @@ fn list_holders(registrar: Registrar, edit tx: Tx, id: Int, paging: Paging) -> P
   issue = error.found(tx.find<Issue>(access.all_issues(registrar), id))
   page = tx.page<Position>(positions(access.whole_register(registrar), issue), "id", paging.page())
   Page { items: page.items.map(position => position.view(issue)), next: page.next }
+}
+
+fn show_allocation(registrar: Registrar, id: Int) -> Totals {
+  _ = error.found(db.find<Issue>(access.all_issues(registrar), id))
+  db.one<Totals>("select * from {access.allocations(registrar)} where issue_id = {id}")
+    else fail error.conflict("The issue hasn't been allotted yet.", code: "not_allotted")
 }

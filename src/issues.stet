@@ -52,6 +52,7 @@ pub data Issue is Json, Row {
   price: Money,
   currency: Text,
   deadline: Moment,
+  is_allotted: Bool,
 }
 
 // Returns none if that's more rights than can be counted.
@@ -59,8 +60,9 @@ pub fn Issue.rights_for(self, shares_held: Count) -> Count? {
   Count.of(try shares_held.checked_mul(@rights_per_held_share))
 }
 
-// The deadline itself is already too late.
-pub fn Issue.is_open(self, now: Moment) -> Bool { now < @deadline }
+// The deadline itself is already too late. An issue that is allotted stays closed, even if the
+// clock is then set back.
+pub fn Issue.is_open(self, now: Moment) -> Bool { now < @deadline and not @is_allotted }
 
 pub fn Issue.check_open(self, now: Moment) {
   if not @is_open(now) {
@@ -78,9 +80,10 @@ fn add_issue(registrar: Registrar, edit tx: Tx, new: NewIssue) -> Created<Issue>
   error.check(time_now(edit tx) < new.deadline, "The deadline must be in the future.")
   Created(row.required(tx.execute_one<Issue>("""
     insert into {access.all_issues(registrar)}
-      (company, shares_offered, rights_per_held_share, rights_per_new_share, price, currency, deadline)
+      (company, shares_offered, rights_per_held_share, rights_per_new_share, price, currency,
+        deadline, allot_at)
     values ({new.company}, {new.shares_offered}, {new.rights_per_held_share},
-      {new.rights_per_new_share}, {new.price}, {new.currency}, {new.deadline})
+      {new.rights_per_new_share}, {new.price}, {new.currency}, {new.deadline}, {new.deadline})
     returning *
     """)))
 }

@@ -12,6 +12,7 @@ import server/mail
 import server/session
 import server/session_sql
 import ./accounts
+import ./closing
 import ./database
 import ./elections
 import ./holdings
@@ -25,6 +26,7 @@ fn add_routes(edit router: http.Router<Text>) {
   register.add_routes(edit router)
   holdings.add_routes(edit router)
   elections.add_routes(edit router)
+  router.background(closing.run)
   router.health("/healthz", () => true)
 }
 

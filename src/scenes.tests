@@ -5,7 +5,7 @@ import sql
 import server/db { Schema }
 import server/scenarios {
   Checkpoint, Reply, TestClient, anonymous, as_user, becomes_true, checkpoint, last_as_reply,
-  mail_relay_address,
+  mail_relay_address, move_clock,
 }
 import server/test_db
 import ./database
@@ -86,6 +86,11 @@ pub fn choose(
 ) -> Reply {
   body = json.object().put("exercise", exercise).put("sell", sell).put("extra_shares", extra_shares)
   holder.put("{issue}/choice", body.finish())
+}
+
+pub fn pass_deadline(registrar: TestClient, issue: Str) {
+  move_clock(3h)
+  expect becomes_true(1m, () => registrar.get("{issue}/allocation").status() == 200)
 }
 
 // Whether the database itself rejects a statement, as it should if a route had a bug.

@@ -1,0 +1,58 @@
+// Allots each issue once its deadline has passed. That's one transaction, so after a crash it has
+// either all been saved or is done again.
+import error
+import sql { Row }
+import server/db { Tx }
+import server/row
+import ./access
+import ./allotment { Entry, Overissued, Totals }
+import ./issues { Issue }
+import ./rights { Count }
+
+// Runs until the server stops.
+pub fn run() { access.allotment_times().when_due(close) }
+
+data HolderEntry is Row { member_id: Text, entry: Entry }
+
+data Allotment is Row {
+  member_id: Text,
+  issue_id: Int,
+  shares_from_rights: Count,
+  extra_shares_allotted: Count,
+}
+
+data IssueTotals is Row { issue_id: Int, totals: Totals }
+
+fn close(_: Text, edit tx: Tx, key: Str) {
+  id = key.to_int() else panic("an issue's id is a number")
+  tables = access.for_job()
+
+  // This waits for the choices that are being saved, so it has to come before they're read.
+  issue = row.required(tx.one<Issue>("select * from {tables.issues} where id = {id} for update"))
+
+  // The order is the register's, which decides a tie for the last share.
+  holders = tx.all<HolderEntry>("""
+    select member_id, rights, coalesce(exercise, 0) as exercise, coalesce(sell, 0) as sell,
+      coalesce(extra_shares, 0) as extra_shares
+    from {tables.register.holdings}
+    left join {tables.register.elections} using (member_id, issue_id)
+    where issue_id = {id} order by holding.id
+    """)
+
+  entries = holders.map(holder => holder.entry)
+  allocation = allotment.allot(
+    issue.shares_offered, issue.rights_per_new_share, entries,
+  ) catch Overissued(_) {
+    fail error.other("the register of issue {id} exceeds its offer")
+  }
+
+  _ = tx.insert_all(tables.allotments, List.filled_by(holders.size, at => Allotment {
+    member_id: holders[at].member_id,
+    issue_id: id,
+    shares_from_rights: allocation.shares_from_rights[at],
+    extra_shares_allotted: allocation.extra_shares[at],
+  }))
+
+  tx.insert(tables.allocations, IssueTotals { issue_id: id, totals: allocation.totals })
+  tx.must_change("update {tables.issues} set allot_at = null where id = {id}")
+}

@@ -1,0 +1,91 @@
+import tasks
+import time
+import server/scenarios { becomes_true, checkpoint, kill, move_clock, start, wait }
+import ./scenes {
+  choose, is_refused, log_in, new_holder, new_issue, pass_deadline, terms, with_server,
+}
+
+with scenarios
+
+test "at the deadline, the shares of lapsed rights go to the extra applicants" {
+  with_server(() => {
+    registrar = log_in("registrar")
+    issue = new_issue(registrar)
+    ann = new_holder(registrar, issue, "ann", 103)
+    bo = new_holder(registrar, issue, "bo", 50)
+    cy = new_holder(registrar, issue, "cy", 47)
+    _ = choose(ann, issue, exercise: 103, extra_shares: 10)
+    _ = choose(bo, issue, exercise: 40, sell: 10, extra_shares: 20)
+
+    // Their choices in a later issue are no part of this one.
+    later = new_issue(registrar, terms.replace("03-01", "03-02"))
+    _ = registrar.post("{later}/holders", scenes.holders_json([("cy", 100)]))
+    expect choose(cy, later, exercise: 50, extra_shares: 5).status() == 200
+    expect registrar.get("{issue}/allocation").status() == 409
+    expect ann.get("{issue}/holding").json_at("extra_shares_allotted") == "null"
+
+    // Cy's 47 rights and Ann's 3 left over make 10 shares.
+    pass_deadline(registrar, issue)
+    expect [ann, bo, cy].map(
+      holder => holder.get("{issue}/holding").int_at("extra_shares_allotted")
+    ) == [3, 7, 0]
+    expect registrar.get("{issue}/allocation").body.trim()
+      == `{"shares_from_rights":28,"rights_for_sale":10,"extra_shares_available":10,"extra_shares_applied_for":30,"extra_shares_allotted":10}`
+    expect ann.get("{issue}/allocation").status() == 403
+    expect registrar.get("{later}/allocation").status() == 409
+    expect is_refused("update allotment set extra_shares_allotted = 0")
+  })
+}
+
+test "a tie goes to whoever is earlier on the register, and not whoever chose first" {
+  with_server(() => {
+    registrar = log_in("registrar")
+    issue = new_issue(registrar)
+    (zoe, ann) = (new_holder(registrar, issue, "zoe", 3), new_holder(registrar, issue, "ann", 2))
+    for holder in [ann, zoe] { _ = choose(holder, issue, extra_shares: 1) }
+    pass_deadline(registrar, issue)
+    expect zoe.get("{issue}/holding").int_at("extra_shares_allotted") == 1
+    expect ann.get("{issue}/holding").int_at("extra_shares_allotted") == 0
+  })
+}
+
+test "a deadline that passes while the server is off is met at the next start" {
+  with_server(() => {
+    registrar = log_in("registrar")
+    issue = new_issue(registrar)
+    kill()
+    wait(4h)
+    start([])
+    expect becomes_true(1m, () => registrar.get("{issue}/allocation").status() == 200)
+  })
+}
+
+test "an allotted issue stays closed when the clock is set back" {
+  with_server(() => {
+    registrar = log_in("registrar")
+    issue = new_issue(registrar)
+    ann = new_holder(registrar, issue, "ann", 10)
+    pass_deadline(registrar, issue)
+    move_clock(-1h)
+    expect choose(ann, issue, exercise: 10).text_at("code") == "closed"
+  })
+}
+
+test "of the choices that race the deadline, just those that were accepted count" {
+  with_server(() => {
+    registrar = log_in("registrar")
+    deadline = Moment.from_ms(checkpoint().at) + 1h
+    issue = new_issue(registrar, terms.replace("2027-03-01T12:00:00Z", time.format(deadline)))
+    holders = List.filled_by(4, i => new_holder(registrar, issue, "holder{i}", 10))
+    move_clock(deadline - 1s - Moment.from_ms(checkpoint().at))
+    statuses = tasks.map_index(4, i => {
+      wait([0ms, 990ms, 999ms, 1500ms][i])
+      choose(holders[i], issue, exercise: 5).status()
+    })
+
+    expect statuses[0] == 200 and statuses[3] == 409
+    pass_deadline(registrar, issue)
+    expect registrar.get("{issue}/allocation").int_at("shares_from_rights")
+      == statuses.count(status => status == 200)
+  })
+}
