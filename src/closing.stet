@@ -6,6 +6,7 @@ import server/db { Tx }
 import server/row
 import ./access
 import ./allotment { Entry, Overissued, Totals }
+import ./confirmations
 import ./issues { Issue }
 import ./rights { Count }
 
@@ -55,4 +56,5 @@ fn close(_: Text, edit tx: Tx, key: Str) {
 
   tx.insert(tables.allocations, IssueTotals { issue_id: id, totals: allocation.totals })
   tx.must_change("update {tables.issues} set allot_at = null where id = {id}")
+  for holder in holders { confirmations.queue(edit tx, id, holder.member_id) }
 }

@@ -156,5 +156,6 @@ pub Migrations is db.Schema {
         = (old.member_id, old.issue_id, old.shares_from_rights, old.extra_shares_allotted)
         """,
     ),
+    db.step("add_confirmed_at", "alter table allotment add column confirmed_at timestamptz"),
   ]
 }

@@ -18,7 +18,8 @@ pub fn add_routes(edit router: http.Router<Text>) {
 }
 
 // Until the holder has chosen, `chosen_at` is none and all of their rights are set to lapse.
-// `extra_shares_allotted` is none until the issue is allotted.
+// `extra_shares_allotted` is none until the issue is allotted, and `confirmed_at` until the relay
+// has taken their confirmation.
 pub data Position is Row {
   id: Int,
   name: Text,
@@ -28,13 +29,14 @@ pub data Position is Row {
   choice: Choice,
   chosen_at: Moment?,
   extra_shares_allotted: Count?,
+  confirmed_at: Moment?,
 } where choice.fits(rights)
 
-fn positions(register: Register, issue: Issue) -> sql.Rows<Position> {
+pub fn positions(register: Register, issue: Issue) -> sql.Rows<Position> {
   """
     select holding.id, name, email, shares_held, rights, coalesce(exercise, 0) as exercise,
       coalesce(sell, 0) as sell, coalesce(extra_shares, 0) as extra_shares, chosen_at,
-      extra_shares_allotted
+      extra_shares_allotted, confirmed_at
     from {register.holdings}
     join {register.shareholders} using (member_id)
     left join {register.elections} using (member_id, issue_id)
@@ -45,6 +47,10 @@ fn positions(register: Register, issue: Issue) -> sql.Rows<Position> {
 
 pub fn Position.outcome(self, issue: Issue) -> Outcome {
   @choice.outcome(@rights, issue.rights_per_new_share)
+}
+
+pub fn Position.final_extra_shares(self) -> Count {
+  @extra_shares_allotted else panic("mail is queued only along with the allotments")
 }
 
 data PositionView is Json { position: format.Flat<Position>, outcome: Outcome }

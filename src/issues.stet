@@ -60,6 +60,8 @@ pub fn Issue.rights_for(self, shares_held: Count) -> Count? {
   Count.of(try shares_held.checked_mul(@rights_per_held_share))
 }
 
+pub fn Issue.price_text(self) -> Text { "{@price.text().without_trailing_zeros()} {@currency}" }
+
 // The deadline itself is already too late. An issue that is allotted stays closed, even if the
 // clock is then set back.
 pub fn Issue.is_open(self, now: Moment) -> Bool { now < @deadline and not @is_allotted }

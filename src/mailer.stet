@@ -1,7 +1,8 @@
-// The settings for outgoing mail. README.md describes them.
+// Outgoing mail. README.md describes its settings.
 import settings
 import smtp
 import server/config
+import server/jobs
 import server/mail
 
 pub data Addresses { sender: smtp.Address, registrar: smtp.Address }
@@ -20,4 +21,17 @@ pub fn relay() -> mail.Relay {
 
   // Only a relay on this machine may go without TLS, and `relay_plain` fails for any other.
   mail.relay_plain("SMTP") catch _ { mail.relay("SMTP") }
+}
+
+// No outage is so long that a mail is dropped. Only one that the relay rejects is given up.
+pub const retries: jobs.Options = jobs.Options { give_up: :not_ever, try_timeout: mail.try_timeout }
+
+// Makes one try, for a job. Each try has the same `key`, so that a mailbox can hide a second copy.
+pub fn send(key: Str, sender: smtp.Address, to: smtp.Address, subject: Str, text: Str) {
+  jobs.require_sent(mail.try_send(key, smtp.Mail {
+    sender: smtp.Mailbox { name: "", address: sender },
+    to: [smtp.Mailbox { name: "", address: to }],
+    subject,
+    text,
+  }))
 }

@@ -13,6 +13,7 @@ import server/session
 import server/session_sql
 import ./accounts
 import ./closing
+import ./confirmations
 import ./database
 import ./elections
 import ./holdings
@@ -60,6 +61,7 @@ fn main() {
         (edit router: http.Router<Text>) => {
           add_routes(edit router)
           router.background(() => accounts.mail_codes(addresses.sender))
+          router.background(() => confirmations.run(addresses.sender))
         },
       )
     }
