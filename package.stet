@@ -7,5 +7,5 @@ limits src/main.stet
   nobody may use db.unchecked
   only src/access may use server/tables
   only src/elections may use src/access.own_stake, src/access.own_issues_to_lock
-  only src/closing, src/confirmations may use src/access.for_job
+  only src/closing, src/confirmations, src/reports may use src/access.for_job
   only src/closing may use src/access.allotment_times

@@ -8,6 +8,7 @@ import ./access
 import ./allotment { Entry, Overissued, Totals }
 import ./confirmations
 import ./issues { Issue }
+import ./reports
 import ./rights { Count }
 
 // Runs until the server stops.
@@ -56,5 +57,6 @@ fn close(_: Text, edit tx: Tx, key: Str) {
 
   tx.insert(tables.allocations, IssueTotals { issue_id: id, totals: allocation.totals })
   tx.must_change("update {tables.issues} set allot_at = null where id = {id}")
+  reports.queue(edit tx, id, holders.size)
   for holder in holders { confirmations.queue(edit tx, id, holder.member_id) }
 }

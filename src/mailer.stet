@@ -27,11 +27,19 @@ pub fn relay() -> mail.Relay {
 pub const retries: jobs.Options = jobs.Options { give_up: :not_ever, try_timeout: mail.try_timeout }
 
 // Makes one try, for a job. Each try has the same `key`, so that a mailbox can hide a second copy.
-pub fn send(key: Str, sender: smtp.Address, to: smtp.Address, subject: Str, text: Str) {
+pub fn send(
+  key: Str,
+  sender: smtp.Address,
+  to: smtp.Address,
+  subject: Str,
+  text: Str,
+  attachments: [smtp.Attachment] = [],
+) {
   jobs.require_sent(mail.try_send(key, smtp.Mail {
     sender: smtp.Mailbox { name: "", address: sender },
     to: [smtp.Mailbox { name: "", address: to }],
     subject,
     text,
+    attachments,
   }))
 }

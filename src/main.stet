@@ -20,6 +20,7 @@ import ./holdings
 import ./issues
 import ./mailer
 import ./register
+import ./reports
 
 fn add_routes(edit router: http.Router<Text>) {
   accounts.add_routes(edit router)
@@ -62,6 +63,7 @@ fn main() {
           add_routes(edit router)
           router.background(() => accounts.mail_codes(addresses.sender))
           router.background(() => confirmations.run(addresses.sender))
+          router.background(() => reports.run(addresses))
         },
       )
     }

@@ -1,0 +1,136 @@
+// Mails the registrar the final allocation, with a row for each holder in a CSV file.
+import csv
+import json { Json }
+import smtp
+import server/db { Tx }
+import server/jobs
+import server/jobs_sql
+import server/row
+import ./access
+import ./allotment { Totals }
+import ./holdings { Position }
+import ./issues { Issue }
+import ./mailer { Addresses }
+
+// A long register is sent in several mails, so that none is too large for a relay.
+const holders_per_part = 5000
+
+data Part { issue_id: Int, number: Int, out_of: Int }
+Part is Json { is_saved = true }
+
+type Reports {}
+
+Reports is jobs_sql.Queue<Text> {
+  name = "reports"
+  Value = Part
+}
+
+// An issue with no holders is still reported.
+fn parts_needed(holder_count: Size) -> Int { max(holder_count.ceil_div(holders_per_part), 1) }
+
+pub fn queue(edit tx: Tx, issue_id: Int, holder_count: Size) {
+  out_of = parts_needed(holder_count)
+  for number in 1..=out_of {
+    Reports {}.add(edit tx, "{issue_id}", Part { issue_id, number, out_of })
+  }
+}
+
+// Runs until the server stops.
+pub fn run(addresses: Addresses) {
+  Reports {}.run_calls(
+    :one_peer,
+    (_: Text, job: jobs.Job<Part>) => send(addresses, job),
+    mailer.retries,
+  )
+}
+
+fn send(addresses: Addresses, job: jobs.Job<Part>) {
+  Part { issue_id, number, out_of } = job.value
+  (issue, totals, positions) = db.snapshot(tx => read_part(edit tx, job.value))
+  file = smtp.Attachment {
+    name: "allocation-{issue_id}-part-{number}.csv",
+    media_type: "text/csv",
+    bytes: spreadsheet(issue, positions).into_bytes(),
+  }
+
+  subject = "Final allocation of the {issue.company} rights issue, part {number} of {out_of}"
+  mailer.send(
+    job.idempotency_key,
+    addresses.sender,
+    addresses.registrar,
+    subject,
+    summary(issue, totals),
+    [file],
+  )
+}
+
+fn read_part(edit tx: Tx, part: Part) -> (Issue, Totals, List<Position>) {
+  tables = access.for_job()
+  issue = row.required(tx.find<Issue>(tables.issues, part.issue_id))
+  totals =
+    row.required(tx.one<Totals>("select * from {tables.allocations} where issue_id = {issue.id}"))
+  positions = tx.all<Position>("""
+    select * from {holdings.positions(tables.register, issue)} listed
+    order by id offset {(part.number - 1) * holders_per_part} limit {holders_per_part}
+    """)
+
+  (issue, totals, positions)
+}
+
+fn summary(issue: Issue, totals: Totals) -> Text {
+  """
+    The {issue.company} rights issue closed at {issue.deadline}. These totals are for the whole issue.
+
+    Shares offered: {issue.shares_offered}, at {issue.price_text()} each
+    Shares allotted: {totals.shares_from_rights + totals.extra_shares_allotted}
+    Shares from exercised rights: {totals.shares_from_rights}
+
+    Extra shares available: {totals.extra_shares_available}
+    Extra shares applied for: {totals.extra_shares_applied_for}
+    Extra shares allotted: {totals.extra_shares_allotted}
+
+    Rights marked for sale: {totals.rights_for_sale}
+    Shares kept for their buyers: {totals.rights_for_sale / issue.rights_per_new_share}
+    """
+}
+
+data Line is csv.Csv {
+  holder_id: Int,
+  name: Text,
+  email: Text,
+  rights: Int,
+  rights_exercised: Int,
+  rights_left_over: Int,
+  rights_for_sale: Int,
+  rights_lapsed: Int,
+  shares_from_rights: Int,
+  extra_shares_applied_for: Int,
+  extra_shares_allotted: Int,
+  shares_allotted: Int,
+}
+
+fn spreadsheet(issue: Issue, positions: [Position]) -> Text {
+  var writer = csv.Writer.for_people(',')
+  writer.write_header<Line>()
+  for position in positions {
+    outcome = position.outcome(issue)
+    writer.write_record(Line {
+      holder_id: position.id,
+      name: position.name,
+      email: position.email,
+      rights: position.rights,
+      rights_exercised: position.choice.exercise,
+      rights_left_over: outcome.rights_left_over,
+      rights_for_sale: position.choice.sell,
+      rights_lapsed: outcome.rights_lapsed,
+      shares_from_rights: outcome.shares_from_rights,
+      extra_shares_applied_for: position.choice.extra_shares,
+      extra_shares_allotted: position.final_extra_shares(),
+      shares_allotted: outcome.shares_from_rights + position.final_extra_shares(),
+    }) catch _ {
+      panic("a line has only numbers and text, under its own header")
+    }
+  }
+
+  writer.take_text()
+}
