@@ -1,6 +1,7 @@
 // Signing in, for the registrar and for shareholders. An account is named by its email address.
 // Nobody signs up by themselves. A shareholder is invited, and chooses a password with a code that
 // is mailed to them, so that the registrar never knows it.
+import backoff
 import json { Json }
 import smtp
 import unicode
@@ -33,8 +34,18 @@ pub fn add_routes(edit router: http.Router<Text>) {
   router.change("POST /invitations", send_invitation)
 }
 
+// This runs at every start, so a dropped connection mustn't stop the server. It's safe to repeat.
 pub fn add_registrar() {
-  members.add_admin_from_env("REGISTRAR_EMAIL", "REGISTRAR_PASSWORD", accounts, registrar_role)
+  backoff.retry(
+    () => members.add_admin_from_env(
+      "REGISTRAR_EMAIL",
+      "REGISTRAR_PASSWORD",
+      accounts,
+      registrar_role,
+    ),
+    should_retry: failure => failure.status == 503,
+    max_attempts: 8,
+  )
 }
 
 pub fn identify(request: http.SignInRequest) -> auth.SignIn<Text> {
