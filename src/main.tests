@@ -54,12 +54,13 @@ fn set_up_shareholder(name: Str) -> Customer {
   _ = registrar.post("{second}/holders", scenes.holders_json([(name, 10)]))
   _ = choose(holder, issue, exercise: 25, sell: 5, extra_shares: 1)
   _ = holder.get("/issues?after={holder.get("/issues?limit=1").text_at("next")}")
+  people = [holder, log_in(name)]
 
   wrong = "{new_issue(registrar, terms)}/holders"
   _ = registrar.post(wrong, scenes.holders_json([(name, 10)]))
   _ = registrar.delete("{wrong}/{registrar.get(wrong).int_at("items.0.id")}")
   Customer {
-    people: [holder, log_in(name)],
+    people,
     staff: [registrar],
     staff_only: [
       "POST /issues",

@@ -1,0 +1,138 @@
+"""Runs the built server beside a mail relay, for the scripts here and in slow/."""
+import collections
+import contextlib
+import csv
+import datetime
+import email
+import email.policy
+import http.client
+import io
+import json
+import os
+import socketserver
+import subprocess
+import threading
+import time
+
+PORT = int(os.environ["PORT"])
+PASSWORD = "a password for the test"
+mailboxes = collections.defaultdict(list)
+
+
+class Relay(socketserver.StreamRequestHandler):
+    disable_nagle_algorithm = True
+
+    def handle(self):
+        self.wfile.write(b"220 ready\r\n")
+        for line in self.rfile:
+            if line.startswith(b"RCPT"):
+                recipient = line.decode().split("<")[1].split(">")[0]
+            elif line.startswith(b"DATA"):
+                self.wfile.write(b"354 go on\r\n")
+                lines = []
+                while (line := self.rfile.readline()) != b".\r\n":
+                    if not line:
+                        return
+                    lines.append(line.removeprefix(b"."))
+                mailboxes[recipient].append(b"".join(lines))
+            elif line.startswith(b"QUIT"):
+                return
+            self.wfile.write(b"250 ok\r\n")
+
+
+class RelayServer(socketserver.ThreadingTCPServer):
+    allow_reuse_address = daemon_threads = True
+    request_queue_size = 128
+
+
+def wait_for(condition, seconds=60):
+    end = time.monotonic() + seconds
+    while not (result := condition()):
+        assert time.monotonic() < end, "timed out"
+        time.sleep(0.05)
+    return result
+
+
+def call(method, path, body=None, token=None, replica=0):
+    with contextlib.closing(http.client.HTTPConnection("127.0.0.1", PORT + 1 + replica, timeout=60)) as link:
+        headers = {"content-type": "application/json"}
+        if token:
+            headers["authorization"] = f"Bearer {token}"
+        link.request(method, path, body and json.dumps(body, ensure_ascii=False).encode(), headers)
+        reply = link.getresponse()
+        text = reply.read()
+        return reply.status, json.loads(text) if text.startswith(b"{") else None
+
+
+def succeed(*request):
+    status, body = call(*request)
+    assert status < 300, (request[:2], status, body)
+    return body
+
+
+def is_up(replica):
+    try:
+        return call("GET", "/healthz", replica=replica)[0] == 200
+    except ConnectionError:
+        return False
+
+
+@contextlib.contextmanager
+def running(replicas):
+    relay = RelayServer(("127.0.0.1", PORT), Relay)
+    threading.Thread(target=relay.serve_forever, daemon=True).start()
+    settings = dict(os.environ, SMTP=f"127.0.0.1:{PORT}", MAIL_FROM="portal@example.com",
+                    REGISTRAR_EMAIL="registrar@example.com", REGISTRAR_PASSWORD=PASSWORD)
+    servers = []
+    try:
+        for replica in range(replicas):
+            with open(f"server-{replica}.log", "w") as log:
+                servers.append(subprocess.Popen([os.environ["PROGRAM"]], stdout=log, stderr=log,
+                                                env=dict(settings, PORT=str(PORT + 1 + replica))))
+            wait_for(lambda: is_up(replica))
+        yield servers
+    finally:
+        for server in servers:
+            server.kill()
+            server.wait()
+
+
+def log_in(address):
+    return succeed("POST", "/login", {"email": address, "password": PASSWORD})["token"]
+
+
+def mail(address, index):
+    wait_for(lambda: len(mailboxes[address]) > index)
+    return email.message_from_bytes(mailboxes[address][index], policy=email.policy.default)
+
+
+def add_issue(registrar, shares_offered, ratio, deadline):
+    terms = {"company": "Acme plc", "shares_offered": shares_offered, "rights_per_new_share": ratio,
+             "price": 2.5, "currency": "GBP",
+             "deadline": datetime.datetime.fromtimestamp(deadline, datetime.timezone.utc).isoformat()}
+    return f"/issues/{succeed('POST', '/issues', terms, registrar)['id']}"
+
+
+def reported_rows(parts):
+    """Returns the rows that were mailed to the registrar, in the register's order."""
+    rows = []
+    for part in range(parts):
+        [file] = mail("registrar@example.com", part).iter_attachments()
+        for row in csv.DictReader(io.StringIO(file.get_content())):
+            rows.append({key: cell if key in ("name", "email") else int(cell) for key, cell in row.items()})
+    return sorted(rows, key=lambda row: row["holder_id"])
+
+
+def check_rules(rows, shares_offered, ratio):
+    """Checks an oversubscribed allocation against the spec, with none of the server's code."""
+    pool = sum(row["rights_lapsed"] + row["rights_left_over"] for row in rows) // ratio
+    applied = sum(row["extra_shares_applied_for"] for row in rows)
+    assert 0 < pool < applied
+    assert sum(row["extra_shares_allotted"] for row in rows) == pool
+    assert sum(row["shares_allotted"] for row in rows) <= shares_offered
+    for row in rows:
+        extra, wanted = row["extra_shares_allotted"], row["extra_shares_applied_for"]
+        assert extra <= wanted and abs(extra * applied - pool * wanted) < applied, row
+        assert (row["shares_from_rights"], row["rights_left_over"]) == divmod(row["rights_exercised"], ratio), row
+        assert row["rights_exercised"] + row["rights_for_sale"] + row["rights_lapsed"] == row["rights"], row
+        assert row["shares_allotted"] == row["shares_from_rights"] + extra, row
