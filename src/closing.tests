@@ -1,6 +1,7 @@
 import tasks
 import time
-import server/scenarios { becomes_true, checkpoint, kill, move_clock, start, wait }
+import server/scenarios { becomes_true, checkpoint, kill, move_clock, set_peer, start, wait }
+import server/test_db
 import ./scenes {
   choose, is_refused, log_in, new_holder, new_issue, pass_deadline, terms, with_server,
 }
@@ -87,5 +88,42 @@ test "of the choices that race the deadline, just those that were accepted count
     pass_deadline(registrar, issue)
     expect registrar.get("{issue}/allocation").int_at("shares_from_rights")
       == statuses.count(status => status == 200)
+  })
+}
+
+test "a deadline far in the future holds up no other issue" {
+  with_server(() => {
+    registrar = log_in("registrar")
+    distant = new_issue(registrar, terms.replace("2027", "9999"))
+    pass_deadline(registrar, new_issue(registrar))
+    expect registrar.get("{distant}/allocation").status() == 409
+  })
+}
+
+test "a slow database delays the allotment, but doesn't stop it" {
+  with_server(() => {
+    registrar = log_in("registrar")
+    _ = new_holder(registrar, new_issue(registrar), "ann", 10)
+    set_peer("sql", :slow(4s))
+    move_clock(3h)
+    wait(5m)
+    set_peer("sql", :ok)
+    expect test_db.rows("select is_allotted::text from issue") == [[some("true")]]
+  })
+}
+
+fn allotting(extra_shares: Int) -> sql.Statement {
+  """
+    with added as (insert into allotment select member_id, issue_id, 2, {extra_shares} from holding)
+    insert into allocation values (1, 0, 0, 0, 0, 0)
+    """
+}
+
+test "the database itself refuses allotments that exceed the offer" {
+  with_server(() => {
+    registrar = log_in("registrar")
+    _ = new_holder(registrar, new_issue(registrar), "ann", 10)
+    expect is_refused(allotting(extra_shares: 39))
+    expect not is_refused(allotting(extra_shares: 38))
   })
 }
