@@ -24,3 +24,17 @@
 6. Only I can make my choice, and no other shareholder sees it.
 7. An issue is allotted once. Each shareholder is then mailed a confirmation, and the registrar gets
    the final allocation.
+
+## Other rules
+- The deadline goes by the database's clock. A choice that's sent just before it, but isn't saved in time, is refused.
+- A holder who never chooses lets all of their rights lapse. A choice has to give all three numbers.
+- Extra shares are rounded down, and the odd ones go to the largest fractions. A tie goes to whoever was entered on the register first.
+- Offered shares that no right was issued for are not allotted.
+- An issue's terms, including its deadline, can't be changed. The price is only shown, and the portal takes no payments.
+- Holders can be added until the deadline, unless the register's rights would then buy more shares than are offered. One can be removed until the deadline, unless they have chosen.
+- An issue has at most 100,000 holders, and no number in its terms, a holding or a choice can be over a trillion.
+- An address, in any case, has one account for all issues, and one holding in each. It's invited only for its first holding. The registrar's own address can't hold shares.
+- An invitation lasts 90 days, a reset code an hour, and a session a day.
+- A new `REGISTRAR_EMAIL` adds a second registrar, and the first keeps their access.
+- The registrar's allocation comes in one mail for each 5,000 holders.
+- Mail is retried until the relay takes it or rejects it. If it rejects a confirmation, that holding's `confirmed_at` stays null. After a crash a mail may come twice, with the same Message-ID.

@@ -1,3 +1,79 @@
 # Rights Subscription Portal
 
-An HTTP service on Postgres, where shareholders exercise, sell or lapse their rights before a deadline.
+An HTTP service on Postgres for rights issues. The registrar sets up an issue and enters its
+shareholders, who are invited by mail. Until the deadline, each of them can exercise rights, mark
+them for sale or let them lapse, and apply for extra shares. At the deadline, the shares of lapsed
+rights go to the applicants in proportion. Each holder is mailed a confirmation, and the registrar
+is mailed the final allocation as CSV. NOTES.md has the open questions and the finer rules.
+
+## Running it
+`stet release` builds out/main. Any number of copies can share one database (Postgres 14 or later).
+
+| Setting | |
+|-|-|
+| `DATABASE_URL` | The database. kit/bin/with-database starts one for trying it out |
+| `REGISTRAR_EMAIL`, `REGISTRAR_PASSWORD` | The registrar's account, which is made at the first start. Final allocations go to this address |
+| `SMTP`, `MAIL_FROM` | The mail relay as HOST:PORT, or `log` to print each mail, and the sender's address |
+| `SMTP_LOGIN` | user:password@HOST, if the relay needs a login |
+| `HOST`, `PORT`, `HOSTS` | Where it listens (127.0.0.1:8080), and the names that it answers to. Put it behind a proxy with TLS |
+
+    export REGISTRAR_EMAIL=registrar@example.com REGISTRAR_PASSWORD='a long secret'
+    SMTP=log MAIL_FROM=portal@example.com kit/bin/with-database out/main
+
+In another shell, this sets up an issue that closes in two minutes:
+
+    api() { curl -s -X "$1" "127.0.0.1:8080$2" -H "Authorization: Bearer $token" ${3:+--json "$3"}; }
+    log_in() { token=$(curl -s 127.0.0.1:8080/login --json "$1" | cut -d'"' -f4); }
+
+    log_in '{"email": "registrar@example.com", "password": "a long secret"}'
+    api POST /issues '{"company": "Acme plc", "shares_offered": 30, "rights_per_new_share": 5,
+      "price": 2.5, "currency": "GBP", "deadline": "'$(date -u -d '2 min' +%FT%TZ)'"}'
+    api POST /issues/1/holders '{"holders": [
+      {"name": "Ann", "email": "ann@example.com", "shares_held": 103},
+      {"name": "Bo", "email": "bo@example.com", "shares_held": 47}]}'
+
+Set `code` to the code in Ann's invitation, which is in the server's log, and choose for her:
+
+    api POST /password '{"code": "'$code'", "password": "another long secret"}'
+    log_in '{"email": "ann@example.com", "password": "another long secret"}'
+    api PUT /issues/1/choice '{"exercise": 103, "sell": 0, "extra_shares": 15}'
+
+That's 20 shares, with 3 rights left over. Bo does nothing, so at the deadline Ann gets 10 extra.
+
+## Routes
+Bodies are JSON. Lists take `?limit=` (up to 1,000) and `?after=`, which is the last page's `next`.
+
+| Route | For | |
+|-|-|-|
+| `POST /login` | Anyone | Takes `email` and `password`, and returns a bearer `token`. `POST /logout` ends it |
+| `POST /forgot-password` | Anyone | Takes `email`, and mails a code |
+| `POST /password` | Anyone | Takes a mailed `code` and a new `password` |
+| `GET /issues`, `GET /issues/:id` | Both | The terms. A holder sees only the issues that they have rights in |
+| `GET /issues/:id/holding` | Holder | Their rights, their choice, its outcome, and later their extra shares |
+| `PUT /issues/:id/choice` | Holder | Replaces their choice. `exercise` and `sell` count rights, and the rest lapse |
+| `POST /issues` | Registrar | As above. `rights_per_held_share` is 1 unless it's given |
+| `POST /issues/:id/holders` | Registrar | Adds up to 1,000 holders, or none if one is refused |
+| `GET /issues/:id/holders` | Registrar | Every holding, as its holder sees it |
+| `DELETE /issues/:id/holders/:holder_id` | Registrar | Removes a wrong entry |
+| `POST /invitations` | Registrar | Takes `email`, and sends a new invitation |
+| `GET /issues/:id/allocation` | Registrar | The final totals, or 409 until there are some |
+
+## What's proved, and what isn't
+These are proved of the calculations, for any input that they return an answer for:
+- The shares allotted never exceed the shares offered, even if buyers exercise every right that's for sale.
+- Nobody gets more extra shares than they applied for. If there are enough, everyone gets all that
+  they asked for. If not, all are handed out, and each allotment is less than one share from its
+  exact proportional share.
+- Exercising r rights gives r divided by the ratio, rounded down, with the remainder as rights left over.
+- A choice is taken exactly when the time that was read is before the deadline, the issue isn't
+  allotted, and the holder has the rights. A refused choice changes nothing.
+
+The database also checks, at each commit, that a register's rights fit the offer, that a choice fits
+its holder's rights, and that no choice is made, changed or deleted after the deadline. When an
+allocation is saved, it checks that the allotments fit the offer.
+
+The rest is only tested: reading the clock and the rows for those calculations, saving and showing
+their answers, who gets the odd shares, the locks that make every accepted choice count, sign-in,
+keeping holders apart, and the mail. The tests include crashes and outages at the deadline, and a
+rush of choices on two real servers. slow/largest_register.py is run by hand. It took 100,000
+holders through an issue in about 150 MB, and their allotment took 9 seconds.
