@@ -3,7 +3,7 @@ import time
 import server/scenarios { becomes_true, checkpoint, kill, move_clock, set_peer, start, wait }
 import server/test_db
 import ./scenes {
-  choose, is_refused, log_in, new_holder, new_issue, pass_deadline, terms, with_server,
+  choose, log_in, new_holder, new_issue, pass_deadline, terms, try_sql, with_server,
 }
 
 with scenarios
@@ -34,7 +34,7 @@ test "at the deadline, the shares of lapsed rights go to the extra applicants" {
       == `{"shares_from_rights":28,"rights_for_sale":10,"extra_shares_available":10,"extra_shares_applied_for":30,"extra_shares_allotted":10}`
     expect ann.get("{issue}/allocation").status() == 403
     expect registrar.get("{later}/allocation").status() == 409
-    expect is_refused("update allotment set extra_shares_allotted = 0")
+    expect try_sql("update allotment set extra_shares_allotted = 0") == "allotment_is_final"
   })
 }
 
@@ -123,7 +123,7 @@ test "the database itself refuses allotments that exceed the offer" {
   with_server(() => {
     registrar = log_in("registrar")
     _ = new_holder(registrar, new_issue(registrar), "ann", 10)
-    expect is_refused(allotting(extra_shares: 39))
-    expect not is_refused(allotting(extra_shares: 38))
+    expect try_sql(allotting(extra_shares: 39)) == "allotments_fit_offer"
+    expect try_sql(allotting(extra_shares: 38)) == "saved"
   })
 }

@@ -1,6 +1,6 @@
 import tasks
 import server/scenarios { move_clock }
-import ./scenes { choose, is_refused, log_in, new_holder, new_issue, with_server }
+import ./scenes { choose, log_in, new_holder, new_issue, too_late, try_sql, with_server }
 
 with scenarios
 
@@ -33,7 +33,7 @@ test "a choice that's refused leaves the last one standing" {
     expect ann.put("{issue}/choice", `{"extra_shares":1}`).status() == 400
     expect choose(ann, new_issue(registrar)).status() == 404
     expect choose(registrar, issue).status() == 404
-    expect is_refused("update election set sell = 11")
+    expect try_sql("update election set sell = 11") == "choice_fits_rights"
     expect ann.get("{issue}/holding").json_at("choice")
       == `{"exercise":30,"sell":10,"extra_shares":0}`
   })
@@ -45,16 +45,17 @@ test "no choice changes after the deadline, even by a statement that skips the r
     issue = new_issue(registrar)
     (ann, bo) = (new_holder(registrar, issue, "ann", 40), new_holder(registrar, issue, "bo", 9))
     expect choose(ann, issue, exercise: 5).status() == 200
-    expect not is_refused("update election set exercise = 10")
+    expect try_sql("update election set exercise = 10") == "saved"
 
     move_clock(3h)
     expect choose(ann, issue, exercise: 40).status() == 409
     expect choose(bo, issue, exercise: 5).status() == 409
-    expect is_refused("update election set exercise = 15")
-    expect is_refused("delete from election")
-    expect is_refused("""
+    expect try_sql("update election set exercise = 15") == too_late
+    expect try_sql("delete from election") == "election_is_kept"
+    expect try_sql("""
       insert into election select member_id, issue_id, 5, 0, 0, now() from holding where name = 'bo'
       """)
+      == too_late
 
     expect ann.get("{issue}/holding").int_at("choice.exercise") == 10
   })

@@ -1,5 +1,5 @@
 import server/scenarios { anonymous }
-import ./scenes { new_issue, is_refused, log_in, terms, with_server }
+import ./scenes { log_in, new_issue, terms, try_sql, with_server }
 
 with scenarios
 
@@ -13,9 +13,10 @@ test "the registrar sets up an issue, whose terms are then final" {
     expect registrar.get("/issues").int_at("items.size") == 1
     expect registrar.get("/issues/2").status() == 404
 
-    expect not is_refused("update issue set deadline = deadline")
-    expect is_refused("update issue set deadline = deadline + interval '1 day'")
-    expect is_refused("update issue set rights_per_new_share = 4")
+    expect try_sql("update issue set deadline = deadline") == "saved"
+    expect try_sql("update issue set deadline = '2027-03-02', allot_at = '2027-03-02'")
+      == "terms_are_final"
+    expect try_sql("update issue set rights_per_new_share = 4") == "terms_are_final"
   })
 }
 

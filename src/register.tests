@@ -1,8 +1,6 @@
 import tasks
 import server/scenarios { checkpoint, consistently, move_clock }
-import ./scenes {
-  choose, holders_json, is_refused, log_in, new_holder, new_issue, terms, with_server,
-}
+import ./scenes { choose, holders_json, log_in, new_holder, new_issue, terms, try_sql, with_server }
 
 with scenarios
 
@@ -20,7 +18,7 @@ test "rights are in proportion to shares, and a holder sees only their own" {
     expect ann.get(other_issue).status() == 404 and ann.get("{other_issue}/holding").status() == 404
     expect ann.get("{issue}/holders").status() == 403
     expect ann.post("{issue}/holders", holders_json([("cy", 1)])).status() == 403
-    expect is_refused("update holding set rights = 1")
+    expect try_sql("update holding set rights = 1") == "holding_is_final"
   })
 }
 

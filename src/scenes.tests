@@ -93,11 +93,16 @@ pub fn pass_deadline(registrar: TestClient, issue: Str) {
   expect becomes_true(1m, () => registrar.get("{issue}/allocation").status() == 200)
 }
 
-// Whether the database itself rejects a statement, as it should if a route had a bug.
-pub fn is_refused(statement: sql.Statement) -> Bool {
+// Sends a statement that skips the routes, as one with a bug might. Returns "saved", or else the
+// rule that refused it, by its message if it has one and otherwise by its name.
+pub fn try_sql(statement: sql.Statement) -> Text {
   with db.Pool = db.new_pool(), db.Db = test_db.of_scene() {
-    _ = db.execute(statement) catch _ { return true }
+    _ = db.execute(statement) catch failure {
+      return "{failure.detail()}".trim_prefix("it broke the rule ")
+    }
   }
 
-  false
+  "saved"
 }
+
+pub const too_late: Str = "The deadline has passed."
