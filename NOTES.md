@@ -22,11 +22,11 @@
    reported. Nobody exercises or sells rights that they don't have.
 5. No choice changes after the deadline, and every choice that was accepted counts.
 6. Only I can make my choice, and no other shareholder sees it.
-7. An issue is allotted once. Each shareholder is then mailed a confirmation, and the registrar gets
-   the final allocation.
+7. An issue is allotted once, after its deadline, and its allocation and register never change again.
+   Each shareholder is then mailed a confirmation, and the registrar gets the final allocation.
 
 ## Other rules
-- The deadline goes by the database's clock. A choice that's sent just before it, but isn't saved in time, is refused.
+- The deadline goes by the database's clock. A choice, or a change to the register, that's sent just before it, but isn't saved in time, is refused.
 - A holder who never chooses lets all of their rights lapse. A choice has to give all three numbers.
 - Extra shares are rounded down, and the odd ones go to the largest fractions. A tie goes to whoever was entered on the register first.
 - Offered shares that no right was issued for are not allotted.

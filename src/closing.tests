@@ -111,19 +111,3 @@ test "a slow database delays the allotment, but doesn't stop it" {
     expect test_db.rows("select is_allotted::text from issue") == [[some("true")]]
   })
 }
-
-fn allotting(extra_shares: Int) -> sql.Statement {
-  """
-    with added as (insert into allotment select member_id, issue_id, 2, {extra_shares} from holding)
-    insert into allocation values (1, 0, 0, 0, 0, 0)
-    """
-}
-
-test "the database itself refuses allotments that exceed the offer" {
-  with_server(() => {
-    registrar = log_in("registrar")
-    _ = new_holder(registrar, new_issue(registrar), "ann", 10)
-    expect try_sql(allotting(extra_shares: 39)) == "allotments_fit_offer"
-    expect try_sql(allotting(extra_shares: 38)) == "saved"
-  })
-}

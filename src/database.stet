@@ -157,5 +157,48 @@ pub Migrations is db.Schema {
         """,
     ),
     db.step("add_confirmed_at", "alter table allotment add column confirmed_at timestamptz"),
+    // An issue is allotted once, in one transaction, and none of that can be changed afterward.
+    db_rules.always(
+      "allotted_with_totals",
+      "issue",
+      "(allot_at is null) = exists (select 1 from allocation where issue_id = issue.id)",
+    ),
+    db_rules.on_insert(
+      "allotted_after_deadline",
+      "allocation",
+      "clock_timestamp() >= (select deadline from issue where id = new.issue_id)",
+    ),
+    db.step(
+      "tie_allotment_to_allocation",
+      """
+        alter table allotment add constraint allotment_has_totals
+          foreign key (issue_id) references allocation deferrable initially deferred
+        """,
+    ),
+    // A holding has at most one allotment, so once they all have one, no other can be added.
+    db_rules.on_insert(
+      "everyone_is_allotted",
+      "allocation",
+      """
+        (select count(*) from allotment where issue_id = new.issue_id)
+        = (select count(*) from holding where issue_id = new.issue_id)
+        """,
+    ),
+    db_rules.on_delete("allotment_is_kept", "allotment", "false"),
+    db_rules.on_update("totals_are_final", "allocation", "false"),
+    db_rules.on_delete("totals_are_kept", "allocation", "false"),
+    // An allotted issue stays closed, even if the clock is then set back.
+    db_rules.on_insert(
+      "listed_while_open",
+      "holding",
+      "(select clock_timestamp() < deadline and not is_allotted from issue where id = new.issue_id)",
+      message: "The deadline has passed.",
+    ),
+    db_rules.on_delete(
+      "removed_while_open",
+      "holding",
+      "(select clock_timestamp() < deadline and not is_allotted from issue where id = old.issue_id)",
+      message: "The deadline has passed.",
+    ),
   ]
 }
