@@ -111,3 +111,63 @@ test "a slow database delays the allotment, but doesn't stop it" {
     expect test_db.rows("select is_allotted::text from issue") == [[some("true")]]
   })
 }
+
+type Few = Int where 0 <= it <= 30
+data Drawn { exercise: Few, sell: Few, lapse: Few, extra_shares: Few }
+type DrawnRegister = List<Drawn> where 1 <= it.size <= 4
+type SmallRatio = Int where 1 <= it <= 7
+
+// Takes a register through its deadline, with an offer that its rights just fit. Each number is
+// multiplied by `unit`, and everyone also has one right that lapses. Returns the shares allotted.
+fn allotted_to(holders: [Drawn], ratio: Int, unit: Int) -> List<Int> {
+  rights = holders.map(drawn => (drawn.exercise + drawn.sell + drawn.lapse) * unit + 1)
+  offered = max(rights.sum() / ratio, 1)
+  registrar = log_in("registrar")
+  issue = new_issue(registrar, terms.replace(":5,", ":{ratio},").replace(":40,", ":{offered},"))
+  for at, drawn in holders {
+    holder = new_holder(registrar, issue, "holder{at}", rights[at])
+    expect choose(
+      holder,
+      issue,
+      drawn.exercise * unit,
+      drawn.sell * unit,
+      drawn.extra_shares * unit,
+    ).status() == 200
+  }
+
+  pass_deadline(registrar, issue)
+  listed = registrar.get("{issue}/holders")
+  List.filled_by(holders.size, at => {
+    listed.int_at("items.{at}.outcome.shares_from_rights")
+      + listed.int_at("items.{at}.extra_shares_allotted")
+  })
+}
+
+// If the database's rules and the code ever disagreed, the issue would never be allotted.
+test "the database takes the allocation of any register" (
+  holders: DrawnRegister,
+  ratio: SmallRatio,
+  is_huge: Bool,
+) {
+  set_time_limit(2m)
+  with_server(() => {
+    unit = if is_huge { 2_000_000_000 } else { 1 }
+    shares = allotted_to(holders, ratio, unit)
+    for at, drawn in holders {
+      expect 0 <= shares[at] - drawn.exercise * unit / ratio <= drawn.extra_shares * unit
+    }
+  })
+}
+
+test "the whole offer can be allotted, even at the largest size" {
+  with_server(() => {
+    holders = [
+      Drawn { exercise: 3, sell: 0, lapse: 0, extra_shares: 9 },
+      Drawn { exercise: 0, sell: 0, lapse: 6, extra_shares: 3 },
+    ]
+
+    // They have 999,999,999,992 rights. The exact extra shares end in a half, so it's a tie.
+    expect allotted_to(holders, ratio: 1, unit: 111_111_111_110)
+      == [833_333_333_327, 166_666_666_665]
+  })
+}

@@ -200,5 +200,62 @@ pub Migrations is db.Schema {
       "(select clock_timestamp() < deadline and not is_allotted from issue where id = old.issue_id)",
       message: "The deadline has passed.",
     ),
+    // These check the saved allocation against the saved choices, with none of the server's code.
+    // They're rules on its totals, so that each reads the register just once.
+    db_rules.on_insert(
+      "exercises_are_honored",
+      "allocation",
+      """
+        not exists (
+          select 1 from allotment
+          left join election
+            on election.member_id = allotment.member_id and election.issue_id = allotment.issue_id
+          where allotment.issue_id = new.issue_id
+            and allotment.shares_from_rights <> coalesce(election.exercise, 0)
+              / (select rights_per_new_share from issue where id = new.issue_id))
+        """,
+    ),
+    // No extra allotment is more than was applied for, or a whole share from its exact proportion.
+    db_rules.on_insert(
+      "extras_follow_applications",
+      "allocation",
+      """
+        not exists (
+          select 1 from allotment
+          left join election
+            on election.member_id = allotment.member_id and election.issue_id = allotment.issue_id
+          where allotment.issue_id = new.issue_id
+            and (allotment.extra_shares_allotted > coalesce(election.extra_shares, 0)
+              or abs(allotment.extra_shares_allotted::numeric * new.extra_shares_applied_for
+                  - coalesce(election.extra_shares, 0)::numeric * new.extra_shares_allotted)
+                >= greatest(new.extra_shares_applied_for, 1)))
+        """,
+    ),
+    db_rules.on_insert(
+      "totals_add_up",
+      "allocation",
+      """
+        (select new.shares_from_rights = coalesce(sum(allotment.shares_from_rights), 0)
+            and new.extra_shares_allotted = coalesce(sum(allotment.extra_shares_allotted), 0)
+            and new.rights_for_sale = coalesce(sum(election.sell), 0)
+            and new.extra_shares_applied_for = coalesce(sum(election.extra_shares), 0)
+          from allotment
+          left join election
+            on election.member_id = allotment.member_id and election.issue_id = allotment.issue_id
+          where allotment.issue_id = new.issue_id)
+        """,
+    ),
+    // The pool is what the unsold rights would buy, less what was bought. None of it is held back.
+    db_rules.on_insert(
+      "unused_rights_are_shared_out",
+      "allocation",
+      """
+        new.extra_shares_allotted = least(new.extra_shares_available, new.extra_shares_applied_for)
+          and new.shares_from_rights + new.extra_shares_available = div(
+            (select coalesce(sum(rights), 0) from holding where issue_id = new.issue_id)
+              - new.rights_for_sale,
+            (select rights_per_new_share from issue where id = new.issue_id))
+        """,
+    ),
   ]
 }

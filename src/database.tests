@@ -105,12 +105,33 @@ test "the register is closed at the deadline, before the issue is allotted" {
   })
 }
 
-test "the database itself refuses allotments that exceed the offer" {
+test "an allocation is refused unless it follows from the choices" {
   with_server(() => {
     set_up_issues()
     kill()
     move_clock(3h)
-    expect Closing { extra: [2, 11, 0] }.try_saving() == "allotments_fit_offer"
-    expect Closing { extra: [2, 10, 0] }.try_saving() == "saved"
+    for (rule, wrong) in [
+      ("allotments_fit_offer", Closing { extra: [2, 11, 0] }),
+      ("exercises_are_honored", Closing { from_rights: [21, 7, 0] }),
+      ("exercises_are_honored", Closing { from_rights: [20, 8, 1], totals: [29, 10, 8, 20, 9] }),
+      ("exercises_are_honored", Closing { from_rights: [19, 8, 0], totals: [27, 10, 10, 20, 9] }),
+
+      // The exact shares are 1.8, 7.2 and 0.
+      ("extras_follow_applications", Closing { extra: [3, 6, 0] }),
+      ("extras_follow_applications", Closing { extra: [1, 7, 1] }),
+      ("extras_follow_applications", Closing { extra: [5, 7, 0], totals: [28, 10, 0, 0, 0] }),
+      ("totals_add_up", Closing { extra: [2, 8, 0] }),
+      ("totals_add_up", Closing { totals: [27, 10, 10, 20, 9] }),
+      ("totals_add_up", Closing { totals: [28, 11, 9, 20, 9] }),
+      ("totals_add_up", Closing { totals: [28, 10, 9, 21, 9] }),
+
+      // One gives away a share that's kept for a buyer, and the other holds one back.
+      ("unused_rights_are_shared_out", Closing { extra: [2, 8, 0], totals: [28, 10, 10, 20, 10] }),
+      ("unused_rights_are_shared_out", Closing { extra: [2, 6, 0], totals: [28, 10, 9, 20, 8] }),
+    ] {
+      expect wrong.try_saving() == rule
+    }
+
+    expect Closing {}.try_saving() == "saved"
   })
 }
