@@ -257,5 +257,24 @@ pub Migrations is db.Schema {
             (select rights_per_new_share from issue where id = new.issue_id))
         """,
     ),
+    // Otherwise a choice could be made in an open issue, and then moved into a closed one.
+    db_rules.on_update(
+      "choice_stays_put",
+      "election",
+      "(new.member_id, new.issue_id) = (old.member_id, old.issue_id)",
+    ),
+    // `chosen_in_time` and `changed_in_time` go by the clock alone, which may be set back.
+    db_rules.on_insert(
+      "chosen_before_allotment",
+      "election",
+      "(select not is_allotted from issue where id = new.issue_id)",
+      message: "The deadline has passed.",
+    ),
+    db_rules.on_update(
+      "changed_before_allotment",
+      "election",
+      "(select not is_allotted from issue where id = old.issue_id)",
+      message: "The deadline has passed.",
+    ),
   ]
 }

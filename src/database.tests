@@ -135,3 +135,35 @@ test "an allocation is refused unless it follows from the choices" {
     expect Closing {}.try_saving() == "saved"
   })
 }
+
+test "a choice can't be moved into a closed issue, or to another holder" {
+  with_server(() => {
+    set_up_issues()
+    _ = log_in("registrar").post("/issues/2/holders", holders_json([("cy", 50), ("ann", 103)]))
+    kill()
+    move_clock(3h)
+    expect try_sql("""
+      insert into election select member_id, 2, 5, 0, 0, now() from holding
+      where name = 'cy' and issue_id = 2
+      """)
+      == "saved"
+    expect try_sql("update election set issue_id = 1 where issue_id = 2") == "choice_stays_put"
+    expect try_sql("""
+      update election set member_id = (select member_id from holding where id = 1) where issue_id = 2
+      """)
+      == "choice_stays_put"
+  })
+}
+
+test "an allotted issue takes no choice, even if the clock is set back" {
+  with_server(() => {
+    set_up_issues()
+    pass_deadline(log_in("registrar"), "/issues/1")
+    move_clock(-1h)
+    expect try_sql("update election set exercise = 0") == too_late
+    expect try_sql("""
+      insert into election select member_id, issue_id, 5, 0, 0, now() from holding where name = 'cy'
+      """)
+      == too_late
+  })
+}
