@@ -1,5 +1,6 @@
 import tasks
 import time
+import server/db
 import server/scenarios { becomes_true, checkpoint, kill, move_clock, set_peer, start, wait }
 import server/test_db
 import ./scenes {
@@ -88,6 +89,55 @@ test "of the choices that race the deadline, just those that were accepted count
     pass_deadline(registrar, issue)
     expect registrar.get("{issue}/allocation").int_at("shares_from_rights")
       == statuses.count(status => status == 200)
+  })
+}
+
+// Stalls the commit of any new choice while `during` runs. Triggers fire in the order of their
+// names, so the choice has by then passed every check of the deadline.
+fn stall_choices(during: fn()) {
+  expect try_sql("""
+    create function stall() returns trigger language plpgsql
+    as 'begin perform pg_advisory_xact_lock(1); return null; end'
+    """)
+    == "saved"
+  expect try_sql("""
+    create constraint trigger zz_stall after insert on election deferrable initially deferred
+    for each row execute function stall()
+    """)
+    == "saved"
+
+  with db.Pool = db.new_pool(), db.Db = test_db.of_scene() {
+    db.transaction_no_retry(tx => {
+      _ = tx.execute_and_count("select pg_advisory_xact_lock(1)")
+      during()
+    })
+  }
+}
+
+test "a choice that's still being committed at the deadline counts" {
+  with_server(() => {
+    registrar = log_in("registrar")
+    issue = new_issue(registrar)
+    ann = new_holder(registrar, issue, "ann", 10)
+    deadline = time.parse(registrar.get(issue).text_at("deadline")) else panic("it's a time")
+    since = checkpoint()
+    move_clock(deadline - 500ms - Moment.from_ms(checkpoint().at))
+    (_, receipt) = tasks.all(
+      () => stall_choices(() => wait(2800ms)),
+      () => {
+        wait(200ms)
+        reply = choose(ann, issue, exercise: 10)
+        expect Moment.from_ms(checkpoint().at) > deadline + 2s
+        reply
+      },
+    )
+
+    expect receipt.status() == 200
+    pass_deadline(registrar, issue)
+    expect registrar.get("{issue}/allocation").int_at("shares_from_rights") == 2
+
+    // The allotment waited for the choice. It didn't miss it, and get refused by the database.
+    expect not since.was_logged("the rule")
   })
 }
 
