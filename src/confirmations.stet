@@ -64,12 +64,12 @@ fn mark_sent(edit tx: Tx, sent: Confirmation) {
 
 fn letter(issue: Issue, position: Position) -> Text {
   outcome = position.outcome(issue)
-  extra_shares = position.final_extra_shares()
+  allotted = position.allotted()
   """
     Dear {position.name},
 
     The {issue.company} rights issue closed at {issue.deadline}.
-    You have been allotted {(outcome.shares_from_rights + extra_shares).with_noun("new share", "new shares")}, at {issue.price_text()} each.
+    You have been allotted {allotted.total().with_noun("new share", "new shares")}, at {issue.price_text()} each.
 
     Your rights: {position.rights}
     Exercised: {position.choice.exercise}
@@ -77,10 +77,10 @@ fn letter(issue: Issue, position: Position) -> Text {
     Lapsed: {outcome.rights_lapsed}
 
     Rights needed for one new share: {issue.rights_per_new_share}
-    Shares from exercised rights: {outcome.shares_from_rights}
+    Shares from exercised rights: {allotted.shares_from_rights}
     Exercised rights left over: {outcome.rights_left_over}
 
     Extra shares applied for: {position.choice.extra_shares}
-    Extra shares allotted: {extra_shares}
+    Extra shares allotted: {allotted.extra_shares}
     """
 }

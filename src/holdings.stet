@@ -18,8 +18,8 @@ pub fn add_routes(edit router: http.Router<Text>) {
 }
 
 // Until the holder has chosen, `chosen_at` is none and all of their rights are set to lapse.
-// `extra_shares_allotted` is none until the issue is allotted, and `confirmed_at` until the relay
-// has taken their confirmation.
+// `shares_from_rights` and `extra_shares_allotted` are none until the issue is allotted, and
+// `confirmed_at` until the relay has taken their confirmation.
 pub data Position is Row {
   id: Int,
   name: Text,
@@ -28,6 +28,7 @@ pub data Position is Row {
   rights: Count,
   choice: Choice,
   chosen_at: Moment?,
+  shares_from_rights: Count? = none,
   extra_shares_allotted: Count?,
   confirmed_at: Moment?,
 } where choice.fits(rights)
@@ -36,7 +37,7 @@ pub fn positions(register: Register, issue: Issue) -> sql.Rows<Position> {
   """
     select holding.id, name, email, shares_held, rights, coalesce(exercise, 0) as exercise,
       coalesce(sell, 0) as sell, coalesce(extra_shares, 0) as extra_shares, chosen_at,
-      extra_shares_allotted, confirmed_at
+      shares_from_rights, extra_shares_allotted, confirmed_at
     from {register.holdings}
     join {register.shareholders} using (member_id)
     left join {register.elections} using (member_id, issue_id)
@@ -49,12 +50,24 @@ pub fn Position.outcome(self, issue: Issue) -> Outcome {
   @choice.outcome(@rights, issue.rights_per_new_share)
 }
 
-pub fn Position.final_extra_shares(self) -> Count {
-  @extra_shares_allotted else panic("mail is queued only along with the allotments")
+pub data Allotted { shares_from_rights: Count, extra_shares: Count }
+
+pub fn Allotted.total(self) -> Int { @shares_from_rights + @extra_shares }
+
+// The shares as they were saved, which are the ones that the database checked against the offer.
+pub fn Position.allotted(self) -> Allotted {
+  (some(shares_from_rights), some(extra_shares)) = (@shares_from_rights, @extra_shares_allotted)
+    else panic("mail is queued only along with the allotments")
+  Allotted { shares_from_rights, extra_shares }
 }
 
 data PositionView is Json { position: format.Flat<Position>, outcome: Outcome }
-Position is Json { writes_null = true }
+
+// A reply has the shares from rights in its `outcome`, both before and after the allotment.
+Position is Json {
+  writes_null = true
+  skip shares_from_rights
+}
 
 fn Position.view(self, issue: Issue) -> PositionView {
   PositionView { position: format.Flat(copy self), outcome: @outcome(issue) }

@@ -109,25 +109,39 @@ data Line is csv.Csv {
   shares_allotted: Int,
 }
 
+fn line_for(issue: Issue, position: Position) -> Line {
+  // The registrar is given the shares that were saved, and no others.
+  claim position.shares_from_rights == some(result.shares_from_rights)
+  claim position.extra_shares_allotted == some(result.extra_shares_allotted)
+  claim result.shares_allotted == result.shares_from_rights + result.extra_shares_allotted
+
+  // Each of the holder's rights is accounted for.
+  claim position.rights == result.rights_exercised + result.rights_for_sale + result.rights_lapsed
+  claim result.rights_left_over == position.choice.exercise % issue.rights_per_new_share
+
+  outcome = position.outcome(issue)
+  allotted = position.allotted()
+  Line {
+    holder_id: position.id,
+    name: position.name,
+    email: position.email,
+    rights: position.rights,
+    rights_exercised: position.choice.exercise,
+    rights_left_over: outcome.rights_left_over,
+    rights_for_sale: position.choice.sell,
+    rights_lapsed: outcome.rights_lapsed,
+    shares_from_rights: allotted.shares_from_rights,
+    extra_shares_applied_for: position.choice.extra_shares,
+    extra_shares_allotted: allotted.extra_shares,
+    shares_allotted: allotted.total(),
+  }
+}
+
 fn spreadsheet(issue: Issue, positions: [Position]) -> Text {
   var writer = csv.Writer.for_people(',')
   writer.write_header<Line>()
   for position in positions {
-    outcome = position.outcome(issue)
-    writer.write_record(Line {
-      holder_id: position.id,
-      name: position.name,
-      email: position.email,
-      rights: position.rights,
-      rights_exercised: position.choice.exercise,
-      rights_left_over: outcome.rights_left_over,
-      rights_for_sale: position.choice.sell,
-      rights_lapsed: outcome.rights_lapsed,
-      shares_from_rights: outcome.shares_from_rights,
-      extra_shares_applied_for: position.choice.extra_shares,
-      extra_shares_allotted: position.final_extra_shares(),
-      shares_allotted: outcome.shares_from_rights + position.final_extra_shares(),
-    }) catch _ {
+    writer.write_record(line_for(issue, position)) catch _ {
       panic("a line has only numbers and text, under its own header")
     }
   }

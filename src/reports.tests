@@ -1,6 +1,8 @@
-import server/scenarios { checkpoint }
+import server/scenarios { Reply, becomes_true, checkpoint, set_peer }
 import ./rights { Choice }
-import ./scenes { choose, log_in, mail_to, new_holder, new_issue, pass_deadline, with_server }
+import ./scenes {
+  choose, log_in, mail_to, new_holder, new_issue, pass_deadline, try_sql, with_server,
+}
 
 with scenarios
 
@@ -8,7 +10,6 @@ test "every holder falls in some part" {
   expect [0, 1, 5000, 5001, 100_000].map(count => parts_needed(count)) == [1, 1, 1, 2, 20]
 }
 
-// A scene's relay doesn't show attachments, so the file is tested by itself.
 test "a holder's row has their allotment, and their name can't run as a formula" {
   issue = json.decode<Issue>(
     scenes.terms.replace(`"price"`, `"id":1,"rights_per_held_share":1,"is_allotted":true,"price"`)
@@ -21,6 +22,7 @@ test "a holder's row has their allotment, and their name can't run as a formula"
     rights: 40,
     choice: Choice { exercise: 23, sell: 7, extra_shares: 15 },
     chosen_at: none,
+    shares_from_rights: 4,
     extra_shares_allotted: 12,
     confirmed_at: none,
   }
@@ -69,5 +71,59 @@ test "an issue with no holders is reported too" {
     (registrar, since) = (log_in("registrar"), checkpoint())
     pass_deadline(registrar, new_issue(registrar))
     expect mail_to("registrar", since).contains("Shares allotted: 0")
+  })
+}
+
+// A scene's relay shows an attachment after the mail's text.
+fn lines_in(mail: Reply) -> List<Line> {
+  (_, file) = mail.body.cut_text(".csv\"\n")
+  csv.decode<Line>(file else panic("the mail has a CSV file"), ',')
+}
+
+test "the registrar's rows add up to the saved totals, and match the confirmations" {
+  with_server(() => {
+    registrar = log_in("registrar")
+    issue = new_issue(registrar)
+    _ = choose(new_holder(registrar, issue, "ann", 103), issue, exercise: 103, extra_shares: 4)
+    _ = choose(new_holder(registrar, issue, "bo", 50), issue, 39, sell: 11, extra_shares: 16)
+    _ = new_holder(registrar, issue, "cy", 45)
+    since = checkpoint()
+    pass_deadline(registrar, issue)
+
+    lines = lines_in(mail_to("registrar", since))
+    expect lines.map(line => line.shares_allotted) == [22, 15, 0]
+    totals = json.decode<Totals>(registrar.get("{issue}/allocation").body)
+    expect totals == Totals {
+      shares_from_rights: lines.sum(line => line.shares_from_rights),
+      rights_for_sale: lines.sum(line => line.rights_for_sale),
+      extra_shares_available: lines.sum(line => line.rights_lapsed + line.rights_left_over) / 5,
+      extra_shares_applied_for: lines.sum(line => line.extra_shares_applied_for),
+      extra_shares_allotted: lines.sum(line => line.extra_shares_allotted),
+    }
+
+    for line in lines {
+      expect mail_to(line.name, since).contains("allotted {line.shares_allotted} new shares")
+    }
+  })
+}
+
+test "mail gives the shares that were saved, and doesn't work them out again" {
+  with_server(() => {
+    registrar = log_in("registrar")
+    issue = new_issue(registrar)
+    _ = choose(new_holder(registrar, issue, "ann", 40), issue, exercise: 40)
+    set_peer("smtp", :down)
+    pass_deadline(registrar, issue)
+
+    // The two can only be made to differ with the database's rules turned off.
+    expect try_sql("alter table allotment disable trigger user") == "saved"
+    expect try_sql("update allotment set shares_from_rights = 7") == "saved"
+    since = checkpoint()
+    set_peer("smtp", :ok)
+
+    letter = mail_to("ann", since)
+    expect letter.contains("allotted 7 new shares") and letter.contains("exercised rights: 7")
+    expect lines_in(mail_to("registrar", since))
+      is [Line { shares_from_rights: 7, shares_allotted: 7, .. }]
   })
 }
