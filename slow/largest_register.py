@@ -2,14 +2,13 @@
 """Takes the largest register, with the longest names, from its first batch to its last mail.
 It needs PROGRAM (the built server), PORT, an empty database in DATABASE_URL, and psql. It writes
 the server's log to the current folder."""
-import os
 import pathlib
-import subprocess
 import sys
 import time
 
 sys.path.insert(0, str(pathlib.Path(__file__).resolve().parent.parent / "test"))
-from portal import add_issue, call, check_rules, log_in, mailboxes, reported_rows, running, succeed, wait_for
+from portal import (add_issue, call, check_rules, choose_for_all_and_close, log_in, mailboxes, reported_rows,
+                    running, succeed, wait_for)
 
 HOLDERS, BATCH, RATIO, OFFERED = 100_000, 1000, 7, 1_000_000_000_000
 
@@ -37,19 +36,8 @@ with running(replicas=1) as [server]:
     wait_for(lambda: len(mailboxes) == HOLDERS, 1800)
     report("the rest, and the invitations")
 
-    # Signing everyone in would take hours, so this writes their choices, and brings the deadline forward.
-    subprocess.run(["psql", "-q", "-v", "ON_ERROR_STOP=1", os.environ["DATABASE_URL"]], check=True, input=b"""
-        begin;
-        alter table election disable trigger user;
-        alter table issue disable trigger user;
-        insert into election select member_id, issue_id, rights / (1 + id % 3), id % 3 * 1000,
-          1000000000000 - id * 7919, now() from holding;
-        update issue set deadline = now(), allot_at = now();
-        set constraints all immediate;
-        alter table election enable trigger user;
-        alter table issue enable trigger user;
-        commit;
-        """)
+    choose_for_all_and_close(issue, exercise="rights / (1 + id % 3)", sell="id % 3 * 1000",
+                             extra_shares="1000000000000 - id * 7919")
     report("the choices")
 
     wait_for(lambda: call("GET", f"{issue}/allocation", token=registrar)[0] == 200, 300)

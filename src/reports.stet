@@ -28,11 +28,32 @@ Reports is jobs_sql.Queue<Text> {
 // An issue with no holders is still reported.
 fn parts_needed(holder_count: Size) -> Int { max(holder_count.ceil_div(holders_per_part), 1) }
 
-pub fn queue(edit tx: Tx, issue_id: Int, holder_count: Size) {
-  out_of = parts_needed(holder_count)
-  for number in 1..=out_of {
-    Reports {}.add(edit tx, "{issue_id}", Part { issue_id, number, out_of })
+// The part's places on the register, which count from 0 in the order that holders were entered.
+data Span { offset: Int, limit: Int }
+
+fn Part.span(self) -> Span {
+  Span { offset: (@number - 1) * holders_per_part, limit: holders_per_part }
+}
+
+spec fn covers(span: Span, place: Int) -> Bool { span.offset <= place < span.offset + span.limit }
+
+fn parts(issue_id: Int, holder_count: Size) -> List<Part> {
+  claim every at, part in result {
+    part == Part { issue_id, number: at + 1, out_of: result.size }
   }
+
+  // Each holder is in exactly one part.
+  claim every place in 0..holder_count { covers(result[place / holders_per_part].span(), place) }
+  claim every place in 0..holder_count, first in 0..result.size, second in 0..first {
+    not (covers(result[first].span(), place) and covers(result[second].span(), place))
+  }
+
+  out_of = parts_needed(holder_count)
+  List.filled_by(out_of, at => Part { issue_id, number: at + 1, out_of })
+}
+
+pub fn queue(edit tx: Tx, issue_id: Int, holder_count: Size) {
+  for part in parts(issue_id, holder_count) { Reports {}.add(edit tx, "{issue_id}", part) }
 }
 
 // Runs until the server stops.
@@ -69,9 +90,10 @@ fn read_part(edit tx: Tx, part: Part) -> (Issue, Totals, List<Position>) {
   issue = row.required(tx.find<Issue>(tables.issues, part.issue_id))
   totals =
     row.required(tx.one<Totals>("select * from {tables.allocations} where issue_id = {issue.id}"))
+  span = part.span()
   positions = tx.all<Position>("""
     select * from {holdings.positions(tables.register, issue)} listed
-    order by id offset {(part.number - 1) * holders_per_part} limit {holders_per_part}
+    order by id offset {span.offset} limit {span.limit}
     """)
 
   (issue, totals, positions)
