@@ -1,0 +1,105 @@
+// Two holders of the same issue can neither see nor make each other's choice.
+import server/access_test { Customer }
+import server/scenarios { anonymous, checkpoint, wait }
+import server/two_worlds
+import ./scenes { choose, log_in, mail_to, new_holder, new_issue, pass_deadline, with_server }
+
+with scenarios
+
+test "a holder can't tell whether another has chosen" {
+  set_time_limit(5m)
+  two_worlds.run(with_server, worlds => {
+    registrar = log_in("registrar")
+    issue = new_issue(registrar)
+    (ann, bo) = (new_holder(registrar, issue, "ann", 120), new_holder(registrar, issue, "bo", 80))
+    _ = worlds.secretly(
+      owner: ann,
+      outsiders: [bo, anonymous()],
+      () => choose(ann, issue, exercise: 100, sell: 20, extra_shares: 1_000_000_000_000),
+    )
+
+    // A limit on the issue's total would give Ann's choice away, by refusing one of these.
+    _ = choose(bo, issue, exercise: 81)
+    _ = choose(bo, issue, sell: 80, extra_shares: 1_000_000_000_000)
+    _ = choose(bo, issue, exercise: 80, extra_shares: 1)
+  })
+}
+
+// An applicant's extra shares have to depend on the others' choices, so Bo applies for none.
+test "a holder can't tell what another chose, even once the issue is allotted" {
+  set_time_limit(5m)
+  two_worlds.run(with_server, worlds => {
+    registrar = log_in("registrar")
+    issue = new_issue(registrar)
+    (ann, bo) = (new_holder(registrar, issue, "ann", 120), new_holder(registrar, issue, "bo", 80))
+    _ = choose(bo, issue, exercise: 23, sell: 7)
+    _ = worlds.secretly_either(
+      owner: ann,
+      outsiders: [bo, anonymous()],
+      () => choose(ann, issue, exercise: 120, extra_shares: 9),
+      () => choose(ann, issue, sell: 55),
+    )
+
+    pass_deadline(registrar, issue)
+    wait(3s)
+    expect bo.get("{issue}/holding").json_at("confirmed_at") != "null"
+  })
+}
+
+fn with_one_issue(scene: fn()) {
+  with_server(() => {
+    _ = new_issue(log_in("registrar"))
+    scene()
+  })
+}
+
+fn join_the_only_issue(name: Str) -> Customer {
+  registrar = log_in("registrar")
+  holder = new_holder(registrar, "/issues/1", name, 50)
+  _ = choose(holder, "/issues/1", exercise: 25, sell: 5, extra_shares: 1)
+  Customer {
+    people: [holder, log_in(name)],
+    staff: [registrar],
+    staff_only: [
+      "POST /issues",
+      "/invitations",
+      "/issues/:id/holders/*",
+      "/issues/:id/allocation",
+    ],
+  }
+}
+
+test "each route keeps two holders of one issue apart" {
+  set_time_limit(5m)
+  access_test.run(with_one_issue, join_the_only_issue)
+}
+
+test "a holder who repeats another's idempotency key makes their own choice" {
+  with_server(() => {
+    registrar = log_in("registrar")
+    issue = new_issue(registrar)
+    (ann, bo) = (new_holder(registrar, issue, "ann", 120), new_holder(registrar, issue, "bo", 80))
+    for (holder, lapsed) in [(ann, 110), (bo, 70)] {
+      receipt = choose(holder.with_header("idempotency-key", "the same key"), issue, exercise: 10)
+      expect receipt.int_at("outcome.rights_lapsed") == lapsed
+      expect holder.get("{issue}/holding").int_at("choice.exercise") == 10
+    }
+  })
+}
+
+test "a choice is mailed only to its holder and the registrar, and isn't logged" {
+  with_server(() => {
+    registrar = log_in("registrar")
+    issue = new_issue(registrar)
+    (ann, _) = (new_holder(registrar, issue, "ann", 120), new_holder(registrar, issue, "bo", 80))
+    since = checkpoint()
+    _ = choose(ann, issue, extra_shares: 987_654_321)
+    pass_deadline(registrar, issue)
+    for name in ["ann", "bo", "registrar"] { _ = mail_to(name, since) }
+    since.check_places_reached([("Ann's application", "987654321")], """
+      Ann's application: mail to ann@example.com
+      Ann's application: mail to registrar@example.com
+      Ann's application: peer sql
+      """)
+  })
+}
