@@ -1,5 +1,6 @@
 import server/scenarios {
-  becomes_true, checkpoint, consistently, kill, move_clock, set_peer, start,
+  Behavior, TestClient, becomes_true, checkpoint, consistently, kill, move_clock, set_peer,
+  set_peer_behavior, start, wait,
 }
 import ./scenes { choose, log_in, mail_to, new_holder, new_issue, pass_deadline, with_server }
 
@@ -54,10 +55,83 @@ test "a confirmation outlasts a restart, and a relay that's down for a week" {
     kill()
     move_clock(24h * 7)
     start([])
-    scenarios.wait(30s)
+    wait(30s)
 
     since = checkpoint()
     set_peer("smtp", :ok)
     expect becomes_true(15m, () => not since.outgoing_calls("MAIL ann@example.com").is_empty())
+  })
+}
+
+// Puts Ann, Bo and Cy on a register. The relay then answers one recipient with this code.
+fn issue_with_refusal(registrar: TestClient, refused: Str, code: Int) -> Text {
+  issue = new_issue(registrar)
+  for name in ["ann", "bo", "cy"] { _ = new_holder(registrar, issue, name, 40) }
+  set_peer_behavior("smtp", Behavior { response: :status(code), path: "{refused}@example.com" })
+  issue
+}
+
+fn confirmed(registrar: TestClient, issue: Str) -> List<Text> {
+  listed = registrar.get("{issue}/holders")
+  [0, 1, 2]
+    .filter(at => listed.json_at("items.{at}.confirmed_at") != "null")
+    .map(at => listed.text_at("items.{at}.name"))
+}
+
+test "when the relay rejects one mail, all the others are still sent" {
+  everyone: List<Text> = ["ann", "bo", "cy", "registrar"]
+  refused = everyone[each(0..4)]
+  others = everyone.filter(name => name != refused)
+  with_server(() => {
+    registrar = log_in("registrar")
+    issue = issue_with_refusal(registrar, refused, 550)
+    since = checkpoint()
+    pass_deadline(registrar, issue)
+    for name in others { _ = mail_to(name, since) }
+    wait(5s)
+
+    // It's given up, so it isn't sent even once the relay would take it.
+    set_peer("smtp", :ok)
+    move_clock(1h)
+    expect consistently(10s, () => since.outgoing_calls("MAIL").size == 3)
+    expect confirmed(registrar, issue) == others.filter(name => name != "registrar")
+  })
+}
+
+test "a confirmation that the relay puts off holds up no other, and is sent later" {
+  with_server(() => {
+    registrar = log_in("registrar")
+    issue = issue_with_refusal(registrar, "ann", 450)
+    since = checkpoint()
+    pass_deadline(registrar, issue)
+    _ = mail_to("registrar", since)
+    expect becomes_true(10s, () => confirmed(registrar, issue) == ["bo", "cy"])
+
+    set_peer("smtp", :ok)
+    move_clock(1h)
+    expect becomes_true(1m, () => confirmed(registrar, issue) == ["ann", "bo", "cy"])
+    expect since.outgoing_calls("MAIL").size == 4
+  })
+}
+
+test "a confirmation is for one issue, when its holder is in two" {
+  with_server(() => {
+    registrar = log_in("registrar")
+    (first, second) =
+      (new_issue(registrar), new_issue(registrar, scenes.terms.replace("T12", "T15")))
+    ann = new_holder(registrar, first, "ann", 40)
+    _ = registrar.post("{second}/holders", scenes.holders_json([("ann", 100)]))
+    _ = choose(ann, first, exercise: 40)
+    _ = choose(ann, second, exercise: 100)
+
+    set_peer("smtp", :status(550))
+    pass_deadline(registrar, first)
+    wait(5s)
+    set_peer("smtp", :ok)
+    since = checkpoint()
+    pass_deadline(registrar, second)
+    expect mail_to("ann", since).contains("allotted 20 new shares")
+    expect becomes_true(10s, () => ann.get("{second}/holding").json_at("confirmed_at") != "null")
+    expect ann.get("{first}/holding").json_at("confirmed_at") == "null"
   })
 }
