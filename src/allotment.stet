@@ -4,6 +4,9 @@ import sql { Row }
 import ./pro_rata { is_within_one_share }
 import ./rights { Choice, Count, Ratio }
 
+// An issue is allotted in one transaction, with its whole register in memory.
+pub const max_holders = 100_000
+
 // One holder's rights, and what they chose to do with them.
 pub data Entry is Row { rights: Count, choice: Choice } where choice.fits(rights)
 
@@ -96,6 +99,17 @@ pub fn allot(shares_offered: Count, ratio: Ratio, entries: [Entry]) -> Allocatio
   }
 
   Allocation { shares_from_rights, extra_shares, totals }
+}
+
+// This is only here for its claims. No choice, however large, can keep an issue from being
+// allotted.
+pub fn allots_any_register(shares_offered: Count, ratio: Ratio, entries: [Entry]) {
+  require entries.size <= max_holders
+  require entries.sum(entry => entry.rights) / ratio <= shares_offered
+  claim never panics
+  claim succeeds
+
+  _ = allot(shares_offered, ratio, entries)
 }
 
 // Rights that are rounded down in parts buy no more shares than they would together.

@@ -9,7 +9,7 @@ import server/row
 import server/row_ids { Id }
 import server/verbs { Verbs }
 import ./access { Issues, Registrar }
-import ./rights { Count, PositiveCount, Ratio }
+import ./rights { Count, PositiveCount, Ratio, max_count }
 
 pub fn add_routes(edit router: http.Router<Text>) {
   router.change("POST /issues", add_issue)
@@ -57,6 +57,10 @@ pub data Issue is Json, Row {
 
 // Returns none if that's more rights than can be counted.
 pub fn Issue.rights_for(self, shares_held: Count) -> Count? {
+  spec rights = shares_held * @rights_per_held_share
+  claim (result is not none) == (rights <= max_count)
+  claim if result is some(counted) { counted == rights }
+
   Count.of(try shares_held.checked_mul(@rights_per_held_share))
 }
 

@@ -8,11 +8,9 @@ import server/row
 import server/verbs { Verbs }
 import ./access { Registrar }
 import ./accounts { Email }
+import ./allotment { max_holders }
 import ./issues { Issue, Name }
 import ./rights { PositiveCount }
-
-// An issue is allotted in one transaction, with its whole register in memory.
-const max_holders = 100_000
 
 pub fn add_routes(edit router: http.Router<Text>) {
   router.with(http.Options { max_body: 2_000_000 }, group => {

@@ -134,3 +134,25 @@ test "nobody is added or removed after the deadline" {
     expect registrar.post("{issue}/holders", holders_json([("ann", 1)])).status() == 409
   })
 }
+
+test "a register takes 100,000 holders, and no more" {
+  with_server(() => {
+    registrar = log_in("registrar")
+    path = "{new_issue(registrar, terms.replace(":40,", ":1000000,"))}/holders"
+
+    // These have no accounts, which would take minutes to make.
+    expect try_sql("""
+      alter table holding drop constraint holding_member_id_fkey, disable trigger user
+      """)
+      == "saved"
+    expect try_sql("""
+      insert into holding (member_id, issue_id, name, shares_held, rights)
+      select n::text, 1, 'someone', 1, 1 from generate_series(1, 99999) n
+      """)
+      == "saved"
+
+    expect registrar.post(path, holders_json([("ann", 1), ("bo", 1)])).text_at("code")
+      == "register_full"
+    expect registrar.post(path, holders_json([("ann", 1)])).int_at("holders") == 100_000
+  })
+}
