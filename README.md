@@ -59,21 +59,46 @@ Bodies are JSON. Lists take `?limit=` (up to 1,000) and `?after=`, which is the 
 | `GET /issues/:id/allocation` | Registrar | The final totals, or 409 until there are some |
 
 ## What's proved, and what isn't
-These are proved of the calculations, for any input that they return an answer for:
+### Proved
+These are about the calculations. The proofs stop at the database: they take the rows and the time
+that were read as given, and say nothing of what's then saved or sent.
+- Any register of up to 100,000 holders whose rights fit the offer gets an allocation, with no
+  overflow or panic.
 - The shares allotted never exceed the shares offered, even if buyers exercise every right that's for sale.
 - Nobody gets more extra shares than they applied for. If there are enough, everyone gets all that
   they asked for. If not, all are handed out, and each allotment is less than one share from its
   exact proportional share.
+- A holder's rights are their shares times the issue's rate, unless that's over a trillion.
 - Exercising r rights gives r divided by the ratio, rounded down, with the remainder as rights left over.
 - A choice is taken exactly when the time that was read is before the deadline, the issue isn't
   allotted, and the holder has the rights. A refused choice changes nothing.
+- Each place on the register falls in exactly one part of the registrar's report. A holder's row has
+  the shares that were read from their allotment, and accounts for all of their rights. Fetching a
+  part's rows, writing them as CSV and the words of a confirmation are only tested.
 
-The database also checks, at each commit, that a register's rights fit the offer, that a choice fits
-its holder's rights, and that no choice is made, changed or deleted after the deadline. When an
-allocation is saved, it checks that the allotments fit the offer.
+### Checked by the database, at each commit
+These hold for any insert, update or delete, whichever route, job or program sends it. They don't
+stop `truncate` or a change to the schema.
+- An issue's terms never change, and its register's rights fit the offer.
+- A choice fits its holder's rights, and is never deleted or moved to another holder or issue.
+- No choice is made or changed, and no holder is added or removed, after the deadline. Once an issue
+  is allotted, that holds even if the clock is set back.
+- An issue is allotted once, no earlier than its deadline, with an allotment for every holder.
+  Its allotments and totals never change after that, apart from `confirmed_at`.
+- When an allocation is saved, it fits the offer and its rows add up to its totals. Each holder's
+  shares from rights are their exercise divided by the ratio. Their extra shares are at most those
+  applied for, and less than one from the exact proportion. An issue that was allotted by a build
+  without these rules has only been checked against its offer.
 
-The rest is only tested: reading the clock and the rows for those calculations, saving and showing
-their answers, who gets the odd shares, the locks that make every accepted choice count, sign-in,
-keeping holders apart, and the mail. The tests include crashes and outages at the deadline, and a
-rush of choices on two real servers. slow/largest_register.py is run by hand. It took 100,000
-holders through an issue in about 150 MB, and their allotment took 9 seconds.
+### Only tested
+- **Privacy.** Each route is tried by another holder of the same issue, and by one of another issue.
+  A holder gets the same replies whatever another has chosen, except that an applicant's extra shares
+  depend on everyone's choices. How long a reply takes isn't compared.
+- **That every accepted choice counts,** including one that's being committed at the deadline, and in
+  a rush on two real servers.
+- **That the allotment runs and its mail goes out,** through crashes and outages, and when the relay
+  rejects or puts off one recipient. test/long_register.py, which needs psql, has a report in two parts.
+- **The rest:** who gets the odd shares, the limit of 100,000 holders, sign-in, and what replies show.
+
+slow/largest_register.py is run by hand. It took 100,000 holders through an issue in about 150 MB,
+and their allotment took about 12 seconds.
