@@ -11,6 +11,7 @@ import json
 import os
 import socketserver
 import subprocess
+import sys
 import threading
 import time
 
@@ -43,6 +44,11 @@ class Relay(socketserver.StreamRequestHandler):
 class RelayServer(socketserver.ThreadingTCPServer):
     allow_reuse_address = daemon_threads = True
     request_queue_size = 128
+
+    def handle_error(self, request, client_address):
+        # A server that's killed may be in the middle of a mail.
+        if not isinstance(sys.exc_info()[1], ConnectionError):
+            super().handle_error(request, client_address)
 
 
 def wait_for(condition, seconds=60):
@@ -113,11 +119,16 @@ def add_issue(registrar, shares_offered, ratio, deadline):
     return f"/issues/{succeed('POST', '/issues', terms, registrar)['id']}"
 
 
+def run_sql(statements):
+    subprocess.run(["psql", "-q", "-v", "ON_ERROR_STOP=1", os.environ["DATABASE_URL"]], check=True, text=True,
+                   input=statements)
+
+
 def choose_for_all_and_close(issue, exercise, sell, extra_shares):
     """Signing thousands in would take hours, so this writes their choices by psql, and brings the
     deadline forward. Each number is SQL about the holder's row."""
     issue_id = issue.split("/")[-1]
-    subprocess.run(["psql", "-q", "-v", "ON_ERROR_STOP=1", os.environ["DATABASE_URL"]], check=True, text=True, input=f"""
+    run_sql(f"""
         begin;
         alter table election disable trigger user;
         alter table issue disable trigger user;
