@@ -1,6 +1,6 @@
 #!/usr/bin/env python3
 """Postgres plans by statistics that may be older than an issue, and then expects it to have one row.
-A large issue has to be allotted and reported in seconds all the same."""
+A large issue has to be allotted and reported in seconds, whichever of its rows they know of."""
 import time
 
 from portal import add_issue, call, choose_for_all_and_close, log_in, mailboxes, run_sql, running, wait_for
@@ -17,9 +17,8 @@ def take_through(holders, analyzed):
           select member_id, {issue.split("/")[-1]}, 'Zoë', 1000, 1000 from shareholder limit {holders};
         alter table holding enable trigger user;
         """)
-    if "holding" in analyzed:
-        run_sql("analyze holding")
-    choose_for_all_and_close(issue, exercise="id % 900", sell="id % 100", extra_shares="id % 997")
+    choose_for_all_and_close(issue, exercise="id % 900", sell="id % 100", extra_shares="id % 997",
+                             before_closing=";".join(f"analyze {table}" for table in analyzed))
 
     wait_for(lambda: call("GET", f"{issue}/allocation", token=registrar)[0] == 200)
     wait_for(lambda: len(mailboxes["registrar@example.com"]) == -(-holders // 5000))
@@ -44,4 +43,7 @@ with running(replicas=1):
         """)
 
     take_through(60, analyzed=[])
-    take_through(HOLDERS, analyzed=["holding"])
+
+    # They can't know of its allotments, which are saved along with the jobs that read them.
+    for analyzed in [["holding"], [], ["election"], ["holding", "election"]]:
+        take_through(HOLDERS, analyzed)

@@ -124,7 +124,7 @@ def run_sql(statements):
                    input=statements)
 
 
-def choose_for_all_and_close(issue, exercise, sell, extra_shares):
+def choose_for_all_and_close(issue, exercise, sell, extra_shares, before_closing=""):
     """Signing thousands in would take hours, so this writes their choices by psql, and brings the
     deadline forward. Each number is SQL about the holder's row."""
     issue_id = issue.split("/")[-1]
@@ -134,6 +134,7 @@ def choose_for_all_and_close(issue, exercise, sell, extra_shares):
         alter table issue disable trigger user;
         insert into election select member_id, issue_id, {exercise}, {sell}, {extra_shares}, now()
           from holding where issue_id = {issue_id};
+        {before_closing};
         update issue set deadline = now(), allot_at = now() where id = {issue_id};
         set constraints all immediate;
         alter table election enable trigger user;
