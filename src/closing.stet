@@ -32,12 +32,16 @@ fn close(_: Text, edit tx: Tx, key: Str) {
   // This waits for the choices that are being saved, so it has to come before they're read.
   issue = row.required(tx.one<Issue>("select * from {tables.issues} where id = {id} for update"))
 
-  // The order is the register's, which decides a tie for the last share.
+  // The order is the register's, which decides a tie for the last share. See `holdings.positions`
+  // for why this isn't a plain join.
   holders = tx.all<HolderEntry>("""
     select member_id, rights, coalesce(exercise, 0) as exercise, coalesce(sell, 0) as sell,
       coalesce(extra_shares, 0) as extra_shares
     from {tables.register.holdings}
-    left join {tables.register.elections} using (member_id, issue_id)
+    left join lateral (
+      select exercise, sell, extra_shares from {tables.register.elections}
+      where election.member_id = holding.member_id and election.issue_id = holding.issue_id
+      limit 1) chosen on true
     where issue_id = {id} order by holding.id
     """)
 

@@ -33,15 +33,26 @@ pub data Position is Row {
   confirmed_at: Moment?,
 } where choice.fits(rights)
 
+// Each holder's other rows are looked up by their key, and `limit 1` keeps Postgres from turning
+// that into a join. Its statistics may be older than the issue, and it would then expect one row,
+// and compare every holding with every election.
 pub fn positions(register: Register, issue: Issue) -> sql.Rows<Position> {
   """
     select holding.id, name, email, shares_held, rights, coalesce(exercise, 0) as exercise,
       coalesce(sell, 0) as sell, coalesce(extra_shares, 0) as extra_shares, chosen_at,
       shares_from_rights, extra_shares_allotted, confirmed_at
     from {register.holdings}
-    join {register.shareholders} using (member_id)
-    left join {register.elections} using (member_id, issue_id)
-    left join {register.allotments} using (member_id, issue_id)
+    cross join lateral (
+      select email from {register.shareholders}
+      where shareholder.member_id = holding.member_id limit 1) account
+    left join lateral (
+      select exercise, sell, extra_shares, chosen_at from {register.elections}
+      where election.member_id = holding.member_id and election.issue_id = holding.issue_id
+      limit 1) chosen on true
+    left join lateral (
+      select shares_from_rights, extra_shares_allotted, confirmed_at from {register.allotments}
+      where allotment.member_id = holding.member_id and allotment.issue_id = holding.issue_id
+      limit 1) allotted on true
     where issue_id = {issue.id}
     """
 }
