@@ -1,5 +1,5 @@
 import tasks
-import server/scenarios { checkpoint, consistently, move_clock }
+import server/scenarios { checkpoint, consistently, day, move_clock, wait }
 import ./scenes { choose, holders_json, log_in, new_holder, new_issue, terms, try_sql, with_server }
 
 with scenarios
@@ -154,5 +154,22 @@ test "a register takes 100,000 holders, and no more" {
     expect registrar.post(path, holders_json([("ann", 1), ("bo", 1)])).text_at("code")
       == "register_full"
     expect registrar.post(path, holders_json([("ann", 1)])).int_at("holders") == 100_000
+  })
+}
+
+const next_year: Str = `{"company":"Acme plc","shares_offered":40,"rights_per_new_share":5,"price":2.5,"currency":"GBP","deadline":"2028-03-01T12:00:00Z"}`
+
+test "a holder who let their first invitation expire can still take up a later issue" {
+  with_server(() => {
+    (registrar, at_start) = (log_in("registrar"), checkpoint())
+    _ = registrar.post("{new_issue(registrar)}/holders", holders_json([("ann", 10)]))
+    _ = scenes.mail_to("ann", at_start)
+    scenes.pass_deadline(registrar, "/issues/1")
+    wait(5s)
+    move_clock(day * 300)
+
+    later = log_in("registrar")
+    issue = new_issue(later, next_year)
+    expect choose(new_holder(later, issue, "ann", 10), issue, exercise: 10).status() == 200
   })
 }
