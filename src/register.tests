@@ -1,5 +1,5 @@
 import tasks
-import server/scenarios { checkpoint, consistently, day, move_clock, wait }
+import server/scenarios { checkpoint, consistently, day, move_clock, set_peer, wait }
 import ./scenes { choose, holders_json, log_in, new_holder, new_issue, terms, try_sql, with_server }
 
 with scenarios
@@ -171,5 +171,42 @@ test "a holder who let their first invitation expire can still take up a later i
     later = log_in("registrar")
     issue = new_issue(later, next_year)
     expect choose(new_holder(later, issue, "ann", 10), issue, exercise: 10).status() == 200
+  })
+}
+
+// What became of an address before it's put on a register.
+type Past = unknown | invited | listed | removed | mail_rejected | has_password
+
+fn live_through(past: Past) {
+  (registrar, since) = (log_in("registrar"), checkpoint())
+  issue = new_issue(registrar, next_year)
+  if past == :mail_rejected { set_peer("smtp", :status(550)) }
+  match past {
+    :unknown => {}
+    :invited => expect registrar.post("/invitations", scenes.email_of("ann")).status() == 204
+    else => expect registrar.post("{issue}/holders", holders_json([("ann", 10)])).status() == 201
+  }
+
+  if past == :removed { expect registrar.delete("{issue}/holders/1").status() == 204 }
+  if past == :has_password { _ = scenes.accept_invitation("ann", since) }
+  wait(5s)
+  if past == :mail_rejected { set_peer("smtp", :ok) }
+}
+
+test "whoever is put on a register can sign in for the next 90 days, whatever came before" {
+  set_time_limit(2m)
+  (past, days_since) = (each(Past.all), each(30, 200))
+  with_server(() => {
+    live_through(past)
+    move_clock(day * days_since)
+    (registrar, since) = (log_in("registrar"), checkpoint())
+    issue = new_issue(registrar, next_year)
+    expect registrar.post("{issue}/holders", holders_json([("ann", 10)])).status() == 201
+    wait(5s)
+    expect since.outgoing_calls("MAIL").size == if past == :has_password { 0 } else { 1 }
+
+    move_clock(day * 89)
+    ann = if past == :has_password { log_in("ann") } else { scenes.accept_invitation("ann", since) }
+    expect choose(ann, issue, exercise: 10).status() == 200
   })
 }
