@@ -33,7 +33,7 @@
 - An issue's terms, including its deadline, can't be changed. The price is only shown, and the portal takes no payments.
 - Holders can be added until the deadline, unless the register's rights would then buy more shares than are offered. One can be removed until the deadline, unless they have chosen.
 - An issue has at most 100,000 holders, and no number in its terms, a holding or a choice can be over a trillion.
-- An address, in any case, has one account for all issues, and one holding in each. It's invited only for its first holding. The registrar's own address can't hold shares.
+- An address, in any case, has one account for all issues, and one holding in each. Until it has a password, each new holding brings a new invitation, which ends the last one. The registrar's own address can't hold shares.
 - An invitation lasts 90 days, a reset code an hour, and a session a day.
 - A new `REGISTRAR_EMAIL` adds a second registrar, and the first keeps their access.
 - The registrar's allocation comes in one mail for each 5,000 holders.

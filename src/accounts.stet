@@ -2,6 +2,7 @@
 // Nobody signs up by themselves. A shareholder is invited, and chooses a password with a code that
 // is mailed to them, so that the registrar never knows it.
 import backoff
+import error
 import json { Json }
 import smtp
 import unicode
@@ -84,11 +85,15 @@ fn send_invitation(registrar: Registrar, edit tx: Tx, to: Recipient) {
   _ = invite(registrar, edit tx, to.email)
 }
 
-// Returns the id of the shareholder's account, which serves for all of their issues.
+// Returns the id of the shareholder's account, which serves for all of their issues. Until they
+// have a password they're invited each time, since an earlier invitation may no longer work.
 pub fn find_or_invite(registrar: Registrar, edit tx: Tx, email: Email) -> Text {
   shareholders = access.all_shareholders(registrar)
-  tx.one<Text>("select member_id from {shareholders} where email = {unicode.fold_simple(email)}")
-    else invite(registrar, edit tx, email)
+  member_id = tx.one<Text>(
+    "select member_id from {shareholders} where email = {unicode.fold_simple(email)}"
+  ) else return invite(registrar, edit tx, email)
+
+  invite(registrar, edit tx, email) catch error.Error { status: 409, .. } { member_id }
 }
 
 // Returns the account's id. This fails with 409 if the account already has a password.
@@ -110,6 +115,11 @@ pub fn mail_codes(sender: smtp.Address) {
     code => "Use this code within an hour to choose a new password:\n\n{code}\n",
     invitation_lifetime: 24h * 90,
     invitation_subject: "Your invitation to the rights portal",
-    invitation_text: code => "Use this code within 90 days to choose your password:\n\n{code}\n",
+    invitation_text: code => """
+      Use this code within 90 days to choose your password. It replaces any that we sent before:
+
+      {code}
+
+      """,
   )
 }

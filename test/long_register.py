@@ -19,9 +19,15 @@ def batch(listed):
 with running(replicas=1):
     registrar = log_in("registrar@example.com")
     other, issue = (add_issue(registrar, OFFERED, RATIO, time.time() + 86_400) for _ in range(2))
+    in_both = set()
     for first in range(0, len(addresses), 1000):
         succeed("POST", f"{issue}/holders", batch(addresses[first:first + 1000]), registrar)
-        succeed("POST", f"{other}/holders", batch(addresses[first:first + 2]), registrar)
+
+        # A second invitation would replace one that was still waiting to be sent.
+        pair = addresses[first:first + 2]
+        wait_for(lambda: all(mailboxes[address] for address in pair))
+        succeed("POST", f"{other}/holders", batch(pair), registrar)
+        in_both.update(pair)
     wrong = succeed("GET", f"{issue}/holders", None, registrar)["items"][9]
     succeed("DELETE", f"{issue}/holders/{wrong['id']}", None, registrar)
     addresses.remove(wrong["email"])
@@ -34,8 +40,8 @@ with running(replicas=1):
     for column in ["shares_from_rights", "rights_for_sale", "extra_shares_applied_for", "extra_shares_allotted"]:
         assert sum(row[column] for row in rows) == totals[column], column
 
-    # Each of them gets an invitation and a confirmation, and by then the registrar has had no third mail.
-    wait_for(lambda: all(len(mailboxes[address]) == 2 for address in addresses), 300)
+    # Each gets an invitation for each holding and a confirmation. By then the registrar has had no third mail.
+    wait_for(lambda: all(len(mailboxes[address]) == 2 + (address in in_both) for address in addresses), 300)
     assert len(mailboxes["registrar@example.com"]) == 2
     subjects = sorted(mail("registrar@example.com", part)["subject"] for part in range(2))
     assert [subject.split(", ")[-1] for subject in subjects] == ["part 1 of 2", "part 2 of 2"]
