@@ -1,5 +1,6 @@
 import tasks
-import server/scenarios { move_clock }
+import time
+import server/scenarios { Reply, TestClient, move_clock, set_peer, wait }
 import ./scenes { choose, log_in, new_holder, new_issue, too_late, try_sql, with_server }
 
 with scenarios
@@ -70,5 +71,35 @@ test "when a holder sends several choices at once, one of them stands whole" {
     expect replies.all(reply => reply.status() == 200)
     saved = ann.get("{issue}/holding").json_at("choice")
     expect replies.any(reply => reply.json_at("choice") == saved)
+  })
+}
+
+// Sends a choice over a slow link to the database. After some round trips the link recovers, and a
+// second choice is sent, which overtakes the one that's under way. Returns both receipts.
+fn overtake(holder: TestClient, issue: Str, round_trips: Int) -> (Reply, Reply) {
+  set_peer("sql", :slow(1s))
+  tasks.all(
+    () => choose(holder, issue, exercise: 10),
+    () => {
+      wait(1s * round_trips + 300ms)
+      set_peer("sql", :ok)
+      choose(holder, issue, exercise: 20)
+    },
+  )
+}
+
+fn chosen_at(receipt: Reply) -> Moment {
+  time.parse(receipt.text_at("chosen_at")) else panic("it's a time")
+}
+
+test "of two choices that overlap, the one with the later receipt stands" {
+  round_trips = 12
+  with_server(() => {
+    registrar = log_in("registrar")
+    issue = new_issue(registrar)
+    ann = new_holder(registrar, issue, "ann", 40)
+    (first, second) = overtake(ann, issue, round_trips)
+    latest = if chosen_at(first) > chosen_at(second) { first } else { second }
+    expect ann.get("{issue}/holding").json_at("choice") == latest.json_at("choice")
   })
 }
