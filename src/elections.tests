@@ -93,7 +93,8 @@ fn chosen_at(receipt: Reply) -> Moment {
 }
 
 test "of two choices that overlap, the one with the later receipt stands" {
-  round_trips = 12
+  set_time_limit(2m)
+  round_trips = each(0..=20)
   with_server(() => {
     registrar = log_in("registrar")
     issue = new_issue(registrar)
@@ -101,5 +102,8 @@ test "of two choices that overlap, the one with the later receipt stands" {
     (first, second) = overtake(ann, issue, round_trips)
     latest = if chosen_at(first) > chosen_at(second) { first } else { second }
     expect ann.get("{issue}/holding").json_at("choice") == latest.json_at("choice")
+
+    // The last try is past the end of the first choice, so it was overtaken at each of its steps.
+    if round_trips == 20 { expect chosen_at(first) + 2s < chosen_at(second) }
   })
 }
