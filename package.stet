@@ -6,6 +6,6 @@ limits src/main.stet
   may connect to $DATABASE_URL, $SMTP
   nobody may use db.unchecked
   only src/access may use server/tables
-  only src/elections may use src/access.own_stake, src/access.own_issues_to_lock
+  only src/elections may use src/access.own_stake, src/access.own_issues_to_lock, src/access.own_holdings_to_lock
   only src/closing, src/confirmations, src/reports may use src/access.for_job
   only src/closing may use src/access.allotment_times

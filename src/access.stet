@@ -41,10 +41,15 @@ pub fn all_holdings(registrar: Registrar) -> sql.Writable<Holdings, sql.Everyone
   Holdings.whole().for_staff(registrar)
 }
 
+// Only writable rows can be locked, but a holder's request must never write these.
+pub fn own_holdings_to_lock(holder: Holder) -> sql.Writable<Holdings> {
+  Holdings.writable(holder.owner())
+}
+
 // The issues in which the caller has rights.
 pub fn own_issues(holder: Holder) -> sql.Rows<Issues> { own_issues_to_lock(holder).read_only() }
 
-// Only writable rows can be locked, but a holder's request must never write these.
+// As with `own_holdings_to_lock`, a holder's request must never write these.
 pub fn own_issues_to_lock(holder: Holder) -> sql.Writable<Issues, sql.Everyone> {
   holdings = Holdings.readable(holder.owner())
   Issues.rows().where("id in (select holding.issue_id from {holdings})")

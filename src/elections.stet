@@ -64,6 +64,11 @@ fn save_choice(holder: Holder, edit tx: Tx, id: Int, new: NewChoice) -> Receipt 
     tx.one<Issue>("select * from {access.own_issues_to_lock(holder)} where id = {id} for key share")
   )
 
+  // A holder's choices take turns before they read the time, so the latest receipt is what stands.
+  _ = error.found(tx.one<Int>("""
+    select id from {access.own_holdings_to_lock(holder)} where issue_id = {id} for no key update
+    """))
+
   now = issues.time_now(edit tx)
   choice = Choice { exercise: new.exercise, sell: new.sell, extra_shares: new.extra_shares }
   key = access.own_stake(holder, id)
