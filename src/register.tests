@@ -210,3 +210,16 @@ test "whoever is put on a register can sign in for the next 90 days, whatever ca
     expect choose(ann, issue, exercise: 10).status() == 200
   })
 }
+
+test "a batch is added while one of its new holders is being invited" {
+  with_server(() => {
+    registrar = log_in("registrar")
+    path = "{new_issue(registrar)}/holders"
+    statuses = tasks.all(
+      () => registrar.post("/invitations", scenes.email_of("ann")).status(),
+      () => registrar.post(path, holders_json([("ann", 1)])).status(),
+    )
+
+    expect statuses == (204, 201)
+  })
+}
