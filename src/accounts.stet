@@ -85,6 +85,12 @@ fn send_invitation(registrar: Registrar, edit tx: Tx, to: Recipient) {
   _ = invite(registrar, edit tx, to.email)
 }
 
+// Transactions that may invite someone take turns, or two could both make one address's account.
+// The turn lasts until the commit, and asking for it again doesn't wait.
+pub fn wait_for_turn(edit tx: Tx) {
+  tx.execute("select pg_advisory_xact_lock(hashtext('add holders'))")
+}
+
 // Returns the id of the shareholder's account, which serves for all of their issues. Until they
 // have a password they're invited each time, since an earlier invitation may no longer work.
 pub fn find_or_invite(registrar: Registrar, edit tx: Tx, email: Email) -> Text {

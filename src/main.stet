@@ -9,6 +9,7 @@ import server/config
 import server/db { Db }
 import server/http
 import server/mail
+import server/password_reset
 import server/session
 import server/session_sql
 import ./accounts
@@ -21,6 +22,9 @@ import ./issues
 import ./mailer
 import ./register
 import ./reports
+
+// No route invites anyone out of turn.
+claim before password_reset.invite(_, _, _, _) inside db.change { accounts.wait_for_turn called }
 
 fn add_routes(edit router: http.Router<Text>) {
   accounts.add_routes(edit router)

@@ -33,8 +33,7 @@ fn add_holders(
   id: Int,
   new: NewHolders,
 ) -> Created<RegisterSize> {
-  // Batches take turns even across issues, or two of them could both invite one new address.
-  tx.execute("select pg_advisory_xact_lock(hashtext('add holders'))")
+  accounts.wait_for_turn(edit tx)
   issue = lock_open_issue(registrar, edit tx, id)
   holdings = access.all_holdings(registrar)
   for at, holder in new.holders {
