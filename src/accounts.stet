@@ -82,11 +82,12 @@ fn send_reset_code(_: Anyone<NoLimit>, request: Request, to: Recipient) -> Respo
 }
 
 fn send_invitation(registrar: Registrar, edit tx: Tx, to: Recipient) {
+  wait_for_turn(edit tx)
   _ = invite(registrar, edit tx, to.email)
 }
 
 // Transactions that may invite someone take turns, or two could both make one address's account.
-// The turn lasts until the commit, and asking for it again doesn't wait.
+// A turn lasts until the commit.
 pub fn wait_for_turn(edit tx: Tx) {
   tx.execute("select pg_advisory_xact_lock(hashtext('add holders'))")
 }
