@@ -1,6 +1,7 @@
 import tasks
 import time
 import server/scenarios { Reply, TestClient, move_clock, set_peer, wait }
+import server/test_db
 import ./scenes { choose, log_in, new_holder, new_issue, too_late, try_sql, with_server }
 
 with scenarios
@@ -105,5 +106,19 @@ test "of two choices that overlap, the one with the later receipt stands" {
 
     // The last try is past the end of the first choice, so it was overtaken at each of its steps.
     if round_trips == 20 { expect chosen_at(first) + 2s < chosen_at(second) }
+  })
+}
+
+fn choose_with_key(holder: TestClient, issue: Str, key: Int) -> Reply {
+  choose(holder.with_header("idempotency-key", "key {key}"), issue, exercise: 5)
+}
+
+test "a holder can't fill the database with idempotency keys" {
+  with_server(() => {
+    registrar = log_in("registrar")
+    issue = new_issue(registrar)
+    ann = new_holder(registrar, issue, "ann", 40)
+    for key in 0..150 { _ = choose_with_key(ann, issue, key) }
+    expect test_db.rows("select (count(*) < 150)::text from acted_once") == [[some("true")]]
   })
 }
