@@ -1,6 +1,7 @@
 // Tests of the whole server: under faults, and with each route tried by the wrong shareholder.
 import server/access_test { Customer }
 import server/scenarios { becomes_true, checkpoint, move_clock, wait }
+import server/test_db
 import ./scenes { choose, log_in, new_holder, new_issue, with_server }
 
 with scenarios
@@ -75,4 +76,37 @@ fn set_up_shareholder(name: Str) -> Customer {
 test "each route keeps shareholders apart" {
   set_time_limit(5m)
   access_test.run(with_server, set_up_shareholder)
+}
+
+// Counts the rows of every table, including the libraries'.
+fn stored_rows() -> Int {
+  [[some(count)]] = test_db.rows("""
+    select sum((xpath('/row/count/text()', query_to_xml(
+      format('select count(*) from %I', tablename), false, true, '')))[1]::text::bigint)::text
+    from pg_tables where schemaname = 'public'
+    """)
+    else panic("it's one number")
+
+  count.to_int() else panic("it's a number")
+}
+
+test "however often a holder repeats a write, what's stored stops growing" {
+  set_time_limit(2m)
+  with_server(() => {
+    registrar = log_in("registrar")
+    issue = new_issue(registrar)
+    _ = new_holder(registrar, issue, "ann", 50)
+    var counts = List<Int>()
+    for round in 0..125 {
+      ann = log_in("ann")
+      keyed = ann.with_header("idempotency-key", "round {round}")
+      _ = choose(keyed, issue, exercise: round % 50)
+      expect choose(ann, issue, exercise: round % 50).status() == 200
+      _ = keyed.post("/forgot-password", scenes.email_of("ann"))
+      _ = log_in("ann").with_header("idempotency-key", "out {round}").post("/logout", "")
+      if round is 104 | 124 { counts.push(stored_rows()) }
+    }
+
+    expect counts[1] <= counts[0]
+  })
 }
