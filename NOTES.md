@@ -28,6 +28,7 @@
 ## Other rules
 - The deadline goes by the database's clock. A choice, or a change to the register, that's sent just before it, but isn't saved in time, is refused.
 - A holder who never chooses lets all of their rights lapse. A choice has to give all three numbers.
+- An account may send each copy of the server 100 choices an hour with an `Idempotency-Key`, and then gets 429. A choice without a key has no limit.
 - Extra shares are rounded down, and the odd ones go to the largest fractions. A tie goes to whoever was entered on the register first.
 - Offered shares that no right was issued for are not allotted.
 - An issue's terms, including its deadline, can't be changed. The price is only shown, and the portal takes no payments.

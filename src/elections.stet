@@ -5,6 +5,7 @@ import sql { Row }
 import server/db { Tx }
 import server/db_group
 import server/http
+import server/rate
 import server/verbs { Verbs }
 import ./access { Holder }
 import ./issues { Issue }
@@ -12,6 +13,23 @@ import ./rights { Choice, Count, Outcome }
 
 pub fn add_routes(edit router: http.Router<Text>) {
   router.change("PUT /issues/:id/choice", save_choice)
+}
+
+// Each idempotency key is stored for a day. A choice without one only replaces the last, so it has
+// no limit, and nobody is ever kept from choosing.
+const keyed_choices = rate.Rate { name: "keyed_choices", n: 100, per: 1h, burst: 100 }
+
+// A holder who is within that limit.
+check Chooser { holder: Holder }
+
+Chooser is verbs.Caller<Text> {
+  checks = []
+
+  fn enter(by: Holder, request: http.Request) {
+    if request.header("idempotency-key") is not none { rate.enforce(keyed_choices, by.id) }
+  }
+
+  fn admit(take by: Holder, _given: (), edit _tx: Tx) -> Chooser { Chooser { holder: by } }
 }
 
 data Holding is Row { rights: Count }
@@ -55,7 +73,9 @@ fn Stake.choose(edit self, choice: Choice, issue: Issue, now: Moment) -> Outcome
 data NewChoice is Json { exercise: Count, sell: Count, extra_shares: Count }
 data Receipt is Json { choice: Choice, chosen_at: Moment, outcome: Outcome }
 
-fn save_choice(holder: Holder, edit tx: Tx, id: Int, new: NewChoice) -> Receipt {
+fn save_choice(chooser: Chooser, edit tx: Tx, id: Int, new: NewChoice) -> Receipt {
+  holder = chooser.holder
+
   // A late request is refused before it takes a lock, so that it can't hold up the allotment.
   error.found(tx.find<Issue>(access.own_issues(holder), id)).check_open(issues.time_now(edit tx))
 

@@ -117,8 +117,15 @@ test "a holder can't fill the database with idempotency keys" {
   with_server(() => {
     registrar = log_in("registrar")
     issue = new_issue(registrar)
-    ann = new_holder(registrar, issue, "ann", 40)
-    for key in 0..150 { _ = choose_with_key(ann, issue, key) }
-    expect test_db.rows("select (count(*) < 150)::text from acted_once") == [[some("true")]]
+    (ann, bo) = (new_holder(registrar, issue, "ann", 40), new_holder(registrar, issue, "bo", 9))
+    for key in 0..150 {
+      expect choose_with_key(ann, issue, key).status() == if key < 100 { 200 } else { 429 }
+    }
+
+    expect test_db.rows("select count(*)::text from acted_once") == [[some("100")]]
+    expect choose(ann, issue, exercise: 40).status() == 200
+    expect choose_with_key(bo, issue, 0).status() == 200
+    wait(40s)
+    expect choose_with_key(ann, issue, 150).status() == 200
   })
 }
