@@ -42,6 +42,10 @@ fn parts(issue_id: Int, holder_count: Size) -> List<Part> {
     part == Part { issue_id, number: at + 1, out_of: result.size }
   }
 
+  // There's always a first part, and no later one is empty.
+  claim result.size >= 1
+  claim every at in 1..result.size { result[at].span().offset < holder_count }
+
   // Each holder is in exactly one part.
   claim every place in 0..holder_count { covers(result[place / holders_per_part].span(), place) }
   claim every place in 0..holder_count, first in 0..result.size, second in 0..first {
@@ -136,6 +140,12 @@ fn line_for(issue: Issue, position: Position) -> Line {
   claim position.shares_from_rights == some(result.shares_from_rights)
   claim position.extra_shares_allotted == some(result.extra_shares_allotted)
   claim result.shares_allotted == result.shares_from_rights + result.extra_shares_allotted
+
+  // The row is this holder's, and has the choice that they made.
+  claim result.holder_id == position.id and result.rights == position.rights
+  claim result.rights_exercised == position.choice.exercise
+  claim result.rights_for_sale == position.choice.sell
+  claim result.extra_shares_applied_for == position.choice.extra_shares
 
   // Each of the holder's rights is accounted for.
   claim position.rights == result.rights_exercised + result.rights_for_sale + result.rights_lapsed
