@@ -129,3 +129,15 @@ test "a holder can't fill the database with idempotency keys" {
     expect choose_with_key(ann, issue, 150).status() == 200
   })
 }
+
+test "a choice that's resent under its key gets its receipt, and doesn't undo a later one" {
+  with_server(() => {
+    registrar = log_in("registrar")
+    issue = new_issue(registrar)
+    ann = new_holder(registrar, issue, "ann", 40)
+    receipt = choose_with_key(ann, issue, 1)
+    expect receipt.status() == 200 and choose(ann, issue, exercise: 40).status() == 200
+    expect choose_with_key(ann, issue, 1).body == receipt.body
+    expect ann.get("{issue}/holding").int_at("choice.exercise") == 40
+  })
+}
