@@ -16,6 +16,7 @@ is mailed the final allocation as CSV. NOTES.md has the open questions and the f
 | `SMTP`, `MAIL_FROM` | The mail relay as HOST:PORT, or `log` to print each mail, and the sender's address |
 | `SMTP_LOGIN` | user:password@HOST, if the relay needs a login |
 | `HOST`, `PORT`, `HOSTS` | Where it listens (127.0.0.1:8080), and the names that it answers to. Put it behind a proxy with TLS |
+| `STET_BEHIND_PROXY` | Set it to `https` behind that proxy. Otherwise all callers count as one address, and a stranger can use up everyone's limits, such as 60 reset requests an hour |
 
     export REGISTRAR_EMAIL=registrar@example.com REGISTRAR_PASSWORD='a long secret'
     SMTP=log MAIL_FROM=portal@example.com kit/bin/with-database out/main
