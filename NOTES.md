@@ -13,6 +13,17 @@
 4. **Who may apply for extra shares, and for how many?** The spec sets no condition, so any holder
    may, for any number, even without exercising. Real offers often ask for full exercise first, or
    cap the application, since one huge application takes nearly all that's left.
+5. **May the registrar correct a mistake?** Not here, once it matters. If a holding has a wrong address
+   or number of shares, and whoever got the invitation has chosen, it can't be removed. A full offer
+   then has no room for the real holder. Nor can an issue with wrong terms be canceled, so it's
+   allotted and mailed. The alternative is a recorded cancellation before the deadline.
+6. **Should holders be told of an issue?** Only one with no password gets mail before the deadline,
+   and that invitation doesn't name the issue. The registrar can't see who has never signed in.
+   The company is taken to send its own notice.
+7. **Should mail that was given up be sent again?** No route resends a rejected confirmation or report,
+   though some relays reject mail just for being over a quota. The figures stay available from the routes.
+8. **How does a registrar lose access?** They don't. A former one can still read every choice, and
+   reset their password by mail.
 
 ## Rules that must always hold
 1. The shares allotted, from exercised rights and extra applications, never exceed the shares offered.
@@ -36,6 +47,8 @@
 - An issue has at most 100,000 holders, and no number in its terms, a holding or a choice can be over a trillion.
 - An address, in any case, has one account for all issues, and one holding in each. Until it has a password, each new holding brings a new invitation, which ends the last one. The registrar's own address can't hold shares.
 - An invitation lasts 90 days, a reset code an hour, and a session a day.
-- A new `REGISTRAR_EMAIL` adds a second registrar, and the first keeps their access.
+- A new `REGISTRAR_EMAIL` adds a second registrar, and the first keeps their access. If it's a shareholder's address, it gains no access, but is still mailed the allocations.
 - The registrar's allocation comes in one mail for each 5,000 holders.
-- Mail is retried until the relay takes it or rejects it. If it rejects a confirmation, that holding's `confirmed_at` stays null. After a crash a mail may come twice, with the same Message-ID.
+- A confirmation or a report is retried until the relay takes it or rejects it. If it rejects a confirmation, that holding's `confirmed_at` stays null. After a crash one may come twice, with the same Message-ID.
+- An invitation or a reset code is retried for only three days. `POST /forgot-password` then sends another, unless the invitation has expired, when only the registrar can.
+- An address that isn't ASCII before its @ gets no mail unless the relay offers SMTPUTF8.

@@ -61,7 +61,7 @@ Bodies are JSON. Lists take `?limit=` (up to 1,000) and `?after=`, which is the 
 
 ## What's proved, and what isn't
 ### Proved
-These are about the calculations. The proofs stop at the database: they take the rows and the time
+These are mostly about the calculations. The proofs stop at the database: they take the rows and the time
 that were read as given, and say nothing of what's then saved or sent.
 - Any register of up to 100,000 holders whose rights fit the offer gets an allocation, with no
   overflow or panic.
@@ -74,8 +74,10 @@ that were read as given, and say nothing of what's then saved or sent.
 - A choice is taken exactly when the time that was read is before the deadline, the issue isn't
   allotted, and the holder has the rights. A refused choice changes nothing.
 - Each place on the register falls in exactly one part of the registrar's report. A holder's row has
-  the shares that were read from their allotment, and accounts for all of their rights. Fetching a
-  part's rows, writing them as CSV and the words of a confirmation are only tested.
+  their choice and the shares that were read from their allotment, and accounts for all of their
+  rights. Fetching a part's rows, writing them as CSV and the words of a confirmation are only tested.
+- Every route that invites someone first asks for its turn. That this stops two from clashing over
+  one address is only tested.
 
 ### Checked by the database, at each commit
 These hold for any insert, update or delete, whichever route, job or program sends it. They don't
@@ -83,7 +85,8 @@ stop `truncate` or a change to the schema.
 - An issue's terms never change, and its register's rights fit the offer.
 - A choice fits its holder's rights, and is never deleted or moved to another holder or issue.
 - No choice is made or changed, and no holder is added or removed, after the deadline. Once an issue
-  is allotted, that holds even if the clock is set back.
+  is allotted, that holds even if the clock is set back. A choice that passed this check in time
+  may finish committing after the deadline, and the allotment then waits for it.
 - An issue is allotted once, no earlier than its deadline, with an allotment for every holder.
   Its allotments and totals never change after that, apart from `confirmed_at`.
 - When an allocation is saved, it fits the offer and its rows add up to its totals. Each holder's
@@ -96,10 +99,12 @@ stop `truncate` or a change to the schema.
   A holder gets the same replies whatever another has chosen, except that an applicant's extra shares
   depend on everyone's choices. How long a reply takes isn't compared.
 - **That every accepted choice counts,** including one that's being committed at the deadline, and in
-  a rush on two real servers.
+  a rush on two real servers. Of a holder's overlapping choices, the one with the latest receipt stands.
 - **That the allotment runs and its mail goes out,** through crashes and outages, and when the relay
   rejects or puts off one recipient. test/long_register.py, which needs psql, has a report in two parts.
-- **The rest:** who gets the odd shares, the limit of 100,000 holders, sign-in, and what replies show.
+  test/later_issues.py times large issues while Postgres's statistics are out of date.
+- **The rest:** who gets the odd shares, the limits on holders and on idempotency keys, invitations,
+  sign-in, and what replies show.
 
 slow/largest_register.py is run by hand. It took 100,000 holders through an issue in about 150 MB,
 and their allotment took about 12 seconds.
