@@ -1,7 +1,7 @@
 // Who the registrar is, as copies of the server start with different settings.
 import server/scenarios {
-  HostProcess, TestClient, anonymous, as_user, becomes_true, checkpoint, consistently, start,
-  start_command,
+  HostProcess, Reply, TestClient, anonymous, as_user, becomes_true, checkpoint, consistently,
+  last_as_reply, move_clock, start, start_command,
 }
 import ./scenes {
   choose, log_in, mail_to, new_holder, new_issue, pass_deadline, try_password, with_server,
@@ -9,18 +9,25 @@ import ./scenes {
 
 with scenarios
 
+type Mishap = port_taken | bad_password
+
 // Starts another copy beside the scene's own, and waits until it's serving or has exited.
-fn start_copy(name: Str) -> HostProcess {
-  server = start_command(
-    "PORT=9000 REGISTRAR_EMAIL={name}@example.com REGISTRAR_PASSWORD='the password of {name}'"
-  )
+fn start_copy(name: Str, mishap: Mishap? = none) -> HostProcess {
+  port = if mishap is some(:port_taken) { scenarios.port } else { 9000 }
+  password = if mishap is some(:bad_password) {
+    "x"
+  } else {
+    "the password of {name.lower_ascii()}"
+  }
+
+  server =
+    start_command("PORT={port} REGISTRAR_EMAIL={name}@example.com REGISTRAR_PASSWORD='{password}'")
   expect becomes_true(1m, () => server.stdout().contains("ready") or server.exit_code() is not none)
   server
 }
 
-// The copy then stops, so the one that started with the first address is left to do all the work.
-fn hand_over_to(name: Str) {
-  server = start_copy(name)
+// This leaves all the work to the copy that started with the first address.
+fn stop(server: HostProcess) {
   server.signal(:term)
   expect server.wait_for_exit(1m) == 0
 }
@@ -30,7 +37,7 @@ test "a new registrar ends the last one's access, and alone gets the final alloc
     former = log_in("registrar")
     issue = new_issue(former)
     _ = choose(new_holder(former, issue, "ann", 40), issue, exercise: 40)
-    hand_over_to("new")
+    stop(start_copy("new"))
     expect former.get("{issue}/holders").status() == 401
     expect try_password("registrar", "the password of registrar").status() == 403
 
@@ -62,4 +69,108 @@ test "a start with a shareholder's address fails, and changes no one's access" {
     _ = mail_to("registrar", since)
     expect consistently(10s, () => since.outgoing_calls("MAIL ANN@example.com").is_empty())
   })
+}
+
+// Ann is a holder, and Bo has only been invited.
+table Address      | spelling: Str {
+  first            | "registrar"
+  first_respelled  | "Registrar"
+  second           | "second"
+  third            | "third"
+  holder           | "ann"
+  holder_respelled | "ANN"
+  invitee          | "bo"
+}
+
+data Start { address: Address, mishap: Mishap? }
+type Starts = List<Start> where 1 <= it.size <= 4
+
+// The ticket's rule, with none of the server's code. A term lasts until someone else is appointed.
+data Office { spelling: Text = "registrar", term: Int = 0, accounts: List<Text> = ["registrar"] }
+
+fn Office.name(self) -> Text { @spelling.lower_ascii() }
+
+// Returns whether the start succeeds. A password is only needed to make an account.
+fn Office.apply(edit self, attempt: Start) -> Bool {
+  name = attempt.address.spelling.lower_ascii()
+  if name is "ann" | "bo" or attempt.mishap is some(:port_taken) { return false }
+  if attempt.mishap is some(:bad_password) and not @accounts.has(name) { return false }
+
+  if name != @name() { @term += 1 }
+  @spelling = attempt.address.spelling
+  _ = @accounts.push_unique(name)
+  true
+}
+
+// What a registrar could keep from their term.
+data Kept { term: Int, session: TestClient, reset_mail: Reply }
+
+fn keep_access(office: Office) -> Kept {
+  move_clock(11m)  // Codes are sent at least ten minutes apart.
+  since = checkpoint()
+  _ = anonymous().post("/forgot-password", scenes.email_of(office.name()))
+  expect becomes_true(1m, () => not since.outgoing_calls("MAIL").is_empty())
+  reset_mail = last_as_reply(since.outgoing_calls("MAIL"))
+  Kept { term: office.term, session: log_in(office.name()), reset_mail }
+}
+
+fn check_only_the_latest_sees(starts: [Start]) {
+  with_server(() => {
+    (first, at_start) = (log_in("registrar"), checkpoint())
+    issue = new_issue(first)
+    _ = first.post("/invitations", scenes.email_of("bo"))
+    _ = mail_to("bo", at_start)
+    ann = new_holder(first, issue, "ann", 40)
+    _ = choose(ann, issue, extra_shares: 987_654_321)
+
+    var office = Office {}, kept = List<Kept>()
+    for attempt in starts {
+      kept.push(keep_access(office))
+      server = start_copy(attempt.address.spelling, attempt.mishap)
+      expect (server.exit_code() is none) == office.apply(attempt)
+      if server.exit_code() is none { stop(server) }
+
+      expect ann.get("{issue}/holders").status() == 403
+      for name in ["registrar", "second", "third"] {
+        expect (try_password(name, "the password of {name}").status() == 200)
+          == (name == office.name())
+      }
+
+      for earlier in kept {
+        is_over = earlier.term < office.term
+        expect earlier.session.get("{issue}/holders").status() == if is_over { 401 } else { 200 }
+        if is_over {
+          expect scenes.use_code(earlier.reset_mail, "a new password").status() == 403
+        }
+      }
+    }
+
+    // The others are sent nothing, even if they ask for a code.
+    move_clock(11m)
+    since = checkpoint()
+    for name in office.accounts.filter(name => name != office.name()) {
+      _ = anonymous().post("/forgot-password", scenes.email_of(name))
+    }
+
+    pass_deadline(log_in(office.name()), issue)
+    for name in ["ann", office.spelling] { expect mail_to(name, since).contains("987654321") }
+    expect consistently(3s, () => since.outgoing_calls("MAIL").size == 2)
+  })
+}
+
+test "after any starts, only the last one that succeeded gives access or gets mail" (
+  starts: Starts,
+) {
+  set_time_limit(5m)
+  check_only_the_latest_sees(starts)
+}
+
+test "after a change of registrar, each kind of start gives access only as the rule says" {
+  set_time_limit(5m)
+  next = Start {
+    address: each(Address.all),
+    mishap: each(none, some(:port_taken), some(:bad_password)),
+  }
+
+  check_only_the_latest_sees([Start { address: :second, mishap: none }, next])
 }
