@@ -150,14 +150,20 @@ test "a deadline far in the future holds up no other issue" {
   })
 }
 
+// The library drops a connection that takes over 2 s to answer, and its poll may then not get
+// another until the database is quicker. That depends on when the delay begins.
 test "a slow database delays the allotment, but doesn't stop it" {
+  set_time_limit(2m)
+  (delay, begins_in) = (each(1900ms, 4s), each(0ms, 400ms, 1100ms))
   with_server(() => {
     registrar = log_in("registrar")
     _ = new_holder(registrar, new_issue(registrar), "ann", 10)
-    set_peer("sql", :slow(4s))
+    wait(begins_in)
+    set_peer("sql", :slow(delay))
     move_clock(3h)
     wait(5m)
     set_peer("sql", :ok)
+    if delay > 2s { wait(30s) }
     expect test_db.rows("select is_allotted::text from issue") == [[some("true")]]
   })
 }
