@@ -22,8 +22,6 @@
    The company is taken to send its own notice.
 7. **Should mail that was given up be sent again?** No route resends a rejected confirmation or report,
    though some relays reject mail just for being over a quota. The figures stay available from the routes.
-8. **How does a registrar lose access?** They don't. A former one can still read every choice, and
-   reset their password by mail.
 
 ## Rules that must always hold
 1. The shares allotted, from exercised rights and extra applications, never exceed the shares offered.
@@ -32,12 +30,15 @@
 4. Exercising r rights gives r divided by the ratio, rounded down, and the rights left over are
    reported. Nobody exercises or sells rights that they don't have.
 5. No choice changes after the deadline, and every choice that was accepted counts.
-6. Only I can make my choice, and no other shareholder sees it.
+6. Only I can make my choice, and only I and the present registrar see it.
 7. An issue is allotted once, after its deadline, and its allocation and register never change again.
    Each shareholder is then mailed a confirmation, and the registrar gets the final allocation.
+8. There is one registrar: the address of the latest successful start. Nobody else has a registrar's
+   access, or is mailed a final allocation, whichever copy of the server sends it.
 
 ## Other rules
 - The deadline goes by the database's clock. A choice, or a change to the register, that's sent just before it, but isn't saved in time, is refused.
+- While the database takes over 2 seconds to answer, the allotment and mail may wait until it's quicker.
 - A holder who never chooses lets all of their rights lapse. A choice has to give all three numbers.
 - An account may send each copy of the server 100 choices an hour with an `Idempotency-Key`, and then gets 429. A choice without a key has no limit.
 - Extra shares are rounded down, and the odd ones go to the largest fractions. A tie goes to whoever was entered on the register first.
@@ -45,9 +46,11 @@
 - An issue's terms, including its deadline, can't be changed. The price is only shown, and the portal takes no payments.
 - Holders can be added until the deadline, unless the register's rights would then buy more shares than are offered. One can be removed until the deadline, unless they have chosen.
 - An issue has at most 100,000 holders, and no number in its terms, a holding or a choice can be over a trillion.
-- An address, in any case, has one account for all issues, and one holding in each. Until it has a password, each new holding brings a new invitation, which ends the last one. The registrar's own address can't hold shares.
+- An address, in any case, has one account for all issues, and one holding in each. Until it has a password, each new holding brings a new invitation, which ends the last one. The address of a registrar, present or former, can't hold shares.
 - An invitation lasts 90 days, a reset code an hour, and a session a day.
-- A new `REGISTRAR_EMAIL` adds a second registrar, and the first keeps their access. If it's a shareholder's address, it gains no access, but is still mailed the allocations.
+- A start with a new `REGISTRAR_EMAIL` ends the former registrar's sessions and reset codes, and their login gets 403. They can be made registrar again, with the password they had. `REGISTRAR_PASSWORD` is only read to make an account.
+- A start fails, and changes no one's access, if its address is a shareholder's, if it's new and the password can't be used, or if the port is taken. Any address that was ever invited counts as a shareholder's.
+- Each try at a final allocation goes to whoever is registrar as it begins. One that's under way isn't recalled, and one that was sent isn't sent again to a new registrar.
 - The registrar's allocation comes in one mail for each 5,000 holders.
 - A confirmation or a report is retried until the relay takes it or rejects it. If it rejects a confirmation, that holding's `confirmed_at` stays null. After a crash one may come twice, with the same Message-ID.
 - An invitation or a reset code is retried for only three days. `POST /forgot-password` then sends another, unless the invitation has expired, when only the registrar can.

@@ -12,7 +12,7 @@ is mailed the final allocation as CSV. NOTES.md has the open questions and the f
 | Setting | |
 |-|-|
 | `DATABASE_URL` | The database. kit/bin/with-database starts one for trying it out |
-| `REGISTRAR_EMAIL`, `REGISTRAR_PASSWORD` | The registrar's account, which is made at the first start. Final allocations go to this address |
+| `REGISTRAR_EMAIL`, `REGISTRAR_PASSWORD` | The one registrar, who gets the final allocations. The password only sets up a new account. Each start ends any other registrar's access, so change the address for every copy |
 | `SMTP`, `MAIL_FROM` | The mail relay as HOST:PORT, or `log` to print each mail, and the sender's address |
 | `SMTP_LOGIN` | user:password@HOST, if the relay needs a login |
 | `HOST`, `PORT`, `HOSTS` | Where it listens (127.0.0.1:8080), and the names that it answers to. Put it behind a proxy with TLS |
@@ -98,6 +98,8 @@ stop `truncate` or a change to the schema.
 - **Privacy.** Each route is tried by another holder of the same issue, and by one of another issue.
   A holder gets the same replies whatever another has chosen, except that an applicant's extra shares
   depend on everyone's choices. How long a reply takes isn't compared.
+- **That there's one registrar,** after drawn runs of starts, of which some fail, and after several at
+  once. Every password, token and reset code is tried, beside a copy that has the first address.
 - **That every accepted choice counts,** including one that's being committed at the deadline, and in
   a rush on two real servers. Of a holder's overlapping choices, the one with the latest receipt stands.
 - **That the allotment runs and its mail goes out,** through crashes and outages, and when the relay

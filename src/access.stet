@@ -19,6 +19,12 @@ pub Issues is row_ids.Table {
 
 pub fn all_issues(_: Registrar) -> sql.Writable<Issues, sql.Everyone> { Issues.rows() }
 
+pub type Registrars {}
+Registrars is tables.Shared { name = "registrar" }
+
+// package.stet lets only src/appointment call this.
+pub fn registrars() -> sql.Writable<Registrars, sql.Everyone> { Registrars.rows() }
+
 pub type Shareholders {}
 
 Shareholders is tables.OfMember {

@@ -1,7 +1,6 @@
 // Signing in, for the registrar and for shareholders. An account is named by its email address.
 // Nobody signs up by themselves. A shareholder is invited, and chooses a password with a code that
 // is mailed to them, so that the registrar never knows it.
-import backoff
 import error
 import json { Json }
 import smtp
@@ -16,7 +15,7 @@ import server/password_reset
 import server/verbs { Verbs }
 import ./access { Registrar }
 
-const accounts: members_sql.Accounts = members_sql.Accounts {
+pub const accounts: members_sql.Accounts = members_sql.Accounts {
   options: members.Options { names: :emails, lifetime: 24h },
 }
 
@@ -33,20 +32,6 @@ pub fn add_routes(edit router: http.Router<Text>) {
   router.write("POST /forgot-password", send_reset_code)
   router.write("POST /logout", log_out)
   router.change("POST /invitations", send_invitation)
-}
-
-// This runs at every start, so a dropped connection mustn't stop the server. It's safe to repeat.
-pub fn add_registrar() {
-  backoff.retry(
-    () => members.add_admin_from_env(
-      "REGISTRAR_EMAIL",
-      "REGISTRAR_PASSWORD",
-      accounts,
-      registrar_role,
-    ),
-    should_retry: failure => failure.status == 503,
-    max_attempts: 8,
-  )
 }
 
 pub fn identify(request: http.SignInRequest) -> auth.SignIn<Text> {

@@ -1,10 +1,15 @@
 // Who the registrar is, as copies of the server start with different settings.
+import sql
+import tasks
+import server/db { Schema }
 import server/scenarios {
-  HostProcess, Reply, TestClient, anonymous, as_user, becomes_true, checkpoint, consistently,
-  last_as_reply, move_clock, start, start_command,
+  HostProcess, Reply, TestClient, anonymous, becomes_true, checkpoint, consistently, last_as_reply,
+  move_clock, set_peer, start, start_command, wait,
 }
+import server/test_db
+import ./database
 import ./scenes {
-  choose, log_in, mail_to, new_holder, new_issue, pass_deadline, try_password, with_server,
+  choose, log_in, mail_to, new_holder, new_issue, pass_deadline, try_password, try_sql, with_server,
 }
 
 with scenarios
@@ -12,8 +17,8 @@ with scenarios
 type Mishap = port_taken | bad_password
 
 // Starts another copy beside the scene's own, and waits until it's serving or has exited.
-fn start_copy(name: Str, mishap: Mishap? = none) -> HostProcess {
-  port = if mishap is some(:port_taken) { scenarios.port } else { 9000 }
+fn start_copy(name: Str, mishap: Mishap? = none, free_port: Int = 9000) -> HostProcess {
+  port = if mishap is some(:port_taken) { Int(scenarios.port) } else { free_port }
   password = if mishap is some(:bad_password) {
     "x"
   } else {
@@ -68,6 +73,80 @@ test "a start with a shareholder's address fails, and changes no one's access" {
     pass_deadline(registrar, issue)
     _ = mail_to("registrar", since)
     expect consistently(10s, () => since.outgoing_calls("MAIL ANN@example.com").is_empty())
+  })
+}
+
+test "a final allocation that was waiting for the relay goes to the new registrar" {
+  with_server(() => {
+    former = log_in("registrar")
+    set_peer("smtp", :down)
+    pass_deadline(former, new_issue(former))
+    wait(5s)
+    stop(start_copy("new"))
+
+    since = checkpoint()
+    set_peer("smtp", :ok)
+    _ = mail_to("new", since)
+    expect consistently(10s, () => since.outgoing_calls("MAIL").size == 1)
+  })
+}
+
+test "a former registrar's address can't be given a way back in as a holder" {
+  with_server(() => {
+    stop(start_copy("new"))
+    present = log_in("new")
+    batch = scenes.holders_json([("registrar", 1)])
+    expect present.post("{new_issue(present)}/holders", batch).status() == 409
+    expect present.post("/invitations", scenes.email_of("registrar")).status() == 409
+  })
+}
+
+// Returns the address of the one account that has a registrar's access, which gets the mail too.
+fn only_registrar() -> Text {
+  with_access = test_db.rows("select name from st_member where role > 0 and not disabled")
+  expect with_access == test_db.rows("select email from registrar")
+  [[some(email)]] = with_access else panic("there's just one")
+  email
+}
+
+test "copies that start together leave one registrar" {
+  set_time_limit(2m)
+  with_server(() => {
+    names = ["second", "third", "third", "registrar"]
+    copies = tasks.map_index(4, i => start_copy(names[i], free_port: 9000 + i))
+    expect copies.all(server => server.exit_code() is none)
+    _ = only_registrar()
+    expect try_sql("""
+      insert into registrar select id, name from st_member where disabled limit 1
+      """)
+      == "one_registrar"
+  })
+}
+
+test "a start that fails once it has made the new account changes no one's access" {
+  with_server(() => {
+    registrar = log_in("registrar")
+    expect try_sql("alter table registrar add constraint stop check (email not like 'new%')")
+      == "saved"
+    expect start_copy("new").exit_code() == some(1)
+    expect try_password("new", "the password of new").status() == 403
+    expect registrar.get("/issues").status() == 200
+
+    expect try_sql("alter table registrar drop constraint stop") == "saved"
+    stop(start_copy("new"))
+    expect only_registrar() == "new@example.com" and log_in("new").get("/issues").status() == 200
+  })
+}
+
+test "the first start ends the access of every registrar that an older build added" {
+  older: Sql = """
+    insert into st_member (id, name, login_name, role, stamp)
+    select name, name, name, 1, '' from unnest(array['first@example.com', 'registrar@example.com',
+      'last@example.com']) name
+    """
+
+  scenes.with_data(database.Migrations.steps[..scenes.steps_before_registrar], [older], () => {
+    expect only_registrar() == "registrar@example.com"
   })
 }
 

@@ -276,5 +276,17 @@ pub Migrations is db.Schema {
       "(select not is_allotted from issue where id = old.issue_id)",
       message: "The deadline has passed.",
     ),
+    // Whoever has a registrar's access. Older builds allowed several, so each is listed here for
+    // the next start to remove, and such a build mustn't start again.
+    db.step(
+      "create_registrar",
+      """
+        create table registrar (
+          member_id text primary key references st_member,
+          email text not null);
+        insert into registrar select id, name from st_member where role > 0
+        """,
+    ).block_rollback(),
+    db_rules.on_insert("one_registrar", "registrar", "(select count(*) from registrar) = 1"),
   ]
 }

@@ -5,15 +5,9 @@ import server/config
 import server/jobs
 import server/mail
 
-pub data Addresses { sender: smtp.Address, registrar: smtp.Address }
-
-pub fn addresses() -> Addresses {
-  Addresses { sender: address_in("MAIL_FROM"), registrar: address_in("REGISTRAR_EMAIL") }
-}
-
-fn address_in(name: Literal) -> smtp.Address {
-  settings.parsed(name, text => smtp.Address.parse_international(text), "an email address")
-    else fail config.invalid(name, "it isn't set")
+pub fn sender_from_settings() -> smtp.Address {
+  settings.parsed("MAIL_FROM", text => smtp.Address.parse_international(text), "an email address")
+    else fail config.invalid("MAIL_FROM", "it isn't set")
 }
 
 pub fn relay() -> mail.Relay {

@@ -13,6 +13,7 @@ import server/password_reset
 import server/session
 import server/session_sql
 import ./accounts
+import ./appointment
 import ./closing
 import ./confirmations
 import ./database
@@ -46,14 +47,18 @@ fn main() {
 
   // Check the settings first, since a migration can't be undone.
   http_config.validate(host)
-  addresses = mailer.addresses()
+  sender = mailer.sender_from_settings()
+  registrar = appointment.address_from_settings()
   _ = mailer.relay()
 
   // Each write to an issue locks its row first, and a choice also locks its holder's rows. At the
   // serializable level, a rush on one issue could keep restarting the allotment of another.
   var opened = db.open_from_settings(db.all_read_committed())
   opened.migrate<database.Migrations>()
-  with Db = opened { accounts.add_registrar() }
+
+  // A start that fails mustn't change the registrar, so the port is taken first.
+  config.reserve_port(host, port)
+  with Db = opened { appointment.appoint(registrar) }
 
   cores.each(config.core_count(port), _ => {
     with Db = opened, session.Sessions = session_sql.in_db(), mail.Transport = mailer.relay() {
@@ -65,9 +70,9 @@ fn main() {
         http.json_errors,
         (edit router: http.Router<Text>) => {
           add_routes(edit router)
-          router.background(() => accounts.mail_codes(addresses.sender))
-          router.background(() => confirmations.run(addresses.sender))
-          router.background(() => reports.run(addresses))
+          router.background(() => accounts.mail_codes(sender))
+          router.background(() => confirmations.run(sender))
+          router.background(() => reports.run(sender))
         },
       )
     }

@@ -8,9 +8,10 @@ import server/jobs_sql
 import server/row
 import ./access
 import ./allotment { Totals }
+import ./appointment
 import ./holdings { Position }
 import ./issues { Issue }
-import ./mailer { Addresses }
+import ./mailer
 
 // A long register is sent in several mails, so that none is too large for a relay.
 const holders_per_part = 5000
@@ -61,15 +62,15 @@ pub fn queue(edit tx: Tx, issue_id: Int, holder_count: Size) {
 }
 
 // Runs until the server stops.
-pub fn run(addresses: Addresses) {
+pub fn run(sender: smtp.Address) {
   Reports {}.run_calls(
     :one_peer,
-    (_: Text, job: jobs.Job<Part>) => send(addresses, job),
+    (_: Text, job: jobs.Job<Part>) => send(sender, job),
     mailer.retries,
   )
 }
 
-fn send(addresses: Addresses, job: jobs.Job<Part>) {
+fn send(sender: smtp.Address, job: jobs.Job<Part>) {
   Part { issue_id, number, out_of } = job.value
   (issue, totals, positions) = db.snapshot(tx => read_part(edit tx, job.value))
   file = smtp.Attachment {
@@ -79,14 +80,10 @@ fn send(addresses: Addresses, job: jobs.Job<Part>) {
   }
 
   subject = "Final allocation of the {issue.company} rights issue, part {number} of {out_of}"
-  mailer.send(
-    job.idempotency_key,
-    addresses.sender,
-    addresses.registrar,
-    subject,
-    summary(issue, totals),
-    [file],
-  )
+
+  // Each try asks again, and as late as it can.
+  registrar = appointment.present_address()
+  mailer.send(job.idempotency_key, sender, registrar, subject, summary(issue, totals), [file])
 }
 
 fn read_part(edit tx: Tx, part: Part) -> (Issue, Totals, List<Position>) {

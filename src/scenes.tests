@@ -11,7 +11,13 @@ import server/test_db
 import ./database
 import ./main
 
-pub fn with_server(scene: fn()) {
+pub fn with_server(scene: fn()) { with_data(database.Migrations.steps, [], scene) }
+
+// How many migrations there were before "create_registrar".
+pub const steps_before_registrar = 38
+
+// The rows are added after these migrations, and the server runs the rest as it starts.
+pub fn with_data(migrations: [db.Step], rows: [Sql], scene: fn()) {
   relay = "SMTP={mail_relay_address("smtp")}"
   settings: [Str] = [
     relay,
@@ -20,7 +26,7 @@ pub fn with_server(scene: fn()) {
     "REGISTRAR_PASSWORD=the password of registrar",
   ]
 
-  test_db.run(main.main, database.Migrations.steps, settings: settings, scene)
+  test_db.run(main.main, migrations, settings: settings, inserts: rows, scene)
 }
 
 pub fn try_password(name: Str, password: Str) -> Reply {
