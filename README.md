@@ -52,7 +52,7 @@ Bodies are JSON. Lists take `?limit=` (up to 1,000) and `?after=`, which is the 
 | `GET /issues`, `GET /issues/:id` | Both | The terms. A holder sees only the issues that they have rights in |
 | `GET /issues/:id/holding` | Holder | Their rights, their choice, its outcome, and later their extra shares |
 | `PUT /issues/:id/choice` | Holder | Replaces their choice. `exercise` and `sell` count rights, and the rest lapse |
-| `POST /issues` | Registrar | As above. `rights_per_held_share` is 1 unless it's given |
+| `POST /issues` | Registrar | As above. `rights_per_held_share` is 1 unless it's given. An optional `extra_limit_percent` (0 to 10,000) limits each application to that percentage of the shares that its exercise buys |
 | `POST /issues/:id/holders` | Registrar | Adds up to 1,000 holders, or none if one is refused |
 | `GET /issues/:id/holders` | Registrar | Every holding, as its holder sees it |
 | `DELETE /issues/:id/holders/:holder_id` | Registrar | Removes a wrong entry |
@@ -72,7 +72,9 @@ that were read as given, and say nothing of what's then saved or sent.
 - A holder's rights are their shares times the issue's rate, unless that's over a trillion.
 - Exercising r rights gives r divided by the ratio, rounded down, with the remainder as rights left over.
 - A choice is taken exactly when the time that was read is before the deadline, the issue isn't
-  allotted, and the holder has the rights. A refused choice changes nothing.
+  allotted, the holder has the rights, and the application is within any limit on extra shares.
+  A refused choice changes nothing. Under a limit, nobody applies without buying a share. Which
+  refusal is given, and its message, are only tested.
 - Each place on the register falls in exactly one part of the registrar's report. A holder's row has
   their choice and the shares that were read from their allotment, and accounts for all of their
   rights. Fetching a part's rows, writing them as CSV and the words of a confirmation are only tested.
@@ -83,7 +85,7 @@ that were read as given, and say nothing of what's then saved or sent.
 These hold for any insert, update or delete, whichever route, job or program sends it. They don't
 stop `truncate` or a change to the schema.
 - An issue's terms never change, and its register's rights fit the offer.
-- A choice fits its holder's rights, and is never deleted or moved to another holder or issue.
+- A choice fits its holder's rights and any limit on extra shares, and is never deleted or moved to another holder or issue.
 - No choice is made or changed, and no holder is added or removed, after the deadline. Once an issue
   is allotted, that holds even if the clock is set back. A choice that passed this check in time
   may finish committing after the deadline, and the allotment then waits for it.

@@ -7,6 +7,14 @@ import server/jobs_sql
 import server/members_sql
 import server/session_sql
 
+// This is part of two migrations, so it can't be edited either.
+const within_extra_limit: Literal = """
+  (select extra_limit_percent is null
+      or new.extra_shares::numeric * 100
+        <= (new.exercise / rights_per_new_share)::numeric * extra_limit_percent
+    from issue where id = new.issue_id)
+  """
+
 pub type Migrations {}
 
 // At startup the server runs any of these that it hasn't run before. To change a table, add a step
@@ -288,5 +296,17 @@ pub Migrations is db.Schema {
         """,
     ).block_rollback(),
     db_rules.on_insert("one_registrar", "registrar", "(select count(*) from registrar) = 1"),
+    db.step(
+      "add_extra_limit_percent",
+      "alter table issue add column extra_limit_percent bigint check (extra_limit_percent between 0 and 10000)",
+    ),
+    db_rules.on_update(
+      "extra_limit_is_final",
+      "issue",
+      "new.extra_limit_percent is not distinct from old.extra_limit_percent",
+    ),
+    // The terms are final, so an `always` would only check every choice again at the allotment.
+    db_rules.on_insert("chosen_within_limit", "election", within_extra_limit),
+    db_rules.on_update("changed_within_limit", "election", within_extra_limit),
   ]
 }

@@ -49,10 +49,19 @@ fn Stake.is_valid(self) -> Bool {
 }
 
 fn Stake.choose(edit self, choice: Choice, issue: Issue, now: Moment) -> Outcome {
+  spec bought = choice.exercise / issue.rights_per_new_share
   claim succeeds
     == (now < issue.deadline
       and not issue.is_allotted
-      and choice.exercise + choice.sell <= @holding.rights)
+      and choice.exercise + choice.sell <= @holding.rights
+      and (issue.extra_limit_percent is not some(percent)
+        or choice.extra_shares * 100 <= bought * percent))
+
+  // Under a limit, nobody can ask for the pool without buying a share.
+  claim if succeeds and issue.extra_limit_percent is not none and choice.extra_shares > 0 {
+    choice.exercise >= issue.rights_per_new_share
+  }
+
   claim if fails { identical(self, old self) }
   claim @holding == old @holding
   claim if succeeds {
@@ -63,6 +72,13 @@ fn Stake.choose(edit self, choice: Choice, issue: Issue, now: Moment) -> Outcome
   issue.check_open(now)
   if not choice.fits(@holding.rights) {
     fail error.conflict("That's more rights than you have.", code: "too_few_rights")
+  }
+
+  if issue.most_extra_shares(choice.exercise) is some(most) and choice.extra_shares > most {
+    fail error.conflict(
+      "The most extra shares that you may apply for with that exercise is {most}.",
+      code: "extra_over_limit",
+    )
   }
 
   @election = Election { choice, chosen_at: now }

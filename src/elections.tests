@@ -1,8 +1,8 @@
 import tasks
 import time
-import server/scenarios { Reply, TestClient, move_clock, set_peer, wait }
+import server/scenarios { Reply, TestClient, checkpoint, move_clock, set_peer, wait }
 import server/test_db
-import ./scenes { choose, log_in, new_holder, new_issue, too_late, try_sql, with_server }
+import ./scenes { choose, limited, log_in, new_holder, new_issue, too_late, try_sql, with_server }
 
 with scenarios
 
@@ -139,5 +139,87 @@ test "a choice that's resent under its key gets its receipt, and doesn't undo a 
     expect receipt.status() == 200 and choose(ann, issue, exercise: 40).status() == 200
     expect choose_with_key(ann, issue, 1).body == receipt.body
     expect ann.get("{issue}/holding").int_at("choice.exercise") == 40
+  })
+}
+
+fn is_over_limit(reply: Reply, most: Int) -> Bool {
+  reply.status() == 409
+    and reply.text_at("code") == "extra_over_limit"
+    and reply.text_at("error").ends_with(" {most}.")
+}
+
+test "an application is limited by what the same choice's exercise buys" {
+  with_server(() => {
+    registrar = log_in("registrar")
+    issue = new_issue(registrar, limited(50).replace(":40,", ":200,"))
+    ann = new_holder(registrar, issue, "ann", 500)
+    _ = new_holder(registrar, issue, "bo", 495)
+    cy = new_holder(registrar, issue, "cy", 5)
+
+    expect is_over_limit(choose(ann, issue, exercise: 500, extra_shares: 51), most: 50)
+    expect choose(ann, issue, exercise: 500, extra_shares: 50).status() == 200
+    expect is_over_limit(choose(ann, issue, exercise: 499, extra_shares: 50), most: 49)
+    expect ann.get("{issue}/holding").json_at("choice")
+      == `{"exercise":500,"sell":0,"extra_shares":50}`
+
+    expect is_over_limit(choose(cy, issue, exercise: 5, extra_shares: 1), most: 0)
+    expect is_over_limit(choose(cy, issue, sell: 5, extra_shares: trillion), most: 0)
+    expect choose(cy, issue, exercise: 6, extra_shares: 1).text_at("code") == "too_few_rights"
+    expect choose(cy, issue, sell: 5).status() == 200
+
+    since = checkpoint()
+    scenes.pass_deadline(registrar, issue)
+    expect choose(cy, issue, sell: 5, extra_shares: 1).text_at("code") == "closed"
+    expect registrar.get("{issue}/allocation").int_at("extra_shares_available") == 99
+    expect ann.get("{issue}/holding").int_at("extra_shares_allotted") == 50
+    expect scenes.mail_to("ann", since).contains("allotted 150 new shares")
+  })
+}
+
+const trillion = 1_000_000_000_000
+
+test "a limit may be nothing, a hundredfold, or absent" {
+  with_server(() => {
+    registrar = log_in("registrar")
+    (strict, unlimited) = (new_issue(registrar, limited(0)), new_issue(registrar))
+    ann = new_holder(registrar, strict, "ann", 200)
+    expect is_over_limit(choose(ann, strict, exercise: 200, extra_shares: 1), most: 0)
+    cy = new_holder(registrar, unlimited, "cy", 5)
+    expect choose(cy, unlimited, sell: 5, extra_shares: trillion).status() == 200
+
+    largest = limited(10_000).replace(":40,", ":{trillion},").replace(":5,", ":1,")
+    loose = new_issue(registrar, largest)
+    bo = new_holder(registrar, loose, "bo", trillion)
+    expect choose(bo, loose, exercise: trillion, extra_shares: trillion).status() == 200
+  })
+}
+
+test "the database refuses just the choices that the route does, for being over the limit" {
+  with_server(() => {
+    registrar = log_in("registrar")
+    issue = new_issue(registrar, limited(150))
+    ann = new_holder(registrar, issue, "ann", 40)
+    expect try_sql("insert into election select member_id, issue_id, 9, 0, 2, now() from holding")
+      == "chosen_within_limit"
+    for (exercise, most) in [(0, 0), (4, 0), (5, 1), (9, 1), (10, 3), (39, 10), (40, 12)] {
+      expect choose(ann, issue, exercise, extra_shares: most).status() == 200
+      expect is_over_limit(choose(ann, issue, exercise, extra_shares: most + 1), most)
+      expect try_sql("update election set extra_shares = extra_shares + 1")
+        == "changed_within_limit"
+    }
+  })
+}
+
+// The most that's allowed would give away the exercise.
+test "a refusal for being over the limit is told only to the holder" {
+  with_server(() => {
+    registrar = log_in("registrar")
+    issue = new_issue(registrar, limited(100).replace(":40,", ":{trillion},"))
+    ann = new_holder(registrar, issue, "ann", 987_654_321 * 5)
+    since = checkpoint()
+    refusal = choose(ann, issue, exercise: 987_654_321 * 5, extra_shares: trillion)
+    expect is_over_limit(refusal, most: 987_654_321)
+    wait(2m)
+    expect since.places_reached("987654321").is_empty()
   })
 }

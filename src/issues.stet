@@ -33,6 +33,9 @@ type Currency = Text
   where it.size == 3 and it.bytes.all(letter => letter is 'A'..='Z'),
     "must be three capital letters, such as GBP"
 
+// A percentage of the shares that a choice's own exercise buys.
+type ExtraLimit = Int where 0 <= it <= 10_000
+
 data NewIssue is Json, Row {
   company: Name,
   shares_offered: PositiveCount,
@@ -40,6 +43,7 @@ data NewIssue is Json, Row {
   rights_per_new_share: Ratio,
   price: Price,
   currency: Currency,
+  extra_limit_percent: ExtraLimit?,
   deadline: Moment,
 }
 
@@ -51,6 +55,7 @@ pub data Issue is Json, Row {
   rights_per_new_share: Ratio,
   price: Money,
   currency: Text,
+  extra_limit_percent: ExtraLimit?,
   deadline: Moment,
   is_allotted: Bool,
 }
@@ -62,6 +67,18 @@ pub fn Issue.rights_for(self, shares_held: Count) -> Count? {
   claim if result is some(counted) { counted == rights }
 
   Count.of(try shares_held.checked_mul(@rights_per_held_share))
+}
+
+// The most extra shares that may be applied for along with this exercise, if there's a limit.
+pub fn Issue.most_extra_shares(self, exercise: Count) -> Int? {
+  spec bought = exercise / @rights_per_new_share
+  claim never panics
+  claim (result is none) == (@extra_limit_percent is none)
+  claim if result is some(most) and @extra_limit_percent is some(percent) {
+    most * 100 <= bought * percent < (most + 1) * 100
+  }
+
+  exercise / @rights_per_new_share * (try @extra_limit_percent) / 100
 }
 
 pub fn Issue.price_text(self) -> Text { "{@price.text().without_trailing_zeros()} {@currency}" }
@@ -87,9 +104,10 @@ fn add_issue(registrar: Registrar, edit tx: Tx, new: NewIssue) -> Created<Issue>
   Created(row.required(tx.execute_one<Issue>("""
     insert into {access.all_issues(registrar)}
       (company, shares_offered, rights_per_held_share, rights_per_new_share, price, currency,
-        deadline, allot_at)
+        extra_limit_percent, deadline, allot_at)
     values ({new.company}, {new.shares_offered}, {new.rights_per_held_share},
-      {new.rights_per_new_share}, {new.price}, {new.currency}, {new.deadline}, {new.deadline})
+      {new.rights_per_new_share}, {new.price}, {new.currency}, {new.extra_limit_percent},
+      {new.deadline}, {new.deadline})
     returning *
     """)))
 }

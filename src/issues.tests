@@ -1,5 +1,5 @@
 import server/scenarios { anonymous }
-import ./scenes { log_in, new_issue, terms, try_sql, with_server }
+import ./scenes { limited, log_in, new_issue, terms, try_sql, with_server }
 
 with scenarios
 
@@ -29,6 +29,9 @@ test "terms that make no sense are refused" {
       (`:5`, `:0`),
       (`:5`, `:1.5`),
       (`2.5`, `0`),
+      (`"price"`, `"extra_limit_percent":-1,"price"`),
+      (`"price"`, `"extra_limit_percent":10001,"price"`),
+      (`"price"`, `"extra_limit_percent":2.5,"price"`),
       (`GBP`, `gbp`),
       (`Acme plc`, ` `),
       (`Acme plc`, `Acme\nplc`),
@@ -38,5 +41,19 @@ test "terms that make no sense are refused" {
     }
 
     expect registrar.get("/issues").int_at("items.size") == 0
+  })
+}
+
+test "a limit on extra shares is shown with the terms, and is as final as they are" {
+  with_server(() => {
+    registrar = log_in("registrar")
+    expect registrar.post("/issues", limited(50)).int_at("extra_limit_percent") == 50
+    ann = scenes.new_holder(registrar, "/issues/1", "ann", 10)
+    expect ann.get("/issues/1").int_at("extra_limit_percent") == 50
+    expect ann.get("/issues").int_at("items.0.extra_limit_percent") == 50
+    expect not registrar.get(new_issue(registrar)).contains("extra_limit_percent")
+
+    expect try_sql("update issue set extra_limit_percent = null") == "extra_limit_is_final"
+    expect try_sql("update issue set extra_limit_percent = 50") == "extra_limit_is_final"
   })
 }

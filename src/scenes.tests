@@ -59,6 +59,10 @@ pub fn accept_invitation(name: Str, since: Checkpoint) -> TestClient {
 // A scene starts just after 09:00, so this leaves three hours. Five rights buy one of 40 shares.
 pub const terms: Str = `{"company":"Acme plc","shares_offered":40,"rights_per_new_share":5,"price":2.5,"currency":"GBP","deadline":"2027-03-01T12:00:00Z"}`
 
+pub fn limited(percent: Int, body: Str = terms) -> Text {
+  body.replace(`"price"`, "\"extra_limit_percent\":{percent},\"price\"")
+}
+
 // Returns the new issue's path.
 pub fn new_issue(registrar: TestClient, body: Str = terms) -> Text {
   "/issues/{registrar.post("/issues", body).int_at("id")}"
