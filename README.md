@@ -55,7 +55,9 @@ Bodies are JSON. Lists take `?limit=` (up to 1,000) and `?after=`, which is the 
 | `POST /issues` | Registrar | As above. `rights_per_held_share` is 1 unless it's given. An optional `extra_limit_percent` (0 to 10,000) limits each application to that percentage of the shares that its exercise buys |
 | `POST /issues/:id/holders` | Registrar | Adds up to 1,000 holders, or none if one is refused |
 | `GET /issues/:id/holders` | Registrar | Every holding, as its holder sees it |
-| `DELETE /issues/:id/holders/:holder_id` | Registrar | Removes a wrong entry |
+| `DELETE /issues/:id/holders/:holder_id` | Registrar | Removes a wrong entry, unless its holder has chosen |
+| `POST /issues/:id/holders/:holder_id/strike` | Registrar | Takes a `reason`, and strikes out the holding with any choice |
+| `GET /issues/:id/struck` | Registrar | Each holding that was struck out, as it last stood, oldest first |
 | `POST /invitations` | Registrar | Takes `email`, and sends a new invitation |
 | `GET /issues/:id/allocation` | Registrar | The final totals, or 409 until there are some |
 
@@ -85,7 +87,9 @@ that were read as given, and say nothing of what's then saved or sent.
 These hold for any insert, update or delete, whichever route, job or program sends it. They don't
 stop `truncate` or a change to the schema.
 - An issue's terms never change, and its register's rights fit the offer.
-- A choice fits its holder's rights and any limit on extra shares, and is never deleted or moved to another holder or issue.
+- A choice fits its holder's rights and any limit on extra shares, and is never moved to another
+  holder or issue. It's only deleted along with its holding, and when a strike has it on record.
+- A strike is made before the deadline, and is never changed or deleted.
 - No choice is made or changed, and no holder is added or removed, after the deadline. Once an issue
   is allotted, that holds even if the clock is set back. A choice that passed this check in time
   may finish committing after the deadline, and the allotment then waits for it.

@@ -76,11 +76,27 @@ Elections is tables.OfMember {
   member_column = "member_id"
 }
 
-// The caller's holding and election in one issue. There's no other way to write an election.
+// The caller's holding and election in one issue. There's no other way to make or change one.
 pub fn own_stake(holder: Holder, issue_id: Int) -> db_group.Key {
   db_group.owned_tables(Holdings.writable(holder.owner()))
     .with_table(Elections.writable(holder.owner()))
     .key(["{issue_id}"])
+}
+
+// A strike deletes the holding's election, and must write these in no other way.
+pub fn elections_to_strike(registrar: Registrar) -> sql.Writable<Elections, sql.Everyone> {
+  Elections.whole().for_staff(registrar)
+}
+
+pub type Strikes {}
+
+Strikes is tables.OfMember {
+  name = "strike"
+  member_column = "member_id"
+}
+
+pub fn all_strikes(registrar: Registrar) -> sql.Writable<Strikes, sql.Everyone> {
+  Strikes.whole().for_staff(registrar)
 }
 
 pub type Allotments {}

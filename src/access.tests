@@ -64,6 +64,7 @@ fn join_the_only_issue(name: Str) -> Customer {
       "POST /issues",
       "/invitations",
       "/issues/:id/holders/*",
+      "/issues/:id/struck",
       "/issues/:id/allocation",
     ],
   }

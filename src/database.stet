@@ -308,5 +308,51 @@ pub Migrations is db.Schema {
     // The terms are final, so an `always` would only check every choice again at the allotment.
     db_rules.on_insert("chosen_within_limit", "election", within_extra_limit),
     db_rules.on_update("changed_within_limit", "election", within_extra_limit),
+    // A holding that was struck out, and its choice, as they last stood.
+    db.step(
+      "create_strike",
+      """
+        create table strike (
+          id bigserial primary key,
+          member_id text not null references shareholder,
+          issue_id bigint not null references issue,
+          name text not null,
+          email text not null,
+          shares_held bigint not null,
+          exercise bigint not null,
+          sell bigint not null,
+          extra_shares bigint not null,
+          chosen_at timestamptz,
+          reason text not null,
+          struck_at timestamptz not null);
+        create index strike_by_issue on strike (issue_id, id);
+        create index strike_by_member on strike (member_id, issue_id)
+        """,
+    ),
+    db_rules.on_update("strike_is_final", "strike", "false"),
+    db_rules.on_delete("strike_is_kept", "strike", "false"),
+    db_rules.on_insert(
+      "struck_while_open",
+      "strike",
+      "(select clock_timestamp() < deadline and not is_allotted from issue where id = new.issue_id)",
+      message: "The deadline has passed.",
+    ),
+    // A choice only goes along with its holding, so `removed_while_open` keeps that to the
+    // deadline.
+    db_rules.on_delete(
+      "election_is_kept_or_struck",
+      "election",
+      """
+        not exists (
+          select 1 from holding
+          where holding.member_id = old.member_id and holding.issue_id = old.issue_id)
+        and exists (
+          select 1 from strike
+          where strike.member_id = old.member_id and strike.issue_id = old.issue_id
+            and (strike.exercise, strike.sell, strike.extra_shares, strike.chosen_at)
+              = (old.exercise, old.sell, old.extra_shares, old.chosen_at))
+        """,
+    ),
+    db_rules.drop("election_is_kept"),
   ]
 }

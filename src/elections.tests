@@ -53,7 +53,7 @@ test "no choice changes after the deadline, even by a statement that skips the r
     expect choose(ann, issue, exercise: 40).status() == 409
     expect choose(bo, issue, exercise: 5).status() == 409
     expect try_sql("update election set exercise = 15") == too_late
-    expect try_sql("delete from election") == "election_is_kept"
+    expect try_sql("delete from election") == "election_is_kept_or_struck"
     expect try_sql("""
       insert into election select member_id, issue_id, 5, 0, 0, now() from holding where name = 'bo'
       """)

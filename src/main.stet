@@ -23,6 +23,7 @@ import ./issues
 import ./mailer
 import ./register
 import ./reports
+import ./strikes
 
 // No route invites anyone out of turn.
 claim before password_reset.invite(_, _, _, _) inside db.change { accounts.wait_for_turn called }
@@ -31,6 +32,7 @@ fn add_routes(edit router: http.Router<Text>) {
   accounts.add_routes(edit router)
   issues.add_routes(edit router)
   register.add_routes(edit router)
+  strikes.add_routes(edit router)
   holdings.add_routes(edit router)
   elections.add_routes(edit router)
   router.background(closing.run)

@@ -60,6 +60,8 @@ fn set_up_shareholder(name: Str) -> Customer {
   wrong = "{new_issue(registrar, terms)}/holders"
   _ = registrar.post(wrong, scenes.holders_json([(name, 10)]))
   _ = registrar.delete("{wrong}/{registrar.get(wrong).int_at("items.0.id")}")
+  _ = registrar.post(wrong, scenes.holders_json([(name, 10)]))
+  _ = scenes.strike(registrar, wrong.trim_suffix("/holders"), "Not {name}'s")
   Customer {
     people,
     staff: [registrar],
@@ -67,6 +69,7 @@ fn set_up_shareholder(name: Str) -> Customer {
       "POST /issues",
       "/invitations",
       "/issues/:id/holders/*",
+      "/issues/:id/struck",
       "/issues/:id/allocation",
     ],
   }

@@ -82,7 +82,7 @@ fn remove_holder(registrar: Registrar, edit tx: Tx, id: Int, holder_id: Int) {
 }
 
 // Changes to one register take turns.
-fn lock_open_issue(registrar: Registrar, edit tx: Tx, id: Int) -> Issue {
+pub fn lock_open_issue(registrar: Registrar, edit tx: Tx, id: Int) -> Issue {
   issue = error.found(tx.find_for_update<Issue>(access.all_issues(registrar), id))
   issue.check_open(issues.time_now(edit tx))
   issue

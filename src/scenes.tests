@@ -98,6 +98,21 @@ pub fn choose(
   holder.put("{issue}/choice", body.finish())
 }
 
+// Strikes out the first holding on the register.
+pub fn strike(registrar: TestClient, issue: Str, reason: Str = "Wrong address") -> Reply {
+  holder_id = registrar.get("{issue}/holders").int_at("items.0.id")
+  strike_by_id(registrar, issue, holder_id, reason)
+}
+
+pub fn strike_by_id(
+  caller: TestClient,
+  issue: Str,
+  holder_id: Int,
+  reason: Str = "Wrong address",
+) -> Reply {
+  caller.post("{issue}/holders/{holder_id}/strike", json.object().put("reason", reason).finish())
+}
+
 pub fn pass_deadline(registrar: TestClient, issue: Str) {
   move_clock(3h)
   expect becomes_true(1m, () => registrar.get("{issue}/allocation").status() == 200)
