@@ -34,6 +34,7 @@
 - An issue's terms, including its deadline, can't be changed, and it can't be canceled. The price is only shown, and the portal takes no payments.
 - Holders can be added until the deadline, unless the register's rights would then buy more shares than are offered. One can be removed until the deadline, unless they have chosen.
 - Until the deadline, the registrar may strike out any holding, with a reason. Its rights can be entered again, its choice counts for nothing, and its address no longer sees the issue, but is mailed the company and the reason. Entered again, that address starts with no choice.
+- A choice that's resent under its `Idempotency-Key` gets 409, and no receipt, once its holding has been struck out.
 - A strike is on record for good. If the holder hadn't chosen, its `choice` is all zeros and its `chosen_at` is null. From the deadline on, a strike gets 409 `closed`, even for an unknown holding.
 - Each new holding brings one notice of the issue, besides any invitation. It's dropped if the holding is gone or the deadline has passed when a try begins. Mail about a strike is sent however late. Neither holds up an allotment.
 - An issue has at most 100,000 holders, and no number in its terms, a holding or a choice can be over a trillion.

@@ -43,6 +43,11 @@ Holdings is tables.OfMember {
   member_column = "member_id"
 }
 
+pub Holdings is row_ids.Table {
+  Key = Int
+  fn column() -> row_ids.Column { Holdings.whole().ids_in("id") }
+}
+
 pub fn all_holdings(registrar: Registrar) -> sql.Writable<Holdings, sql.Everyone> {
   Holdings.whole().for_staff(registrar)
 }

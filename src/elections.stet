@@ -6,8 +6,9 @@ import server/db { Tx }
 import server/db_group
 import server/http
 import server/rate
+import server/row_ids { Id }
 import server/verbs { Verbs }
-import ./access { Holder }
+import ./access { Holder, Holdings }
 import ./issues { Issue }
 import ./rights { Choice, Count, Outcome }
 
@@ -87,7 +88,11 @@ fn Stake.choose(edit self, choice: Choice, issue: Issue, now: Moment) -> Outcome
 
 // No field has a default, or applying for extra shares alone would undo an earlier exercise.
 data NewChoice is Json { exercise: Count, sell: Count, extra_shares: Count }
-data Receipt is Json { choice: Choice, chosen_at: Moment, outcome: Outcome }
+
+// The holding isn't shown. It's here so that a repeat gets no receipt once that's been struck out.
+data Receipt { holding: Id<Holdings>?, choice: Choice, chosen_at: Moment, outcome: Outcome }
+Receipt is Json { skip holding }
+Receipt is row_ids.Searchable  // Without this line, the search would skip the holding too.
 
 fn save_choice(chooser: Chooser, edit tx: Tx, id: Int, new: NewChoice) -> Receipt {
   holder = chooser.holder
@@ -101,7 +106,7 @@ fn save_choice(chooser: Chooser, edit tx: Tx, id: Int, new: NewChoice) -> Receip
   )
 
   // A holder's choices take turns before they read the time, so the latest receipt is what stands.
-  _ = error.found(tx.one<Int>("""
+  holding = error.found(tx.one<Id<Holdings>>("""
     select id from {access.own_holdings_to_lock(holder)} where issue_id = {id} for no key update
     """))
 
@@ -112,5 +117,5 @@ fn save_choice(chooser: Chooser, edit tx: Tx, id: Int, new: NewChoice) -> Receip
     stake.choose(choice, issue, now)
   })
 
-  Receipt { choice, chosen_at: now, outcome }
+  Receipt { holding, choice, chosen_at: now, outcome }
 }

@@ -60,6 +60,26 @@ test "an address that's entered again starts with no choice, and keeps its other
   })
 }
 
+test "a struck choice that's resent under its key isn't told that it stands" {
+  with_server(() => {
+    registrar = log_in("registrar")
+    (issue, other) = (new_issue(registrar), new_issue(registrar))
+    bo = new_holder(registrar, issue, "bo", 100)
+    _ = registrar.post("{other}/holders", holders_json([("bo", 10)]))
+    (here, there) = (bo.with_header("idempotency-key", "a"), bo.with_header("idempotency-key", "b"))
+    expect choose(here, issue, exercise: 10).status() == 200
+    receipt = choose(there, other, exercise: 10)
+    expect receipt.status() == 200 and not receipt.contains("holding")
+
+    expect scenes.strike(registrar, issue).status() == 204
+    expect choose(here, issue, exercise: 10).status() == 409
+    _ = registrar.post("{issue}/holders", holders_json([("bo", 50)]))
+    expect choose(here, issue, exercise: 10).status() == 409
+    expect bo.get("{issue}/holding").json_at("chosen_at") == "null"
+    expect choose(there, other, exercise: 10).body == receipt.body
+  })
+}
+
 test "a strike that's refused changes nothing" {
   with_server(() => {
     registrar = log_in("registrar")
