@@ -7,7 +7,7 @@ limits src/main.stet
   nobody may use db.unchecked
   only src/access may use server/tables
   only src/elections may use src/access.own_stake, src/access.own_issues_to_lock, src/access.own_holdings_to_lock
-  only src/closing, src/confirmations, src/reports may use src/access.for_job
+  only src/closing, src/confirmations, src/notices, src/reports may use src/access.for_job
   only src/appointment may use src/access.registrars, members.allowed_by_app, members_sql.any_by_name
   only src/strikes may use src/access.elections_to_strike
   only src/closing may use src/access.allotment_times

@@ -148,6 +148,7 @@ pub fn own_register(holder: Holder) -> Register {
 
 pub data JobTables {
   register: Register,
+  strikes: sql.Rows<Strikes>,
   issues: sql.Writable<Issues, sql.Everyone>,
   allotments: sql.Writable<Allotments, sql.Everyone>,
   allocations: sql.Writable<Allocations, sql.Everyone>,
@@ -162,6 +163,7 @@ pub fn for_job() -> JobTables {
       elections: Elections.whole().shared().read_only(),
       allotments: Allotments.whole().shared().read_only(),
     },
+    strikes: Strikes.whole().shared().read_only(),
     issues: Issues.rows(),
     allotments: Allotments.whole().shared(),
     allocations: Allocations.rows(),

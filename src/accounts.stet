@@ -99,6 +99,13 @@ fn invite(registrar: Registrar, edit tx: Tx, email: Email) -> Text {
   copy member.id
 }
 
+// The account has the address as it was spelled, and the register only in lower case.
+pub fn address_of(member_id: Str) -> smtp.Address {
+  member = members_sql.get(member_id) else panic("a shareholder refers to their account")
+  smtp.Address.parse_international(member.name)
+    else panic("an address is checked before it's invited")
+}
+
 // Runs until the server stops. An invitation lasts long enough for any likely offer period.
 pub fn mail_codes(sender: smtp.Address) {
   password_reset.mail_codes(

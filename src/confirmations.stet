@@ -4,9 +4,9 @@ import smtp
 import server/db { Tx }
 import server/jobs
 import server/jobs_sql
-import server/members_sql
 import server/row
 import ./access
+import ./accounts
 import ./holdings { Position }
 import ./issues { Issue }
 import ./mailer
@@ -46,11 +46,7 @@ fn send(sender: smtp.Address, job: jobs.Job<Confirmation>) {
     (found, own)
   })
 
-  // The account has the address as it was spelled, and the register only in lower case.
-  account = members_sql.get(member_id) else panic("a holding refers to its account")
-  address = smtp.Address.parse_international(account.name)
-    else panic("an address is checked before it's invited")
-
+  address = accounts.address_of(member_id)
   subject = "Your allotment in the {issue.company} rights issue"
   mailer.send(job.idempotency_key, sender, address, subject, letter(issue, position))
 }

@@ -21,6 +21,7 @@ import ./elections
 import ./holdings
 import ./issues
 import ./mailer
+import ./notices
 import ./register
 import ./reports
 import ./strikes
@@ -73,6 +74,7 @@ fn main() {
         (edit router: http.Router<Text>) => {
           add_routes(edit router)
           router.background(() => accounts.mail_codes(sender))
+          router.background(() => notices.run(sender))
           router.background(() => confirmations.run(sender))
           router.background(() => reports.run(sender))
         },

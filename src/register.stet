@@ -67,18 +67,14 @@ fn add_holders(
 // choice.
 fn remove_holder(registrar: Registrar, edit tx: Tx, id: Int, holder_id: Int) {
   _ = lock_open_issue(registrar, edit tx, id)
-  holdings = access.all_holdings(registrar)
-  member_id = error.found(tx.one<Text>("""
-    select member_id from {holdings} where issue_id = {id} and id = {holder_id} for update
-    """))
-
+  member_id = lock_holding(registrar, edit tx, id, holder_id)
   elections = access.whole_register(registrar).elections
   if tx.one<Int>("select 1 from {elections} where member_id = {member_id} and issue_id = {id}")
       is not none {
     fail error.conflict("That holder has already made a choice.", code: "already_chosen")
   }
 
-  tx.must_change("delete from {holdings} where id = {holder_id}")
+  tx.must_change("delete from {access.all_holdings(registrar)} where id = {holder_id}")
 }
 
 // Changes to one register take turns.
@@ -86,4 +82,13 @@ pub fn lock_open_issue(registrar: Registrar, edit tx: Tx, id: Int) -> Issue {
   issue = error.found(tx.find_for_update<Issue>(access.all_issues(registrar), id))
   issue.check_open(issues.time_now(edit tx))
   issue
+}
+
+// Waits for any choice that the holder is saving, which the issue's lock doesn't. Returns their
+// account's id.
+pub fn lock_holding(registrar: Registrar, edit tx: Tx, id: Int, holder_id: Int) -> Text {
+  holdings = access.all_holdings(registrar)
+  error.found(tx.one<Text>("""
+    select member_id from {holdings} where issue_id = {id} and id = {holder_id} for update
+    """))
 }

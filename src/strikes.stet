@@ -10,6 +10,7 @@ import server/verbs { Verbs }
 import ./access { Registrar }
 import ./holdings { Position }
 import ./issues { Issue, Name, Paging }
+import ./notices
 import ./register
 import ./rights { Choice, Count }
 
@@ -21,29 +22,26 @@ pub fn add_routes(edit router: http.Router<Text>) {
 data NewStrike is Json { reason: Name }
 
 fn strike(registrar: Registrar, edit tx: Tx, id: Int, holder_id: Int, new: NewStrike) {
-  // This waits for the choices that are being saved, so the last one is what's recorded.
   issue = register.lock_open_issue(registrar, edit tx, id)
-  listed = access.all_holdings(registrar)
-  member_id = error.found(
-    tx.one<Text>("select member_id from {listed} where issue_id = {id} and id = {holder_id}")
-  )
-
+  member_id = register.lock_holding(registrar, edit tx, id, holder_id)
   own = holdings.positions(access.whole_register(registrar).of_member(member_id), issue)
   last = row.required(tx.one<Position>("select * from {own} own"))
-  tx.execute("""
+  strike_id = row.required(tx.execute_one<Int>("""
     insert into {access.all_strikes(registrar)}
       (member_id, issue_id, name, email, shares_held, exercise, sell, extra_shares, chosen_at,
         reason, struck_at)
     values ({member_id}, {id}, {last.name}, {last.email}, {last.shares_held},
       {last.choice.exercise}, {last.choice.sell}, {last.choice.extra_shares}, {last.chosen_at},
       {new.reason}, clock_timestamp())
-    """)
+    returning id
+    """))
 
   tx.execute("""
     delete from {access.elections_to_strike(registrar)}
     where member_id = {member_id} and issue_id = {id}
     """)
-  tx.must_change("delete from {listed} where id = {holder_id}")
+  tx.must_change("delete from {access.all_holdings(registrar)} where id = {holder_id}")
+  notices.queue(edit tx, id, :struck(strike_id))
 }
 
 // As in a `Position`, `chosen_at` is none if the holder never chose.

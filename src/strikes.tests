@@ -1,6 +1,6 @@
 import tasks
 import time
-import server/scenarios { checkpoint, consistently, kill, move_clock }
+import server/scenarios { checkpoint, consistently, kill, move_clock, set_peer, wait }
 import ./scenes {
   choose, holders_json, log_in, mail_to, new_holder, new_issue, pass_deadline, strike_by_id, terms,
   too_late, try_sql, with_server,
@@ -17,8 +17,10 @@ test "a stranger's entry is struck out, which makes room for the real holder" {
     ann = new_holder(registrar, issue, "ann", 100)
     chosen_at = choose(ann, issue, sell: 100).text_at("chosen_at")
     expect registrar.delete("{issue}/holders/1").text_at("code") == "already_chosen"
+    before_strike = checkpoint()
     expect strike_by_id(registrar, issue, 1).status() == 204
     expect strike_by_id(registrar, issue, 1).status() == 404
+    expect mail_to("ann", before_strike).contains("Wrong address")
     expect ann.get(issue).status() == 404 and ann.get("{issue}/holding").status() == 404
     expect choose(ann, issue).status() == 404 and ann.get("/issues").int_at("items.size") == 0
 
@@ -141,6 +143,32 @@ test "when a choice races two strikes, one strike records the last choice that w
   })
 }
 
+// The choice goes over a slow link to the database, which recovers as the strike is sent.
+test "at whichever step a strike overtakes a choice, it records the last that was accepted" {
+  set_time_limit(2m)
+  round_trips = each(0..=20)
+  with_server(() => {
+    registrar = log_in("registrar")
+    issue = new_issue(registrar)
+    ann = new_holder(registrar, issue, "ann", 20)
+    _ = choose(ann, issue, exercise: 5)
+    set_peer("sql", :slow(1s))
+    (chosen, struck) = tasks.all(
+      () => choose(ann, issue, exercise: 20).status(),
+      () => {
+        wait(1s * round_trips + 300ms)
+        set_peer("sql", :ok)
+        strike_by_id(registrar, issue, 1).status()
+      },
+    )
+
+    expect struck == 204 and chosen is 200 | 404
+    expect registrar.get("{issue}/struck").int_at("items.0.choice.exercise")
+      == if chosen == 200 { 20 } else { 5 }
+    if round_trips is 0 | 20 { expect (chosen == 200) == (round_trips == 20) }
+  })
+}
+
 test "of the strikes that race the deadline, each choice either counts or is on record" {
   with_server(() => {
     registrar = log_in("registrar")
@@ -152,7 +180,7 @@ test "of the strikes that race the deadline, each choice either counts or is on 
 
     move_clock(deadline - 1s - Moment.from_ms(checkpoint().at))
     statuses = tasks.map_index(4, i => {
-      scenarios.wait([0ms, 990ms, 999ms, 1500ms][i])
+      wait([0ms, 990ms, 999ms, 1500ms][i])
       strike_by_id(registrar, issue, i + 1).status()
     })
 
