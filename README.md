@@ -1,10 +1,11 @@
 # Rights Subscription Portal
 
 An HTTP service on Postgres for rights issues. The registrar sets up an issue and enters its
-shareholders, who are invited by mail. Until the deadline, each of them can exercise rights, mark
-them for sale or let them lapse, and apply for extra shares. At the deadline, the shares of lapsed
-rights go to the applicants in proportion. Each holder is mailed a confirmation, and the registrar
-is mailed the final allocation as CSV. NOTES.md has the open questions and the finer rules.
+shareholders, who are mailed a notice of it, and an invitation if they have no password. Until the
+deadline, each of them can exercise rights, mark them for sale or let them lapse, and apply for extra
+shares. At the deadline, the shares of lapsed rights go to the applicants in proportion. Each holder
+is mailed a confirmation, and the registrar is mailed the final allocation as CSV. NOTES.md has the
+open questions and the finer rules.
 
 ## Running it
 `stet release` builds out/main. Any number of copies can share one database (Postgres 14 or later).
@@ -111,6 +112,9 @@ stop `truncate` or a change to the schema.
 - **That the allotment runs and its mail goes out,** through crashes and outages, and when the relay
   rejects or puts off one recipient. test/long_register.py, which needs psql, has a report in two parts.
   test/later_issues.py times large issues while Postgres's statistics are out of date.
+- **Notices and mail about strikes:** their words, that they outlast outages, and when a notice is dropped.
+- **That a strike records the holding as it last stood,** when it races a choice, another strike or the
+  deadline. The database only checks the recorded choice.
 - **The rest:** who gets the odd shares, the limits on holders and on idempotency keys, invitations,
   sign-in, and what replies show.
 

@@ -33,8 +33,8 @@ with running(replicas=1) as [server]:
         if first % 20_000 == 0:
             report(f"up to holder {first + BATCH}")
     assert call("POST", f"{issue}/holders", batch([HOLDERS]), registrar)[1]["code"] == "register_full"
-    wait_for(lambda: len(mailboxes) == HOLDERS, 1800)
-    report("the rest, and the invitations")
+    wait_for(lambda: all(len(mailboxes[f"holder{n}@example.com"]) == 2 for n in reversed(range(HOLDERS))), 1800)
+    report("the rest, and the invitations and notices")
 
     choose_for_all_and_close(issue, exercise="rights / (1 + id % 3)", sell="id % 3 * 1000",
                              extra_shares="1000000000000 - id * 7919")
@@ -48,6 +48,6 @@ with running(replicas=1) as [server]:
     assert [row["email"] for row in rows] == [f"holder{n}@example.com" for n in range(HOLDERS)]
     check_rules(rows, OFFERED, RATIO)
     report("the registrar's mail")
-    wait_for(lambda: all(len(mailboxes[row["email"]]) == 2 for row in rows), 1800)
+    wait_for(lambda: all(len(mailboxes[row["email"]]) == 3 for row in rows), 1800)
     report("the confirmations")
     print(next(line for line in open(f"/proc/{server.pid}/status") if line.startswith("VmHWM")))

@@ -11,7 +11,7 @@ test "each holder is mailed their own allotment once, even if they never signed 
     (registrar, at_start) = (log_in("registrar"), checkpoint())
     issue = new_issue(registrar)
     _ = registrar.post("{issue}/holders", scenes.holders_json([("bo", 50)]))
-    _ = mail_to("bo", at_start)
+    _ = scenes.mail_about(scenes.invitation, "bo", at_start)
     ann = new_holder(registrar, issue, "ann", 40)
     _ = choose(ann, issue, exercise: 23, sell: 7, extra_shares: 15)
 

@@ -11,8 +11,9 @@ import ./access
 import ./accounts
 import ./issues { Issue }
 import ./mailer
+import ./rights { Choice, Count }
 
-pub type Notice = struck(strike_id: Int)
+pub type Notice = entered(holding_id: Int) | struck(strike_id: Int)
 Notice is Json { is_saved = true }
 
 // A job's owner is its issue, so that a large issue's mail doesn't hold up a small one's.
@@ -40,11 +41,49 @@ data Letter { member_id: Text, subject: Text, text: Text }
 
 fn send(sender: smtp.Address, job: jobs.Job<Notice>) {
   letter = db.snapshot(tx => match job.value {
-    :struck(strike_id) => strike_letter(edit tx, strike_id)
-  })
+    :entered(holding_id) => entry_letter(edit tx, holding_id)
+    :struck(strike_id) => some(strike_letter(edit tx, strike_id))
+  }) else return
 
   address = accounts.address_of(letter.member_id)
   mailer.send(job.idempotency_key, sender, address, letter.subject, letter.text)
+}
+
+data Holding is Row { id: Int, member_id: Text, issue_id: Int, name: Text, rights: Count }
+
+// Returns none if the holding is gone, or it's too late to choose.
+fn entry_letter(edit tx: Tx, holding_id: Int) -> Letter? {
+  tables = access.for_job()
+  holding = try tx.find<Holding>(tables.register.holdings, holding_id)
+  issue = row.required(tx.find<Issue>(tables.issues, holding.issue_id))
+  if not issue.is_open(issues.time_now(edit tx)) { return none }
+
+  in_full = Choice { exercise: holding.rights }.outcome(holding.rights, issue.rights_per_new_share)
+  extra_shares = if issue.extra_limit_percent is some(percent) {
+    "You may apply for extra shares, up to {percent} percent of the shares that your exercise buys."
+  } else {
+    "You may apply for extra shares."
+  }
+
+  Letter {
+    member_id: holding.member_id,
+    subject: "Your rights in the {issue.company} rights issue",
+    text: """
+      Dear {holding.name},
+
+      You have rights in the {issue.company} rights issue. Sign in to the portal to exercise them or mark them for sale.
+      {extra_shares}
+
+      Issue number: {issue.id}
+      Your rights: {holding.rights}
+      Rights needed for one new share: {issue.rights_per_new_share}
+      Shares that your rights buy: {in_full.shares_from_rights}
+      Price of each share: {issue.price_text()}
+      Deadline: {issue.deadline} (UTC)
+
+      If you do nothing before the deadline, your rights lapse.
+      """,
+  }
 }
 
 data Strike is Row {

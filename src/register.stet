@@ -10,6 +10,7 @@ import ./access { Registrar }
 import ./accounts { Email }
 import ./allotment { max_holders }
 import ./issues { Issue, Name }
+import ./notices
 import ./rights { PositiveCount }
 
 pub fn add_routes(edit router: http.Router<Text>) {
@@ -40,15 +41,14 @@ fn add_holders(
     rights = issue.rights_for(holder.shares_held)
       else fail error.bad_request("holders[{at}] would have over a trillion rights.")
     member_id = accounts.find_or_invite(registrar, edit tx, holder.email)
-    added = tx.execute_and_count("""
+    holding_id = tx.execute_one<Int>("""
       insert into {holdings} (member_id, issue_id, name, shares_held, rights)
       values ({member_id}, {id}, {holder.name}, {holder.shares_held}, {rights})
-      on conflict (member_id, issue_id) do nothing
+      on conflict (member_id, issue_id) do nothing returning id
       """)
+      else fail error.conflict("holders[{at}] is already on the register.", code: "already_listed")
 
-    if added == 0 {
-      fail error.conflict("holders[{at}] is already on the register.", code: "already_listed")
-    }
+    notices.queue(edit tx, id, :entered(holding_id))
   }
 
   size = row.required(tx.one<RegisterSize>("""

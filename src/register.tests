@@ -33,7 +33,7 @@ test "one account serves for every issue, however its address is spelled" {
   })
 }
 
-test "a batch that's refused adds nobody, and invites nobody" {
+test "a batch that's refused adds nobody, and mails nobody" {
   with_server(() => {
     (registrar, since) = (log_in("registrar"), checkpoint())
     path = "{new_issue(registrar)}/holders"
@@ -47,7 +47,7 @@ test "a batch that's refused adds nobody, and invites nobody" {
 
     // 204 rights still buy only the 40 shares that are offered.
     expect registrar.post(path, holders_json([("ann", 200), ("bo", 4)])).int_at("rights") == 204
-    _ = scenes.mail_to("bo", since)
+    _ = scenes.mail_about(scenes.invitation, "bo", since)
   })
 }
 
@@ -163,7 +163,7 @@ test "a holder who let their first invitation expire can still take up a later i
   with_server(() => {
     (registrar, at_start) = (log_in("registrar"), checkpoint())
     _ = registrar.post("{new_issue(registrar)}/holders", holders_json([("ann", 10)]))
-    _ = scenes.mail_to("ann", at_start)
+    _ = scenes.mail_about(scenes.invitation, "ann", at_start)
     scenes.pass_deadline(registrar, "/issues/1")
     wait(5s)
     move_clock(day * 300)
@@ -203,7 +203,8 @@ test "whoever is put on a register can sign in for the next 90 days, whatever ca
     issue = new_issue(registrar, next_year)
     expect registrar.post("{issue}/holders", holders_json([("ann", 10)])).status() == 201
     wait(5s)
-    expect since.outgoing_calls("MAIL").size == if past == :has_password { 0 } else { 1 }
+    expect scenes.mails_about(scenes.notice, "ann", since).size == 1
+    expect since.outgoing_calls("MAIL").size == if past == :has_password { 1 } else { 2 }
 
     move_clock(day * 89)
     ann = if past == :has_password { log_in("ann") } else { scenes.accept_invitation("ann", since) }

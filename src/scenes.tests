@@ -4,8 +4,8 @@ import json
 import sql
 import server/db { Schema }
 import server/scenarios {
-  Checkpoint, Reply, TestClient, anonymous, as_user, becomes_true, checkpoint, last_as_reply,
-  mail_relay_address, move_clock,
+  Checkpoint, OutgoingCall, Reply, TestClient, anonymous, as_user, becomes_true, checkpoint,
+  last_as_reply, mail_relay_address, move_clock,
 }
 import server/test_db
 import ./database
@@ -46,13 +46,28 @@ pub fn mail_to(name: Str, since: Checkpoint) -> Reply {
   last_as_reply(since.outgoing_calls("MAIL {name}@example.com"))
 }
 
+// A new holder's notice and invitation may come in either order.
+pub fn mails_about(subject: Str, name: Str, since: Checkpoint) -> List<OutgoingCall> {
+  since.outgoing_calls("MAIL {name}@example.com")
+    .filter(mail => mail.header("subject").starts_with(subject))
+}
+
+pub const invitation: Str = "Your invitation"
+pub const notice: Str = "Your rights"
+
+// Like `mail_to`, for mail whose subject starts this way.
+pub fn mail_about(subject: Str, name: Str, since: Checkpoint) -> Reply {
+  expect becomes_true(1m, () => not mails_about(subject, name, since).is_empty())
+  last_as_reply(mails_about(subject, name, since))
+}
+
 pub fn use_code(mail: Reply, password: Str) -> Reply {
   code = mail.body.trim().lines().last() else panic("the mail ends with its code")
   anonymous().post("/password", json.object().put("code", code).put("password", password).finish())
 }
 
 pub fn accept_invitation(name: Str, since: Checkpoint) -> TestClient {
-  expect use_code(mail_to(name, since), "the password of {name}").status() == 204
+  expect use_code(mail_about(invitation, name, since), "the password of {name}").status() == 204
   log_in(name)
 }
 
@@ -84,6 +99,7 @@ pub fn holders_json(holders: [(Str, Int)]) -> Text {
 pub fn new_holder(registrar: TestClient, issue: Str, name: Str, shares_held: Int) -> TestClient {
   since = checkpoint()
   expect registrar.post("{issue}/holders", holders_json([(name, shares_held)])).status() == 201
+  _ = mail_about(notice, name, since)
   accept_invitation(name, since)
 }
 

@@ -4,7 +4,8 @@ The allocation has to have each one's last accepted choice."""
 import time
 from concurrent.futures import ThreadPoolExecutor
 
-from portal import PASSWORD, add_issue, call, check_rules, log_in, mail, mailboxes, reported_rows, running, succeed
+from portal import (PASSWORD, add_issue, call, check_rules, log_in, mail_about, mailboxes, mails_about, reported_rows,
+                    running, succeed)
 
 addresses = [f"holder{i}@example.com" for i in range(12)]
 register = {"holders": [{"name": "Zoë", "email": address, "shares_held": 1_000_000} for address in addresses]}
@@ -14,7 +15,8 @@ with running(replicas=2):
     registrar = log_in("registrar@example.com")
     succeed("POST", add_issue(registrar, 2_000_000, 7, time.time() + 3600) + "/holders", register, registrar)
     for address in addresses:
-        succeed("POST", "/password", {"code": mail(address, 0).get_content().split()[-1], "password": PASSWORD})
+        code = mail_about("Your invitation", address).get_content().split()[-1]
+        succeed("POST", "/password", {"code": code, "password": PASSWORD})
     tokens = [log_in(address) for address in addresses]
 
     deadline = time.time() + 8
@@ -41,9 +43,10 @@ with running(replicas=2):
     check_rules(rows, 2_000_000, 7)
     for row in rows:
         assert row["name"] == "Zoë"
-        assert f"allotted {row['shares_allotted']:,} new shares" in mail(row["email"], 1).get_content()
+        confirmation = mail_about("Your allotment", row["email"]).get_content()
+        assert f"allotted {row['shares_allotted']:,} new shares" in confirmation
 
     time.sleep(2)
     assert len(mailboxes["registrar@example.com"]) == 1
-    assert all(len(mailboxes[address]) == 2 for address in addresses)
+    assert all(len(mailboxes[address]) == 4 and len(mails_about("Your rights", address)) == 2 for address in addresses)
     print(f"{sum(last_accepted)} choices were accepted")

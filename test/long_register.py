@@ -3,8 +3,8 @@
 exactly one of them. Its ids have gaps, from a removed entry and from another issue."""
 import time
 
-from portal import (add_issue, check_rules, choose_for_all_and_close, log_in, mail, mailboxes, reported_rows, running,
-                    succeed, wait_for)
+from portal import (add_issue, check_rules, choose_for_all_and_close, log_in, mail, mail_about, mailboxes,
+                    reported_rows, running, succeed, wait_for)
 
 RATIO, OFFERED = 7, 1_000_000
 
@@ -25,13 +25,16 @@ with running(replicas=1):
 
         # A second invitation would replace one that was still waiting to be sent.
         pair = addresses[first:first + 2]
-        wait_for(lambda: all(mailboxes[address] for address in pair))
+        for address in pair:
+            mail_about("Your invitation", address)
         succeed("POST", f"{other}/holders", batch(pair), registrar)
         in_both.update(pair)
     wrong = succeed("GET", f"{issue}/holders", None, registrar)["items"][9]
     succeed("DELETE", f"{issue}/holders/{wrong['id']}", None, registrar)
     addresses.remove(wrong["email"])
 
+    # Each holding brings an invitation and a notice, which would be dropped at the deadline.
+    wait_for(lambda: all(len(mailboxes[address]) == 2 + 2 * (address in in_both) for address in addresses), 300)
     choose_for_all_and_close(issue, exercise="id % 900", sell="id % 100", extra_shares="id % 997")
     rows = reported_rows(parts=2)
     assert [row["email"] for row in rows] == addresses
@@ -40,8 +43,8 @@ with running(replicas=1):
     for column in ["shares_from_rights", "rights_for_sale", "extra_shares_applied_for", "extra_shares_allotted"]:
         assert sum(row[column] for row in rows) == totals[column], column
 
-    # Each gets an invitation for each holding and a confirmation. By then the registrar has had no third mail.
-    wait_for(lambda: all(len(mailboxes[address]) == 2 + (address in in_both) for address in addresses), 300)
+    # Each also gets a confirmation. By then the registrar has had no third mail.
+    wait_for(lambda: all(len(mailboxes[address]) == 3 + 2 * (address in in_both) for address in addresses), 300)
     assert len(mailboxes["registrar@example.com"]) == 2
     subjects = sorted(mail("registrar@example.com", part)["subject"] for part in range(2))
     assert [subject.split(", ")[-1] for subject in subjects] == ["part 1 of 2", "part 2 of 2"]

@@ -112,6 +112,16 @@ def mail(address, index):
     return email.message_from_bytes(mailboxes[address][index], policy=email.policy.default)
 
 
+def mail_about(subject, address):
+    """Returns the first whose subject starts this way, since mail of different kinds may come in any order."""
+    return wait_for(lambda: mails_about(subject, address))[0]
+
+
+def mails_about(subject, address):
+    received = (mail(address, index) for index in range(len(mailboxes[address])))
+    return [message for message in received if message["subject"].startswith(subject)]
+
+
 def add_issue(registrar, shares_offered, ratio, deadline):
     terms = {"company": "Acme plc", "shares_offered": shares_offered, "rights_per_new_share": ratio,
              "price": 2.5, "currency": "GBP",
