@@ -9,6 +9,8 @@ open questions and the finer rules.
 
 ## Running it
 `stet release` builds out/main. Any number of copies can share one database (Postgres 14 or later).
+Before you upgrade, stop any copy of a build that allowed several registrars, since it would still
+mail allocations to its own address. Such a build can't start again afterward.
 
 | Setting | |
 |-|-|
@@ -118,5 +120,5 @@ stop `truncate` or a change to the schema.
 - **The rest:** who gets the odd shares, the limits on holders and on idempotency keys, invitations,
   sign-in, and what replies show.
 
-slow/largest_register.py is run by hand. It took 100,000 holders through an issue in about 150 MB,
-and their allotment took about 12 seconds.
+slow/largest_register.py is run by hand. It took 100,000 holders through an issue in under 150 MB.
+Their allotment took about 14 seconds, and a strike a tenth of a second.

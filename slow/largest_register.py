@@ -36,6 +36,15 @@ with running(replicas=1) as [server]:
     wait_for(lambda: all(len(mailboxes[f"holder{n}@example.com"]) == 2 for n in reversed(range(HOLDERS))), 1800)
     report("the rest, and the invitations and notices")
 
+    # The last holder is struck out and entered again, so the register's order stays the same.
+    last = batch([HOLDERS - 1])
+    succeed("POST", f"{issue}/holders/{HOLDERS}/strike", {"reason": "𠮷" * 200}, registrar)
+    report("a strike")
+    succeed("POST", f"{issue}/holders", last, registrar)
+    mailbox = mailboxes[last["holders"][0]["email"]]
+    wait_for(lambda: len(mailbox) == 5)
+    del mailbox[2:]
+
     choose_for_all_and_close(issue, exercise="rights / (1 + id % 3)", sell="id % 3 * 1000",
                              extra_shares="1000000000000 - id * 7919")
     report("the choices")

@@ -138,6 +138,9 @@ test "a start that fails once it has made the new account changes no one's acces
   })
 }
 
+// How many migrations come before "create_registrar".
+const steps_before_registrar = 38
+
 test "the first start ends the access of every registrar that an older build added" {
   older: Sql = """
     insert into st_member (id, name, login_name, role, stamp)
@@ -145,7 +148,7 @@ test "the first start ends the access of every registrar that an older build add
       'last@example.com']) name
     """
 
-  scenes.with_data(database.Migrations.steps[..scenes.steps_before_registrar], [older], () => {
+  scenes.with_data(database.Migrations.steps[..steps_before_registrar], [older], () => {
     expect only_registrar() == "registrar@example.com"
   })
 }

@@ -13,9 +13,6 @@ import ./main
 
 pub fn with_server(scene: fn()) { with_data(database.Migrations.steps, [], scene) }
 
-// How many migrations there were before "create_registrar".
-pub const steps_before_registrar = 38
-
 // The rows are added after these migrations, and the server runs the rest as it starts.
 pub fn with_data(migrations: [db.Step], rows: [Sql], scene: fn()) {
   relay = "SMTP={mail_relay_address("smtp")}"
