@@ -22,7 +22,7 @@ None.
 
 ## Other rules
 - The deadline goes by the database's clock. A choice, or a change to the register, that's sent just before it, but isn't saved in time, is refused.
-- While the database takes over 2 seconds to answer, the allotment and mail may wait until it's quicker.
+- An issue is allotted even while the database takes 4 seconds to answer, though later. README.md has the limits. Mail may wait while it takes over 2 seconds.
 - A holder who never chooses lets all of their rights lapse. A choice has to give all three numbers.
 - An account may send each copy of the server 100 choices an hour with an `Idempotency-Key`, and then gets 429. A choice without a key has no limit.
 - An issue may have a `min_right_price`, which gives it an auction among its holders. Without the term, replies leave it out, and the portal sells no rights: it reports those marked for sale to the registrar, and keeps their shares for outside buyers.

@@ -2,6 +2,7 @@
 // either all been saved or is done again.
 import error
 import sql { Row }
+import tasks
 import server/db { Tx }
 import server/row
 import ./access
@@ -12,7 +13,31 @@ import ./reports
 import ./rights { Count }
 
 // Runs until the server stops.
-pub fn run() { access.allotment_times().when_due(close) }
+pub fn run() { access.allotment_times().when_due(close_due) }
+
+fn close_due(_: Text, edit tx: Tx, key: Str) {
+  close(edit tx, key.to_int() else panic("an issue's id is a number"))
+}
+
+// Allots any issue that `run` has left waiting. Its poll is the library's, which gives up before a
+// slow database has signed it in, whereas these calls wait. Runs until the server stops.
+pub fn catch_up() {
+  while tasks.sleep(10s) is :woke {
+    overdue = db.all<Int>("""
+      select id from {access.for_job().issues} where allot_at < now() - {10s} order by allot_at, id
+      """)
+
+    for id in overdue {
+      db.transaction(tx => {
+        // Postgres counts a slow link's delay as idle time, and the library only allows 3 s of it.
+        tx.execute("select set_config('idle_in_transaction_session_timeout', '15s', true)")
+        close(edit tx, id)
+      }) catch failure {
+        Log.line("couldn't allot issue {id} yet: {failure}")
+      }
+    }
+  }
+}
 
 data HolderEntry is Row { member_id: Text, entry: Entry }
 
@@ -25,12 +50,12 @@ data Allotment is Row {
 
 data IssueTotals is Row { issue_id: Int, totals: Totals }
 
-fn close(_: Text, edit tx: Tx, key: Str) {
-  id = key.to_int() else panic("an issue's id is a number")
+fn close(edit tx: Tx, id: Int) {
   tables = access.for_job()
 
   // This waits for the choices that are being saved, so it has to come before they're read.
   issue = row.required(tx.one<Issue>("select * from {tables.issues} where id = {id} for update"))
+  if issue.is_allotted { return }
 
   // The order is the register's, which decides a tie for the last share. See `holdings.positions`
   // for why this isn't a plain join.

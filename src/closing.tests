@@ -151,7 +151,7 @@ test "a deadline far in the future holds up no other issue" {
 }
 
 // The library drops a connection that takes over 2 s to answer, and its poll may then not get
-// another until the database is quicker. That depends on when the delay begins.
+// another, which leaves the issue to `catch_up`. That depends on when the delay begins.
 test "a slow database delays the allotment, but doesn't stop it" {
   set_time_limit(2m)
   (delay, begins_in) = (each(1900ms, 4s), each(0ms, 400ms, 1100ms))
@@ -159,12 +159,18 @@ test "a slow database delays the allotment, but doesn't stop it" {
     registrar = log_in("registrar")
     _ = new_holder(registrar, new_issue(registrar), "ann", 10)
     wait(begins_in)
+    since = checkpoint()
     set_peer("sql", :slow(delay))
     move_clock(3h)
     wait(5m)
     set_peer("sql", :ok)
-    if delay > 2s { wait(30s) }
     expect test_db.rows("select is_allotted::text from issue") == [[some("true")]]
+
+    // Both `run` and `catch_up` may have come to it, but only one allotted it.
+    _ = scenes.mail_about("Your allotment", "ann", since)
+    wait(30s)
+    ids = since.outgoing_calls("MAIL ann@example.com").map(mail => mail.header("message-id"))
+    expect ids.all(id => id == ids[0]) and not since.was_logged("couldn't allot")
   })
 }
 

@@ -37,6 +37,7 @@ fn add_routes(edit router: http.Router<Text>) {
   holdings.add_routes(edit router)
   elections.add_routes(edit router)
   router.background(closing.run)
+  router.background(closing.catch_up)
   router.health("/healthz", () => true)
 }
 
