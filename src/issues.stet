@@ -9,6 +9,7 @@ import server/row
 import server/row_ids { Id }
 import server/verbs { Verbs }
 import ./access { Issues, Registrar }
+import ./money { Money, Price }
 import ./rights { Count, PositiveCount, Ratio, max_count }
 
 pub fn add_routes(edit router: http.Router<Text>) {
@@ -25,9 +26,6 @@ fn is_name(text: Str) -> Bool {
     and text.char_count() <= 200
     and not text.char_list().any(char => char < ' ' or char.is_unsafe_to_print())
 }
-
-type Money = Decimal(6)
-type Price = Money where it > 0, "must be more than 0"
 
 type Currency = Text
   where it.size == 3 and it.bytes.all(letter => letter is 'A'..='Z'),

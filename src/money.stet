@@ -1,0 +1,36 @@
+// Prices, and the amounts that they come to.
+
+pub type Money = Decimal(6)
+pub type Price = Money where it > 0, "must be more than 0"
+
+// A Decimal is too small for a trillion shares at a high price. Formats write this as its text,
+// which has two decimals in every currency.
+pub data Amount { hundredths: i128 }
+
+pub const nothing: Amount = Amount { hundredths: 0 }
+
+pub Amount is Shown, FromText {
+  fn text(self) -> Text {
+    sign = if @hundredths < 0 { "-" } else { "" }
+    "{sign}{(@hundredths / 100).abs()}.{Int((@hundredths % 100).abs()).zero_pad(2)}"
+  }
+
+  fn read(text: Str) -> Amount? {
+    (whole, fraction) = text.cut('.')
+    if (try fraction).size != 2 { return none }
+    Amount { hundredths: i128.parse("{whole}{try fraction}") catch _ { return none } }
+  }
+}
+
+// Whether this many hundredths is `count * price`, rounded up. A price counts in millionths.
+pub spec fn is_rounded_up(hundredths: Int, count: Int, price: Money) -> Bool {
+  (hundredths - 1) * 10_000 < count * price.units <= hundredths * 10_000
+}
+
+// What this many shares or rights come to, rounded up to a hundredth.
+pub fn cost_of(count: Int, price: Money) -> Amount {
+  claim never panics
+  claim is_rounded_up(result.hundredths, count, price)
+
+  Amount { hundredths: (i128(count) * price.units).div_round(10_000, :ceiling) else never }
+}
