@@ -65,7 +65,7 @@ fn letter(issue: Issue, position: Position) -> Text {
     Dear {position.name},
 
     The {issue.company} rights issue closed at {issue.deadline}.
-    You have been allotted {allotted.total().with_noun("new share", "new shares")}, at {issue.price_text()} each.
+    You have been allotted {allotted.total().with_noun("new share", "new shares")}, at {issue.price_text(issue.price)} each.
 
     Your rights: {position.rights}
     Exercised: {position.choice.exercise}

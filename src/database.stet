@@ -354,5 +354,15 @@ pub Migrations is db.Schema {
         """,
     ),
     db_rules.drop("election_is_kept"),
+    // An older build would allot an issue without its auction, so it mustn't start again.
+    db.step(
+      "add_min_right_price",
+      "alter table issue add column min_right_price numeric check (min_right_price > 0)",
+    ).block_rollback(),
+    db_rules.on_update(
+      "min_right_price_is_final",
+      "issue",
+      "new.min_right_price is not distinct from old.min_right_price",
+    ),
   ]
 }

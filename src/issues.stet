@@ -42,6 +42,7 @@ data NewIssue is Json, Row {
   price: Price,
   currency: Currency,
   extra_limit_percent: ExtraLimit?,
+  min_right_price: Price?,
   deadline: Moment,
 }
 
@@ -54,6 +55,7 @@ pub data Issue is Json, Row {
   price: Money,
   currency: Text,
   extra_limit_percent: ExtraLimit?,
+  min_right_price: Price?,
   deadline: Moment,
   is_allotted: Bool,
 }
@@ -79,7 +81,9 @@ pub fn Issue.most_extra_shares(self, exercise: Count) -> Int? {
   exercise / @rights_per_new_share * (try @extra_limit_percent) / 100
 }
 
-pub fn Issue.price_text(self) -> Text { "{@price.text().without_trailing_zeros()} {@currency}" }
+pub fn Issue.price_text(self, price: Money) -> Text {
+  "{price.text().without_trailing_zeros()} {@currency}"
+}
 
 // The deadline itself is already too late. An issue that is allotted stays closed, even if the
 // clock is then set back.
@@ -102,10 +106,10 @@ fn add_issue(registrar: Registrar, edit tx: Tx, new: NewIssue) -> Created<Issue>
   Created(row.required(tx.execute_one<Issue>("""
     insert into {access.all_issues(registrar)}
       (company, shares_offered, rights_per_held_share, rights_per_new_share, price, currency,
-        extra_limit_percent, deadline, allot_at)
+        extra_limit_percent, min_right_price, deadline, allot_at)
     values ({new.company}, {new.shares_offered}, {new.rights_per_held_share},
       {new.rights_per_new_share}, {new.price}, {new.currency}, {new.extra_limit_percent},
-      {new.deadline}, {new.deadline})
+      {new.min_right_price}, {new.deadline}, {new.deadline})
     returning *
     """)))
 }

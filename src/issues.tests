@@ -1,5 +1,5 @@
 import server/scenarios { anonymous }
-import ./scenes { limited, log_in, new_issue, terms, try_sql, with_server }
+import ./scenes { auctioned, limited, log_in, new_issue, terms, try_sql, with_server }
 
 with scenarios
 
@@ -32,6 +32,9 @@ test "terms that make no sense are refused" {
       (`"price"`, `"extra_limit_percent":-1,"price"`),
       (`"price"`, `"extra_limit_percent":10001,"price"`),
       (`"price"`, `"extra_limit_percent":2.5,"price"`),
+      (`"price"`, `"min_right_price":0,"price"`),
+      (`"price"`, `"min_right_price":-0.2,"price"`),
+      (`"price"`, `"min_right_price":0.0000001,"price"`),
       (`GBP`, `gbp`),
       (`Acme plc`, ` `),
       (`Acme plc`, `Acme\nplc`),
@@ -55,5 +58,19 @@ test "a limit on extra shares is shown with the terms, and is as final as they a
 
     expect try_sql("update issue set extra_limit_percent = null") == "extra_limit_is_final"
     expect try_sql("update issue set extra_limit_percent = 50") == "extra_limit_is_final"
+  })
+}
+
+test "the minimum price of a right is shown with the terms, and is as final as they are" {
+  with_server(() => {
+    registrar = log_in("registrar")
+    expect registrar.post("/issues", auctioned()).json_at("min_right_price") == "0.200000"
+    ann = scenes.new_holder(registrar, "/issues/1", "ann", 10)
+    expect ann.get("/issues/1").json_at("min_right_price") == "0.200000"
+    expect ann.get("/issues").json_at("items.0.min_right_price") == "0.200000"
+    expect not registrar.get(new_issue(registrar)).contains("min_right_price")
+
+    expect try_sql("update issue set min_right_price = null") == "min_right_price_is_final"
+    expect try_sql("update issue set min_right_price = 0.2") == "min_right_price_is_final"
   })
 }

@@ -59,10 +59,19 @@ fn entry_letter(edit tx: Tx, holding_id: Int) -> Letter? {
   if not issue.is_open(issues.time_now(edit tx)) { return none }
 
   in_full = Choice { exercise: holding.rights }.outcome(holding.rights, issue.rights_per_new_share)
-  extra_shares = if issue.extra_limit_percent is some(percent) {
+  var options: Text = if issue.extra_limit_percent is some(percent) {
     "You may apply for extra shares, up to {percent} percent of the shares that your exercise buys."
   } else {
     "You may apply for extra shares."
+  }
+
+  if issue.min_right_price is some(minimum) {
+    options.add(
+      "\nRights that are marked for sale are auctioned among the holders at the deadline."
+    )
+    options.add(
+      " If you sell none, you may bid, at a minimum of {issue.price_text(minimum)} for a right."
+    )
   }
 
   Letter {
@@ -72,13 +81,13 @@ fn entry_letter(edit tx: Tx, holding_id: Int) -> Letter? {
       Dear {holding.name},
 
       You have rights in the {issue.company} rights issue. Sign in to the portal to exercise them or mark them for sale.
-      {extra_shares}
+      {options}
 
       Issue number: {issue.id}
       Your rights: {holding.rights}
       Rights needed for one new share: {issue.rights_per_new_share}
       Shares that your rights buy: {in_full.shares_from_rights}
-      Price of each share: {issue.price_text()}
+      Price of each share: {issue.price_text(issue.price)}
       Deadline: {issue.deadline} (UTC)
 
       If you do nothing before the deadline, your rights lapse.

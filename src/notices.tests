@@ -53,6 +53,14 @@ test "a notice counts rights and not held shares, and gives the deadline in UTC"
   })
 }
 
+test "a notice of an auction gives the minimum price of a right" {
+  with_server(() => {
+    (registrar, since) = (log_in("registrar"), checkpoint())
+    _ = new_holder(registrar, new_issue(registrar, scenes.auctioned()), "ann", 100)
+    expect mail_about(notice, "ann", since).contains("a minimum of 0.2 GBP for a right")
+  })
+}
+
 test "after an outage, notices go out only for the holdings that are still there" {
   with_server(() => {
     (registrar, since) = (log_in("registrar"), checkpoint())

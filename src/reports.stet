@@ -104,7 +104,7 @@ fn summary(issue: Issue, totals: Totals) -> Text {
   """
     The {issue.company} rights issue closed at {issue.deadline}. These totals are for the whole issue.
 
-    Shares offered: {issue.shares_offered}, at {issue.price_text()} each
+    Shares offered: {issue.shares_offered}, at {issue.price_text(issue.price)} each
     Shares allotted: {totals.shares_from_rights + totals.extra_shares_allotted}
     Shares from exercised rights: {totals.shares_from_rights}
 

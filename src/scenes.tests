@@ -75,6 +75,11 @@ pub fn limited(percent: Int, body: Str = terms) -> Text {
   body.replace(`"price"`, "\"extra_limit_percent\":{percent},\"price\"")
 }
 
+// The same terms, with an auction of the rights that are for sale.
+pub fn auctioned(body: Str = terms, minimum: Str = "0.2") -> Text {
+  body.replace(`"price"`, "\"min_right_price\":{minimum},\"price\"")
+}
+
 // Returns the new issue's path.
 pub fn new_issue(registrar: TestClient, body: Str = terms) -> Text {
   "/issues/{registrar.post("/issues", body).int_at("id")}"
