@@ -2,7 +2,9 @@
 import server/access_test { Customer }
 import server/scenarios { anonymous, checkpoint, wait }
 import server/two_worlds
-import ./scenes { choose, log_in, mail_to, new_holder, new_issue, pass_deadline, with_server }
+import ./scenes {
+  auctioned, bid_for, choose, log_in, mail_to, new_holder, new_issue, pass_deadline, with_server,
+}
 
 with scenarios
 
@@ -22,6 +24,26 @@ test "a holder can't tell whether another has chosen" {
     _ = choose(bo, issue, exercise: 81)
     _ = choose(bo, issue, sell: 80, extra_shares: 1_000_000_000_000)
     _ = choose(bo, issue, exercise: 80, extra_shares: 1)
+  })
+}
+
+test "until the deadline, neither a seller nor another bidder can tell whether a holder has bid" {
+  set_time_limit(5m)
+  two_worlds.run(with_server, worlds => {
+    registrar = log_in("registrar")
+    issue = new_issue(registrar, auctioned().replace(":40,", ":60,"))
+    ann = new_holder(registrar, issue, "ann", 100)
+    (bo, cy) = (new_holder(registrar, issue, "bo", 100), new_holder(registrar, issue, "cy", 100))
+    _ = choose(ann, issue, sell: 100)
+    _ = worlds.secretly(
+      owner: bo,
+      outsiders: [ann, cy, anonymous()],
+      () => choose(bo, issue, bid: bid_for(20, at: "0.5")),
+    )
+
+    // Neither is told that Bo has outbid Cy, or that Ann's rights have a buyer.
+    _ = choose(cy, issue, bid: bid_for(20, at: "0.2"))
+    _ = choose(ann, issue, sell: 5)
   })
 }
 
@@ -48,7 +70,7 @@ test "a holder can't tell what another chose, even once the issue is allotted" {
 
 fn with_one_issue(scene: fn()) {
   with_server(() => {
-    _ = new_issue(log_in("registrar"))
+    _ = new_issue(log_in("registrar"), auctioned())
     scene()
   })
 }
@@ -57,6 +79,7 @@ fn join_the_only_issue(name: Str) -> Customer {
   registrar = log_in("registrar")
   holder = new_holder(registrar, "/issues/1", name, 50)
   _ = choose(holder, "/issues/1", exercise: 25, sell: 5, extra_shares: 1)
+  _ = choose(holder, "/issues/1", exercise: 25, extra_shares: 1, bid: bid_for(2, at: "0.3"))
   Customer {
     people: [holder, log_in(name)],
     staff: [registrar],

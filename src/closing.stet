@@ -61,10 +61,10 @@ fn close(edit tx: Tx, id: Int) {
   // for why this isn't a plain join.
   holders = tx.all<HolderEntry>("""
     select member_id, rights, coalesce(exercise, 0) as exercise, coalesce(sell, 0) as sell,
-      coalesce(extra_shares, 0) as extra_shares
+      coalesce(extra_shares, 0) as extra_shares, bid
     from {tables.register.holdings}
     left join lateral (
-      select exercise, sell, extra_shares from {tables.register.elections}
+      select exercise, sell, extra_shares, bid from {tables.register.elections}
       where election.member_id = holding.member_id and election.issue_id = holding.issue_id
       limit 1) chosen on true
     where issue_id = {id} order by holding.id

@@ -15,6 +15,12 @@ const within_extra_limit: Literal = """
     from issue where id = new.issue_id)
   """
 
+// So is this. In an issue with no auction the comparison is null, which breaks a rule.
+const meets_minimum_price: Literal = """
+  new.bid is null
+    or (new.bid->'price')::numeric >= (select min_right_price from issue where id = new.issue_id)
+  """
+
 pub type Migrations {}
 
 // At startup the server runs any of these that it hasn't run before. To change a table, add a step
@@ -363,6 +369,30 @@ pub Migrations is db.Schema {
       "min_right_price_is_final",
       "issue",
       "new.min_right_price is not distinct from old.min_right_price",
+    ),
+    db.step(
+      "add_bid",
+      """
+        alter table election
+          add column bid jsonb,
+          add constraint bid_has_shares
+            check (bid is null or coalesce((bid->'shares')::bigint, 0) between 1 and 1000000000000),
+          add constraint bidder_sells_nothing check (bid is null or sell = 0)
+        """,
+    ),
+    db_rules.on_insert("bid_meets_minimum", "election", meets_minimum_price),
+    db_rules.on_update("changed_bid_meets_minimum", "election", meets_minimum_price),
+    db.step("add_struck_bid", "alter table strike add column bid jsonb"),
+    // `election_is_kept_or_struck` covers the rest of the choice.
+    db_rules.on_delete(
+      "bid_is_kept_or_struck",
+      "election",
+      """
+        old.bid is null or exists (
+          select 1 from strike
+          where strike.member_id = old.member_id and strike.issue_id = old.issue_id
+            and (strike.bid, strike.chosen_at) = (old.bid, old.chosen_at))
+        """,
     ),
   ]
 }

@@ -10,7 +10,7 @@ import server/row_ids { Id }
 import server/verbs { Verbs }
 import ./access { Holder, Holdings }
 import ./issues { Issue }
-import ./rights { Choice, Count, Outcome }
+import ./rights { Bid, Choice, Count, Outcome }
 
 pub fn add_routes(edit router: http.Router<Text>) {
   router.change("PUT /issues/:id/choice", save_choice)
@@ -56,7 +56,11 @@ fn Stake.choose(edit self, choice: Choice, issue: Issue, now: Moment) -> Outcome
       and not issue.is_allotted
       and choice.exercise + choice.sell <= @holding.rights
       and (issue.extra_limit_percent is not some(percent)
-        or choice.extra_shares * 100 <= bought * percent))
+        or choice.extra_shares * 100 <= bought * percent)
+      and (choice.bid is not some(bid)
+        or (issue.min_right_price is some(minimum)
+          and choice.sell == 0
+          and bid.value.price >= minimum)))
 
   // Under a limit, nobody can ask for the pool without buying a share.
   claim if succeeds and issue.extra_limit_percent is not none and choice.extra_shares > 0 {
@@ -82,12 +86,26 @@ fn Stake.choose(edit self, choice: Choice, issue: Issue, now: Moment) -> Outcome
     )
   }
 
+  check_bid(choice, issue)
   @election = Election { choice, chosen_at: now }
   choice.outcome(@holding.rights, issue.rights_per_new_share)
 }
 
-// No field has a default, or applying for extra shares alone would undo an earlier exercise.
-data NewChoice is Json { exercise: Count, sell: Count, extra_shares: Count }
+fn check_bid(choice: Choice, issue: Issue) {
+  bid = choice.bid else return
+  minimum =
+    issue.min_right_price else fail error.conflict("This issue has no auction.", code: "no_auction")
+  if choice.sell > 0 {
+    fail error.conflict("You can't both sell rights and bid for them.", code: "sells_and_bids")
+  }
+
+  if bid.value.price < minimum {
+    fail error.conflict("That's under this issue's minimum price for a right.", code: "bid_too_low")
+  }
+}
+
+// No count has a default, or applying for extra shares alone would undo an earlier exercise.
+data NewChoice is Json { exercise: Count, sell: Count, extra_shares: Count, bid: json.AsText<Bid>? }
 
 // The holding isn't shown. It's here so that a repeat gets no receipt once that's been struck out.
 data Receipt { holding: Id<Holdings>?, choice: Choice, chosen_at: Moment, outcome: Outcome }
@@ -111,7 +129,13 @@ fn save_choice(chooser: Chooser, edit tx: Tx, id: Int, new: NewChoice) -> Receip
     """))
 
   now = issues.time_now(edit tx)
-  choice = Choice { exercise: new.exercise, sell: new.sell, extra_shares: new.extra_shares }
+  choice = Choice {
+    exercise: new.exercise,
+    sell: new.sell,
+    extra_shares: new.extra_shares,
+    bid: new.bid,
+  }
+
   key = access.own_stake(holder, id)
   (outcome, _) = db_group.update(edit tx, key, Stake {}, Stake.tables, Stake.is_valid, stake => {
     stake.choose(choice, issue, now)

@@ -2,7 +2,10 @@ import tasks
 import time
 import server/scenarios { Reply, TestClient, checkpoint, move_clock, set_peer, wait }
 import server/test_db
-import ./scenes { choose, limited, log_in, new_holder, new_issue, too_late, try_sql, with_server }
+import ./scenes {
+  auctioned, bid_for, choose, limited, log_in, new_holder, new_issue, too_late, try_sql,
+  with_server,
+}
 
 with scenarios
 
@@ -221,5 +224,86 @@ test "a refusal for being over the limit is told only to the holder" {
     expect is_over_limit(refusal, most: 987_654_321)
     wait(2m)
     expect since.places_reached("987654321").is_empty()
+  })
+}
+
+const lowest_bid: Str = `{"shares":3,"price":0.200000}`
+
+test "a bid is shown with its choice, and a choice without one withdraws it" {
+  with_server(() => {
+    registrar = log_in("registrar")
+    issue = new_issue(registrar, auctioned())
+    ann = new_holder(registrar, issue, "ann", 100)
+    expect choose(ann, issue, bid: bid_for(3, at: "0.2")).json_at("choice.bid") == lowest_bid
+    expect ann.get("{issue}/holding").json_at("choice.bid") == lowest_bid
+    expect registrar.get("{issue}/holders").json_at("items.0.choice.bid") == lowest_bid
+
+    without_bid = `{"exercise":0,"sell":1,"extra_shares":0}`
+    expect choose(ann, issue, sell: 1).json_at("choice") == without_bid
+    expect ann.get("{issue}/holding").json_at("choice") == without_bid
+  })
+}
+
+test "a bid that's refused leaves the last one standing" {
+  with_server(() => {
+    registrar = log_in("registrar")
+    issue = new_issue(registrar, auctioned(limited(50)))
+    ann = new_holder(registrar, issue, "ann", 100)
+    expect choose(ann, issue, bid: lowest_bid).status() == 200
+    for (sell, extra_shares, code) in [
+      (0, 0, "bid_too_low"),
+      (1, 0, "sells_and_bids"),
+      (1, 1, "extra_over_limit"),
+      (101, 1, "too_few_rights"),
+    ] {
+      refusal = choose(ann, issue, 0, sell, extra_shares, bid_for(trillion, at: "0.199999"))
+      expect refusal.status() == 409 and refusal.text_at("code") == code
+      expect ann.get("{issue}/holding").json_at("choice.bid") == lowest_bid
+    }
+
+    for bid in [
+      bid_for(0, at: "0.2"),
+      bid_for(trillion + 1, at: "0.2"),
+      bid_for(1, at: "0"),
+      bid_for(1, at: "0.2000001"),
+      `{"shares":1}`,
+      `{"price":0.2}`,
+    ] {
+      expect choose(ann, issue, bid: bid).status() == 400
+    }
+
+    move_clock(3h)
+    expect choose(ann, issue, sell: 1, bid: bid_for(1, at: "0.1")).text_at("code") == "closed"
+    expect ann.get("{issue}/holding").json_at("choice.bid") == lowest_bid
+  })
+}
+
+test "an issue with no minimum price takes no bid" {
+  with_server(() => {
+    registrar = log_in("registrar")
+    issue = new_issue(registrar, limited(0))
+    ann = new_holder(registrar, issue, "ann", 100)
+    refusal = choose(ann, issue, sell: 1, bid: lowest_bid)
+    expect refusal.status() == 409 and refusal.text_at("code") == "no_auction"
+    expect choose(ann, issue, extra_shares: 1, bid: lowest_bid).text_at("code")
+      == "extra_over_limit"
+    expect try_sql("""
+      insert into election select member_id, issue_id, 0, 0, 0, now(), {lowest_bid}::jsonb from holding
+      """)
+      == "bid_meets_minimum"
+  })
+}
+
+fn try_bid(bid: Str) -> Text { try_sql("update election set bid = {bid}::jsonb") }
+
+test "the database refuses a bid that the route would" {
+  with_server(() => {
+    registrar = log_in("registrar")
+    issue = new_issue(registrar, auctioned())
+    _ = choose(new_holder(registrar, issue, "ann", 100), issue, bid: lowest_bid)
+    expect try_bid(bid_for(3, at: "0.199999")) == "changed_bid_meets_minimum"
+    expect try_bid(`{"shares":3}`) == "changed_bid_meets_minimum"
+    expect try_sql("update election set sell = 1").contains("bidder_sells_nothing")
+    expect try_bid(`{"price":0.2}`).contains("bid_has_shares")
   })
 }

@@ -39,14 +39,14 @@ pub data Position is Row {
 pub fn positions(register: Register, issue: Issue) -> sql.Rows<Position> {
   """
     select holding.id, name, email, shares_held, rights, coalesce(exercise, 0) as exercise,
-      coalesce(sell, 0) as sell, coalesce(extra_shares, 0) as extra_shares, chosen_at,
+      coalesce(sell, 0) as sell, coalesce(extra_shares, 0) as extra_shares, bid, chosen_at,
       shares_from_rights, extra_shares_allotted, confirmed_at
     from {register.holdings}
     cross join lateral (
       select email from {register.shareholders}
       where shareholder.member_id = holding.member_id limit 1) account
     left join lateral (
-      select exercise, sell, extra_shares, chosen_at from {register.elections}
+      select exercise, sell, extra_shares, bid, chosen_at from {register.elections}
       where election.member_id = holding.member_id and election.issue_id = holding.issue_id
       limit 1) chosen on true
     left join lateral (

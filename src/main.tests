@@ -49,11 +49,12 @@ test "whatever fails, a choice that was accepted is kept" {
 // Each shareholder has issues of their own, so that the other may see nothing of them.
 fn set_up_shareholder(name: Str) -> Customer {
   registrar = log_in("registrar")
-  terms = scenes.terms.replace("Acme", name)
+  terms = scenes.auctioned().replace("Acme", name)
   (issue, second) = (new_issue(registrar, terms), new_issue(registrar, terms))
   holder = new_holder(registrar, issue, name, 50)
   _ = registrar.post("{second}/holders", scenes.holders_json([(name, 10)]))
   _ = choose(holder, issue, exercise: 25, sell: 5, extra_shares: 1)
+  _ = choose(holder, second, exercise: 5, bid: scenes.bid_for(2, at: "0.3"))
   _ = holder.get("/issues?after={holder.get("/issues?limit=1").text_at("next")}")
   people = [holder, log_in(name)]
 

@@ -1,6 +1,7 @@
 // What one shareholder's rights come to under their choice.
 import json { Json }
 import sql { Row }
+import ./money { Price }
 
 pub const max_count = 1_000_000_000_000
 
@@ -11,8 +12,17 @@ pub type PositiveCount = Int where 1 <= it <= max_count
 // How many rights buy one new share.
 pub type Ratio = PositiveCount
 
+// An offer of up to `price` for each right, for the rights that buy this many new shares.
+pub data Bid is Json { shares: PositiveCount, price: Price }
+
 // The rights that are neither exercised nor marked for sale lapse, so the default lets them all go.
-pub data Choice is Json, Row { exercise: Count = 0, sell: Count = 0, extra_shares: Count = 0 }
+// A row can't have an optional record, so the bid is kept as JSON.
+pub data Choice is Json, Row {
+  exercise: Count = 0,
+  sell: Count = 0,
+  extra_shares: Count = 0,
+  bid: json.AsText<Bid>? = none,
+}
 
 pub fn Choice.fits(self, rights: Count) -> Bool { @exercise + @sell <= rights }
 

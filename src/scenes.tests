@@ -111,10 +111,15 @@ pub fn choose(
   exercise: Int = 0,
   sell: Int = 0,
   extra_shares: Int = 0,
+  bid: Str? = none,
 ) -> Reply {
-  body = json.object().put("exercise", exercise).put("sell", sell).put("extra_shares", extra_shares)
-  holder.put("{issue}/choice", body.finish())
+  counts = "\"exercise\":{exercise},\"sell\":{sell},\"extra_shares\":{extra_shares}"
+  rest = if bid is some(sent) { ",\"bid\":{sent}" } else { "" }
+  holder.put("{issue}/choice", "\{{counts}{rest}}")
 }
+
+// A bid's JSON, for `choose`.
+pub fn bid_for(shares: Int, at: Str) -> Text { "\{\"shares\":{shares},\"price\":{at}}" }
 
 // Strikes out the first holding on the register.
 pub fn strike(registrar: TestClient, issue: Str, reason: Str = "Wrong address") -> Reply {

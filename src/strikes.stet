@@ -28,11 +28,11 @@ fn strike(registrar: Registrar, edit tx: Tx, id: Int, holder_id: Int, new: NewSt
   last = row.required(tx.one<Position>("select * from {own} own"))
   strike_id = row.required(tx.execute_one<Int>("""
     insert into {access.all_strikes(registrar)}
-      (member_id, issue_id, name, email, shares_held, exercise, sell, extra_shares, chosen_at,
+      (member_id, issue_id, name, email, shares_held, exercise, sell, extra_shares, bid, chosen_at,
         reason, struck_at)
     values ({member_id}, {id}, {last.name}, {last.email}, {last.shares_held},
-      {last.choice.exercise}, {last.choice.sell}, {last.choice.extra_shares}, {last.chosen_at},
-      {new.reason}, clock_timestamp())
+      {last.choice.exercise}, {last.choice.sell}, {last.choice.extra_shares}, {last.choice.bid},
+      {last.chosen_at}, {new.reason}, clock_timestamp())
     returning id
     """))
 

@@ -232,3 +232,15 @@ test "the database only lets a choice go in time, with its holding, and onto the
       == too_late
   })
 }
+
+test "a strike has the holder's bid on record" {
+  with_server(() => {
+    registrar = log_in("registrar")
+    issue = new_issue(registrar, scenes.auctioned())
+    _ = choose(new_holder(registrar, issue, "cy", 5), issue, bid: scenes.bid_for(20, at: "9"))
+    expect try_striking() == "bid_is_kept_or_struck"
+    expect scenes.strike(registrar, issue).status() == 204
+    expect registrar.get("{issue}/struck").json_at("items.0.choice")
+      == `{"exercise":0,"sell":0,"extra_shares":0,"bid":{"shares":20,"price":9.000000}}`
+  })
+}
