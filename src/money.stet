@@ -34,3 +34,7 @@ pub fn cost_of(count: Int, price: Money) -> Amount {
 
   Amount { hundredths: (i128(count) * price.units).div_round(10_000, :ceiling) else never }
 }
+
+pub fn total(amounts: [Amount]) -> Amount {
+  Amount { hundredths: amounts.sum(amount => amount.hundredths) }
+}

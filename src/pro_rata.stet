@@ -1,4 +1,5 @@
-// Shares out a pool of new shares among those who applied for extra ones.
+// Shares out new shares, rights or money in proportion, with nothing left over.
+import ./money { Amount }
 import ./rights { Count }
 
 type WholeShares = Decimal(0)
@@ -11,7 +12,8 @@ pub spec fn is_within_one_share(granted: Int, applied: Int, shared: Int, all_app
 
 // Returns each applicant's shares. If there are too few to go round, each exact share is rounded
 // down, and the shares that remain go to the largest fractions, or to the earlier of two that tie.
-pub fn share_out(pool: Count, applications: [Count]) -> List<Count> {
+pub fn share_out(pool: Int, applications: [Count]) -> List<Count> {
+  require pool >= 0
   claim result.size == applications.size
   claim result.sum() == min(pool, applications.sum())
   claim every at, applied in applications { result[at] <= applied }
@@ -26,4 +28,15 @@ pub fn share_out(pool: Count, applications: [Count]) -> List<Count> {
   shares = WholeShares.units(pool).split_by_weights(applications)
     else panic("someone has applied, since the applications are more than the pool")
   shares.map(share => Count(share.units))
+}
+
+// Rounds as `share_out` does. Each unit of weight first gets the same whole number of hundredths,
+// which leaves the fractions as they were, and an amount that's small enough for `share_out`.
+pub fn share_money(amount: Amount, weights: [Count]) -> List<Amount> {
+  require amount.hundredths >= 0 and weights.sum() > 0
+
+  whole = weights.sum()
+  rate = amount.hundredths / whole
+  rest = share_out(Int(amount.hundredths % whole), weights)
+  List.filled_by(weights.size, at => Amount { hundredths: rate * weights[at] + rest[at] })
 }
