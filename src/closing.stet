@@ -6,9 +6,10 @@ import tasks
 import server/db { Tx }
 import server/row
 import ./access
-import ./allotment { Entry, Overissued, Totals }
+import ./allotment { Entry, Offer, Overissued, Totals }
 import ./confirmations
 import ./issues { Issue }
+import ./money { Amount }
 import ./reports
 import ./rights { Count }
 
@@ -46,6 +47,11 @@ data Allotment is Row {
   issue_id: Int,
   shares_from_rights: Count,
   extra_shares_allotted: Count,
+  shares_bought: Count,
+  rights_sold: Count,
+  rights_cost: Amount,
+  sale_proceeds: Amount,
+  amount_due: Amount,
 }
 
 data IssueTotals is Row { issue_id: Int, totals: Totals }
@@ -70,10 +76,14 @@ fn close(edit tx: Tx, id: Int) {
     where issue_id = {id} order by holding.id
     """)
 
-  entries = holders.map(holder => holder.entry)
-  allocation = allotment.allot(
-    issue.shares_offered, issue.rights_per_new_share, entries,
-  ) catch Overissued(_) {
+  offer = Offer {
+    shares: issue.shares_offered,
+    ratio: issue.rights_per_new_share,
+    price: issue.price,
+    has_auction: issue.has_auction(),
+  }
+
+  allocation = allotment.allot(offer, holders.map(holder => holder.entry)) catch Overissued(_) {
     fail error.other("the register of issue {id} exceeds its offer")
   }
 
@@ -82,6 +92,11 @@ fn close(edit tx: Tx, id: Int) {
     issue_id: id,
     shares_from_rights: allocation.shares_from_rights[at],
     extra_shares_allotted: allocation.extra_shares[at],
+    shares_bought: allocation.sale.shares_bought[at],
+    rights_sold: allocation.sale.rights_sold[at],
+    rights_cost: allocation.sale.rights_cost[at],
+    sale_proceeds: allocation.sale.sale_proceeds[at],
+    amount_due: allocation.amounts_due[at],
   }))
 
   tx.insert(tables.allocations, IssueTotals { issue_id: id, totals: allocation.totals })

@@ -4,7 +4,8 @@ import server/db
 import server/scenarios { becomes_true, checkpoint, kill, move_clock, set_peer, start, wait }
 import server/test_db
 import ./scenes {
-  choose, log_in, new_holder, new_issue, pass_deadline, terms, try_sql, with_server,
+  auctioned, bid_for, choose, log_in, new_holder, new_issue, offering, pass_deadline, results,
+  sale_totals, terms, try_sql, with_server,
 }
 
 with scenarios
@@ -32,7 +33,8 @@ test "at the deadline, the shares of lapsed rights go to the extra applicants" {
       holder => holder.get("{issue}/holding").int_at("extra_shares_allotted")
     ) == [3, 7, 0]
     expect registrar.get("{issue}/allocation").body.trim()
-      == `{"shares_from_rights":28,"rights_for_sale":10,"extra_shares_available":10,"extra_shares_applied_for":30,"extra_shares_allotted":10}`
+      == `{"shares_from_rights":28,"rights_for_sale":10,"extra_shares_available":10,"extra_shares_applied_for":30,"extra_shares_allotted":10,`
+        + `"right_price":null,"shares_bought":0,"rights_sold":0,"sale_proceeds":"0.00","amount_due":"95.00"}`
     expect ann.get("{issue}/allocation").status() == 403
     expect registrar.get("{later}/allocation").status() == 409
     expect try_sql("update allotment set extra_shares_allotted = 0") == "allotment_is_final"
@@ -231,5 +233,145 @@ test "the whole offer can be allotted, even at the largest size" {
     // They have 999,999,999,992 rights. The exact extra shares end in a half, so it's a tie.
     expect allotted_to(holders, ratio: 1, unit: 111_111_111_110)
       == [833_333_333_327, 166_666_666_665]
+  })
+}
+
+test "at the deadline, an auction sells the rights, and each holder is shown what they owe" {
+  with_server(() => {
+    registrar = log_in("registrar")
+    issue = scenes.busy_auction(registrar)
+    expect results(registrar, issue) == List.filled(6, Text("null null null null null null"))
+
+    pass_deadline(registrar, issue)
+    expect results(registrar, issue) == [
+      `0 98 "0.00" "29.40" 0 "-29.40"`,
+      `0 52 "0.00" "15.60" 0 "-15.60"`,
+      `10 0 "15.00" "0.00" 0 "90.00"`,
+      `13 0 "19.50" "0.00" 0 "102.00"`,
+      `7 0 "10.50" "0.00" 0 "78.00"`,
+      `0 0 "0.00" "0.00" 1 "25.00"`,
+    ]
+    expect sale_totals(registrar, issue) == `0.300000 30 150 "45.00" "250.00"`
+    expect log_in("di").get("{issue}/holding").body.trim()
+      == registrar.get("{issue}/holders").json_at("items.3")
+  })
+}
+
+test "unsold rights go to the applicants, whose limit a bid doesn't raise" {
+  with_server(() => {
+    registrar = log_in("registrar")
+    issue = new_issue(registrar, auctioned(scenes.limited(50, offering(60))))
+    (ann, bo) = (new_holder(registrar, issue, "ann", 60), new_holder(registrar, issue, "bo", 40))
+    (cy, di) = (new_holder(registrar, issue, "cy", 100), new_holder(registrar, issue, "di", 100))
+    _ = choose(ann, issue, sell: 60)
+    _ = choose(bo, issue, sell: 40)
+    _ = choose(di, issue, exercise: 100, extra_shares: 10)
+    bid = bid_for(7, at: "0.25")
+    _ = choose(cy, issue, exercise: 100, extra_shares: 10, bid: bid)
+    expect choose(cy, issue, 100, extra_shares: 11, bid: bid).text_at("code") == "extra_over_limit"
+
+    pass_deadline(registrar, issue)
+    expect results(registrar, issue) == [
+      `0 21 "0.00" "5.25" 0 "-5.25"`,
+      `0 14 "0.00" "3.50" 0 "-3.50"`,
+      `7 0 "8.75" "0.00" 7 "93.75"`,
+      `0 0 "0.00" "0.00" 6 "65.00"`,
+    ]
+    expect sale_totals(registrar, issue) == `0.250000 7 35 "8.75" "150.00"`
+    expect registrar.get("{issue}/allocation").int_at("extra_shares_available") == 13
+    expect ann.get("{issue}/holding").int_at("outcome.rights_lapsed") == 0
+  })
+}
+
+test "rights that are too few for a share aren't sold, and count toward the extra shares" {
+  with_server(() => {
+    registrar = log_in("registrar")
+    issue = new_issue(registrar, auctioned(offering(20)))
+    _ = choose(new_holder(registrar, issue, "ann", 4), issue, sell: 4)
+    bo = new_holder(registrar, issue, "bo", 96)
+    _ = choose(bo, issue, exercise: 95, extra_shares: 1, bid: bid_for(1, at: "0.5"))
+
+    pass_deadline(registrar, issue)
+    expect results(registrar, issue)
+      == [`0 0 "0.00" "0.00" 0 "0.00"`, `0 0 "0.00" "0.00" 1 "50.00"`]
+    expect sale_totals(registrar, issue) == `null 0 0 "0.00" "50.00"`
+  })
+}
+
+test "each cost and each bill is rounded up, and sellers get all of the cost" {
+  with_server(() => {
+    registrar = log_in("registrar")
+    issue =
+      new_issue(registrar, auctioned(offering(5, ratio: 1, price: "0.333333"), minimum: "0.1"))
+    for name in ["ann", "bo", "cy"] {
+      _ = choose(new_holder(registrar, issue, name, 1), issue, sell: 1)
+    }
+
+    for (name, exercise) in [("di", 1), ("ed", 0)] {
+      _ = choose(new_holder(registrar, issue, name, 1), issue, exercise, bid: bid_for(2, "0.101"))
+    }
+
+    pass_deadline(registrar, issue)
+    expect results(registrar, issue) == [
+      `0 1 "0.00" "0.11" 0 "-0.11"`,
+      `0 1 "0.00" "0.11" 0 "-0.11"`,
+      `0 1 "0.00" "0.10" 0 "-0.10"`,
+      `2 0 "0.21" "0.00" 0 "1.21"`,
+      `1 0 "0.11" "0.00" 0 "0.45"`,
+    ]
+    expect sale_totals(registrar, issue) == `0.101000 3 3 "0.32" "1.34"`
+  })
+}
+
+test "a bid that's withdrawn, struck out or late buys nothing" {
+  with_server(() => {
+    registrar = log_in("registrar")
+    issue = new_issue(registrar, auctioned(offering(41)))
+    (ann, bo) = (new_holder(registrar, issue, "ann", 100), new_holder(registrar, issue, "bo", 100))
+    cy = new_holder(registrar, issue, "cy", 5)
+    expect choose(ann, issue, bid: bid_for(1, at: "0.2")).status() == 200
+    expect choose(ann, issue).status() == 200 and choose(bo, issue, sell: 100).status() == 200
+    expect choose(cy, issue, bid: bid_for(20, at: "9")).status() == 200
+    expect scenes.strike_by_id(registrar, issue, 3).status() == 204
+
+    pass_deadline(registrar, issue)
+    late = choose(ann, issue, bid: bid_for(1, at: "0.2"))
+    expect late.status() == 409 and late.text_at("code") == "closed"
+    expect sale_totals(registrar, issue) == `null 0 0 "0.00" "0.00"`
+  })
+}
+
+test "amounts are exact for a trillion shares" {
+  with_server(() => {
+    (trillion, price) = (1_000_000_000_000, "999999.999999")
+    registrar = log_in("registrar")
+    issue = new_issue(registrar, auctioned(offering(trillion, ratio: 1, price)))
+    _ = choose(new_holder(registrar, issue, "ann", trillion - 1), issue, sell: trillion - 1)
+    _ = choose(new_holder(registrar, issue, "bo", 1), issue, 1, bid: bid_for(trillion, price))
+
+    pass_deadline(registrar, issue)
+    expect results(registrar, issue) == [
+      `0 999999999999 "0.00" "999999999998000000.01" 0 "-999999999998000000.01"`,
+      `999999999999 0 "999999999998000000.01" "0.00" 0 "1999999999997000000.01"`,
+    ]
+    expect sale_totals(registrar, issue)
+      == `999999.999999 999999999999 999999999999 "999999999998000000.01" "999999999999000000.00"`
+  })
+}
+
+test "an issue with no auction sells nothing, and its holders owe for their shares" {
+  with_server(() => {
+    registrar = log_in("registrar")
+    issue = new_issue(registrar, offering(30))
+    ann = new_holder(registrar, issue, "ann", 103)
+    _ = choose(ann, issue, exercise: 103, extra_shares: 15)
+    refusal = choose(ann, issue, exercise: 103, extra_shares: 15, bid: bid_for(1, at: "0.2"))
+    expect refusal.text_at("code") == "no_auction"
+    _ = choose(new_holder(registrar, issue, "bo", 47), issue, sell: 20)
+
+    pass_deadline(registrar, issue)
+    expect results(registrar, issue)
+      == [`0 0 "0.00" "0.00" 6 "65.00"`, `0 0 "0.00" "0.00" 0 "0.00"`]
+    expect sale_totals(registrar, issue) == `null 0 0 "0.00" "65.00"`
   })
 }

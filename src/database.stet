@@ -394,5 +394,60 @@ pub Migrations is db.Schema {
             and (strike.bid, strike.chosen_at) = (old.bid, old.chosen_at))
         """,
     ),
+    // Earlier issues sold nothing, so their holders owe just for their shares. The rules that make
+    // an allocation final are only off inside the step's own transaction.
+    db.step(
+      "add_amounts",
+      """
+        alter table allotment
+          add column shares_bought bigint not null default 0 check (shares_bought >= 0),
+          add column rights_sold bigint not null default 0 check (rights_sold >= 0),
+          add column rights_cost numeric(38, 2) not null default 0 check (rights_cost >= 0),
+          add column sale_proceeds numeric(38, 2) not null default 0 check (sale_proceeds >= 0),
+          add column amount_due numeric(38, 2),
+          disable trigger user;
+        update allotment set amount_due = 0.01 * ceil(
+          (select price from issue where id = issue_id) * (shares_from_rights + extra_shares_allotted) * 100);
+        alter table allotment alter column amount_due set not null, enable trigger user
+        """,
+    ),
+    db.step(
+      "add_total_amounts",
+      """
+        alter table allocation
+          add column right_price numeric check (right_price > 0),
+          add column shares_bought bigint not null default 0,
+          add column rights_sold bigint not null default 0,
+          add column sale_proceeds numeric(38, 2) not null default 0,
+          add column amount_due numeric(38, 2),
+          disable trigger user;
+        update allocation set amount_due = (
+          select coalesce(sum(amount_due), 0) from allotment where issue_id = allocation.issue_id);
+        alter table allocation alter column amount_due set not null, enable trigger user
+        """,
+    ),
+    db_rules.on_update(
+      "amounts_are_final",
+      "allotment",
+      """
+        (new.shares_bought, new.rights_sold, new.rights_cost, new.sale_proceeds, new.amount_due)
+        = (old.shares_bought, old.rights_sold, old.rights_cost, old.sale_proceeds, old.amount_due)
+        """,
+    ),
+    // Like the rule that it replaces, but after an auction no rights are kept for outside buyers.
+    db_rules.on_insert(
+      "spare_rights_are_shared_out",
+      "allocation",
+      """
+        new.extra_shares_allotted = least(new.extra_shares_available, new.extra_shares_applied_for)
+          and new.shares_from_rights + new.shares_bought + new.extra_shares_available = (
+            select div(
+              (select coalesce(sum(rights), 0) from holding where issue_id = new.issue_id)
+                - case when min_right_price is null then new.rights_for_sale else 0 end,
+              rights_per_new_share)
+            from issue where id = new.issue_id)
+        """,
+    ),
+    db_rules.drop("unused_rights_are_shared_out"),
   ]
 }

@@ -1,5 +1,7 @@
 // Sends the database statements that no route does, to see that it keeps the rules by itself.
-import server/scenarios { kill, move_clock }
+import sql
+import server/db { Schema }
+import server/scenarios { checkpoint, consistently, kill, move_clock }
 import ./scenes {
   choose, holders_json, log_in, new_holder, new_issue, pass_deadline, too_late, try_sql,
   with_server,
@@ -31,13 +33,14 @@ fn Closing.try_saving(self) -> Text {
   try_sql("""
     with allotted as (
       insert into allotment
-      select member_id, 1, from_rights, extra
+      select member_id, 1, from_rights, extra, null, 0, 0, 0, 0, (from_rights + extra) * 2.5
       from unnest({@from_rights}::bigint[], {@extra}::bigint[])
         with ordinality as given (from_rights, extra, id)
       join holding using (id)
     ), closed as (update issue set allot_at = null where id = 1)
     insert into allocation
-    values (1, {@totals[0]}, {@totals[1]}, {@totals[2]}, {@totals[3]}, {@totals[4]})
+    values (1, {@totals[0]}, {@totals[1]}, {@totals[2]}, {@totals[3]}, {@totals[4]}, null, 0, 0, 0,
+      {@totals[0] + @totals[4]} * 2.5)
     """)
 }
 
@@ -56,6 +59,7 @@ test "nothing in a final allocation can be changed, even if the clock is set bac
       move_clock(clock_change)
       expect try_sql("delete from allotment") == "allotment_is_kept"
       expect try_sql("update allotment set shares_from_rights = 999999") == "allotment_is_final"
+      expect try_sql("update allotment set amount_due = 0") == "amounts_are_final"
       expect try_sql("update allocation set extra_shares_allotted = 0") == "totals_are_final"
       expect try_sql("update issue set allot_at = deadline") == "allotted_with_totals"
       expect try_adding_di() == too_late
@@ -69,7 +73,7 @@ test "an allotment can't be swapped for a larger one, nor the totals for others"
     pass_deadline(log_in("registrar"), "/issues/1")
     expect try_sql("""
       with gone as (delete from allotment where shares_from_rights = 20 returning *)
-      insert into allotment select member_id, issue_id, 999999, 0 from gone
+      insert into allotment select member_id, issue_id, 999999, 0, null, 0, 0, 0, 0, 0 from gone
       """)
       == "allotment_is_kept"
     expect try_sql("""
@@ -87,8 +91,9 @@ test "an issue is allotted whole or not at all, and never early" {
 
     move_clock(3h)
     expect try_sql("update issue set allot_at = null where id = 1") == "allotted_with_totals"
-    expect try_sql("insert into allotment select member_id, issue_id, 0, 0 from holding")
-      .contains("allotment_has_totals")
+    expect try_sql(
+      "insert into allotment select member_id, issue_id, 0, 0, null, 0, 0, 0, 0, 0 from holding"
+    ).contains("allotment_has_totals")
     expect Closing { from_rights: [20, 8], extra: [2, 7] }.try_saving() == "everyone_is_allotted"
     expect Closing {}.try_saving() == "saved"
   })
@@ -126,8 +131,8 @@ test "an allocation is refused unless it follows from the choices" {
       ("totals_add_up", Closing { totals: [28, 10, 9, 21, 9] }),
 
       // One gives away a share that's kept for a buyer, and the other holds one back.
-      ("unused_rights_are_shared_out", Closing { extra: [2, 8, 0], totals: [28, 10, 10, 20, 10] }),
-      ("unused_rights_are_shared_out", Closing { extra: [2, 6, 0], totals: [28, 10, 9, 20, 8] }),
+      ("spare_rights_are_shared_out", Closing { extra: [2, 8, 0], totals: [28, 10, 10, 20, 10] }),
+      ("spare_rights_are_shared_out", Closing { extra: [2, 6, 0], totals: [28, 10, 9, 20, 8] }),
     ] {
       expect wrong.try_saving() == rule
     }
@@ -165,5 +170,49 @@ test "an allotted issue takes no choice, even if the clock is set back" {
       insert into election select member_id, issue_id, 5, 0, 0, now() from holding where name = 'cy'
       """)
       == too_late
+  })
+}
+
+// How many migrations come before "add_min_right_price".
+const steps_before_auctions = 50
+
+// Three issues as the build before auctions left them. The second's bills have to be rounded, and
+// the third has no holders.
+const allotted_earlier: Sql = """
+  alter table issue disable trigger user;
+  alter table holding disable trigger user;
+  alter table election disable trigger user;
+  insert into issue
+    (company, shares_offered, rights_per_held_share, rights_per_new_share, price, currency, deadline)
+  select 'Acme plc', 30, 1, 5, price, 'GBP', '2027-01-01' from unnest(array[2.5, 0.333333, 1]) price;
+  insert into st_member (id, name, login_name, stamp)
+  select name, name || '@example.com', name || '@example.com', '' from unnest(array['ann', 'bo']) name;
+  insert into shareholder select id, name from st_member;
+  insert into holding (member_id, issue_id, name, shares_held, rights) values
+    ('ann', 1, 'ann', 103, 103), ('bo', 1, 'bo', 47, 47), ('ann', 2, 'ann', 5, 5), ('bo', 2, 'bo', 5, 5);
+  insert into election values ('ann', 1, 103, 0, 15, now()), ('bo', 1, 0, 20, 0, now()),
+    ('ann', 2, 5, 0, 0, now()), ('bo', 2, 5, 0, 0, now());
+  alter table issue enable trigger user;
+  alter table holding enable trigger user;
+  alter table election enable trigger user;
+  with allotted as (
+    insert into allotment values ('ann', 1, 20, 6), ('bo', 1, 0, 0), ('ann', 2, 1, 0), ('bo', 2, 1, 0))
+  insert into allocation values (1, 20, 20, 6, 15, 6), (2, 2, 0, 0, 0, 0), (3, 0, 0, 0, 0, 0)
+  """
+
+test "issues that an older build allotted show what's due, stay final, and aren't mailed again" {
+  scenes.with_data(Migrations.steps[..steps_before_auctions], [allotted_earlier], () => {
+    (registrar, since) = (log_in("registrar"), checkpoint())
+    expect scenes.results(registrar, "/issues/1")
+      == [`0 0 "0.00" "0.00" 6 "65.00"`, `0 0 "0.00" "0.00" 0 "0.00"`]
+    expect scenes.results(registrar, "/issues/2")
+      == [`0 0 "0.00" "0.00" 0 "0.34"`, `0 0 "0.00" "0.00" 0 "0.34"`]
+    for (id, due) in [(1, "65.00"), (2, "0.68"), (3, "0.00")] {
+      expect scenes.sale_totals(registrar, "/issues/{id}") == "null 0 0 \"0.00\" \"{due}\""
+    }
+
+    expect try_sql("update allotment set amount_due = 0") == "amounts_are_final"
+    expect try_sql("update allocation set amount_due = 0") == "totals_are_final"
+    expect consistently(30s, () => since.outgoing_calls("MAIL").is_empty())
   })
 }

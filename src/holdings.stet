@@ -9,6 +9,7 @@ import server/verbs { Verbs }
 import ./access { Holder, Register, Registrar }
 import ./allotment { Totals }
 import ./issues { Issue, Paging }
+import ./money { Amount }
 import ./rights { Choice, Count, Outcome }
 
 pub fn add_routes(edit router: http.Router<Text>) {
@@ -18,7 +19,7 @@ pub fn add_routes(edit router: http.Router<Text>) {
 }
 
 // Until the holder has chosen, `chosen_at` is none and all of their rights are set to lapse.
-// `shares_from_rights` and `extra_shares_allotted` are none until the issue is allotted, and
+// The fields from `shares_from_rights` to `amount_due` are none until the issue is allotted, and
 // `confirmed_at` until the relay has taken their confirmation.
 pub data Position is Row {
   id: Int,
@@ -30,6 +31,11 @@ pub data Position is Row {
   chosen_at: Moment?,
   shares_from_rights: Count? = none,
   extra_shares_allotted: Count?,
+  shares_bought: Count?,
+  rights_sold: Count?,
+  rights_cost: Amount?,
+  sale_proceeds: Amount?,
+  amount_due: Amount?,
   confirmed_at: Moment?,
 } where choice.fits(rights)
 
@@ -40,7 +46,8 @@ pub fn positions(register: Register, issue: Issue) -> sql.Rows<Position> {
   """
     select holding.id, name, email, shares_held, rights, coalesce(exercise, 0) as exercise,
       coalesce(sell, 0) as sell, coalesce(extra_shares, 0) as extra_shares, bid, chosen_at,
-      shares_from_rights, extra_shares_allotted, confirmed_at
+      shares_from_rights, extra_shares_allotted, shares_bought, rights_sold, rights_cost,
+      sale_proceeds, amount_due, confirmed_at
     from {register.holdings}
     cross join lateral (
       select email from {register.shareholders}
@@ -50,7 +57,9 @@ pub fn positions(register: Register, issue: Issue) -> sql.Rows<Position> {
       where election.member_id = holding.member_id and election.issue_id = holding.issue_id
       limit 1) chosen on true
     left join lateral (
-      select shares_from_rights, extra_shares_allotted, confirmed_at from {register.allotments}
+      select shares_from_rights, extra_shares_allotted, shares_bought, rights_sold, rights_cost,
+        sale_proceeds, amount_due, confirmed_at
+      from {register.allotments}
       where allotment.member_id = holding.member_id and allotment.issue_id = holding.issue_id
       limit 1) allotted on true
     where issue_id = {issue.id}

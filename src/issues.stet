@@ -81,6 +81,8 @@ pub fn Issue.most_extra_shares(self, exercise: Count) -> Int? {
   exercise / @rights_per_new_share * (try @extra_limit_percent) / 100
 }
 
+pub fn Issue.has_auction(self) -> Bool { @min_right_price is not none }
+
 pub fn Issue.price_text(self, price: Money) -> Text {
   "{price.text().without_trailing_zeros()} {@currency}"
 }

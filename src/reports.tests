@@ -1,4 +1,5 @@
 import server/scenarios { Reply, becomes_true, checkpoint, set_peer }
+import ./money { Amount }
 import ./rights { Choice }
 import ./scenes {
   choose, log_in, mail_to, new_holder, new_issue, pass_deadline, try_sql, with_server,
@@ -24,6 +25,11 @@ test "a holder's row has their allotment, and their name can't run as a formula"
     chosen_at: none,
     shares_from_rights: 4,
     extra_shares_allotted: 12,
+    shares_bought: 0,
+    rights_sold: 0,
+    rights_cost: money.nothing,
+    sale_proceeds: money.nothing,
+    amount_due: Amount { hundredths: 4000 },
     confirmed_at: none,
   }
 
@@ -99,6 +105,11 @@ test "the registrar's rows add up to the saved totals, and match the confirmatio
       extra_shares_available: lines.sum(line => line.rights_lapsed + line.rights_left_over) / 5,
       extra_shares_applied_for: lines.sum(line => line.extra_shares_applied_for),
       extra_shares_allotted: lines.sum(line => line.extra_shares_allotted),
+      right_price: none,
+      shares_bought: 0,
+      rights_sold: 0,
+      sale_proceeds: money.nothing,
+      amount_due: Amount { hundredths: 9250 },
     }
 
     for line in lines {

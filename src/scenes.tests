@@ -75,6 +75,10 @@ pub fn limited(percent: Int, body: Str = terms) -> Text {
   body.replace(`"price"`, "\"extra_limit_percent\":{percent},\"price\"")
 }
 
+pub fn offering(shares: Int, ratio: Int = 5, price: Str = "2.5") -> Text {
+  terms.replace(":5,", ":{ratio},").replace(":40,", ":{shares},").replace(":2.5,", ":{price},")
+}
+
 // The same terms, with an auction of the rights that are for sale.
 pub fn auctioned(body: Str = terms, minimum: Str = "0.2") -> Text {
   body.replace(`"price"`, "\"min_right_price\":{minimum},\"price\"")
@@ -121,6 +125,24 @@ pub fn choose(
 // A bid's JSON, for `choose`.
 pub fn bid_for(shares: Int, at: Str) -> Text { "\{\"shares\":{shares},\"price\":{at}}" }
 
+// An auction of 30 shares' rights, in which Cy's bid is filled, Di and Ed share the rest, and Fay
+// wins nothing. Ann and Bo sell. Returns the issue's path.
+pub fn busy_auction(registrar: TestClient) -> Text {
+  issue = new_issue(registrar, auctioned(offering(100)))
+  for (name, rights) in [("ann", 100), ("bo", 53)] {
+    expect choose(new_holder(registrar, issue, name, rights), issue, sell: rights).status() == 200
+  }
+
+  for (name, shares, price) in [("cy", 10, "0.4"), ("di", 20, "0.3"), ("ed", 10, "0.3")] {
+    holder = new_holder(registrar, issue, name, 100)
+    expect choose(holder, issue, exercise: 100, bid: bid_for(shares, price)).status() == 200
+  }
+
+  fay = new_holder(registrar, issue, "fay", 47)
+  expect choose(fay, issue, 45, extra_shares: 5, bid: bid_for(5, at: "0.2")).status() == 200
+  issue
+}
+
 // Strikes out the first holding on the register.
 pub fn strike(registrar: TestClient, issue: Str, reason: Str = "Wrong address") -> Reply {
   holder_id = registrar.get("{issue}/holders").int_at("items.0.id")
@@ -139,6 +161,26 @@ pub fn strike_by_id(
 pub fn pass_deadline(registrar: TestClient, issue: Str) {
   move_clock(3h)
   expect becomes_true(1m, () => registrar.get("{issue}/allocation").status() == 200)
+}
+
+// Each holding's shares bought, rights sold, cost, proceeds, extra shares and amount due, as JSON.
+pub fn results(registrar: TestClient, issue: Str) -> List<Text> {
+  listed = registrar.get("{issue}/holders")
+  fields = [
+    "shares_bought", "rights_sold", "rights_cost", "sale_proceeds", "extra_shares_allotted",
+    "amount_due",
+  ]
+
+  List.filled_by(listed.int_at("items.size"), at => {
+    fields.map(field => listed.json_at("items.{at}.{field}")).join(" ")
+  })
+}
+
+// The price of a right, then all the shares bought, rights sold, proceeds and amounts due, as JSON.
+pub fn sale_totals(registrar: TestClient, issue: Str) -> Text {
+  totals = registrar.get("{issue}/allocation")
+  fields = ["right_price", "shares_bought", "rights_sold", "sale_proceeds", "amount_due"]
+  fields.map(field => totals.json_at(field)).join(" ")
 }
 
 // Sends a statement that skips the routes, as one with a bug might. Returns "saved", or else the
