@@ -70,15 +70,33 @@ pub fn Position.outcome(self, issue: Issue) -> Outcome {
   @choice.outcome(@rights, issue.rights_per_new_share)
 }
 
-pub data Allotted { shares_from_rights: Count, extra_shares: Count }
+pub data Allotted {
+  shares_from_rights: Count,
+  extra_shares: Count,
+  shares_bought: Count,
+  rights_sold: Count,
+  rights_cost: Amount,
+  sale_proceeds: Amount,
+  amount_due: Amount,
+}
 
-pub fn Allotted.total(self) -> Int { @shares_from_rights + @extra_shares }
+pub fn Allotted.total(self) -> Int { @shares_from_rights + @shares_bought + @extra_shares }
 
-// The shares as they were saved, which are the ones that the database checked against the offer.
+// The figures as they were saved, which are the ones that the database checked.
 pub fn Position.allotted(self) -> Allotted {
-  (some(shares_from_rights), some(extra_shares)) = (@shares_from_rights, @extra_shares_allotted)
-    else panic("mail is queued only along with the allotments")
-  Allotted { shares_from_rights, extra_shares }
+  @allotted_if_any() else panic("mail is queued only along with the allotments")
+}
+
+fn Position.allotted_if_any(self) -> Allotted? {
+  Allotted {
+    shares_from_rights: try @shares_from_rights,
+    extra_shares: try @extra_shares_allotted,
+    shares_bought: try @shares_bought,
+    rights_sold: try @rights_sold,
+    rights_cost: try @rights_cost,
+    sale_proceeds: try @sale_proceeds,
+    amount_due: try @amount_due,
+  }
 }
 
 data PositionView is Json { position: format.Flat<Position>, outcome: Outcome }

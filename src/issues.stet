@@ -9,7 +9,7 @@ import server/row
 import server/row_ids { Id }
 import server/verbs { Verbs }
 import ./access { Issues, Registrar }
-import ./money { Money, Price }
+import ./money { Amount, Money, Price }
 import ./rights { Count, PositiveCount, Ratio, max_count }
 
 pub fn add_routes(edit router: http.Router<Text>) {
@@ -86,6 +86,12 @@ pub fn Issue.has_auction(self) -> Bool { @min_right_price is not none }
 pub fn Issue.price_text(self, price: Money) -> Text {
   "{price.text().without_trailing_zeros()} {@currency}"
 }
+
+pub fn Issue.right_price_text(self, right_price: Price?) -> Text {
+  @price_text(right_price else return "none, since no rights were sold")
+}
+
+pub fn Issue.amount_text(self, amount: Amount) -> Text { "{amount} {@currency}" }
 
 // The deadline itself is already too late. An issue that is allotted stays closed, even if the
 // clock is then set back.

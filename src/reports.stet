@@ -12,6 +12,7 @@ import ./appointment
 import ./holdings { Position }
 import ./issues { Issue }
 import ./mailer
+import ./money { Amount }
 
 // A long register is sent in several mails, so that none is too large for a relay.
 const holders_per_part = 5000
@@ -101,19 +102,30 @@ fn read_part(edit tx: Tx, part: Part) -> (Issue, Totals, List<Position>) {
 }
 
 fn summary(issue: Issue, totals: Totals) -> Text {
+  var for_sale = "Rights marked for sale: {totals.rights_for_sale}"
+  if not issue.has_auction() {
+    kept = totals.rights_for_sale / issue.rights_per_new_share
+    for_sale.add("\nShares kept for their buyers: {kept}")
+  }
+
   """
     The {issue.company} rights issue closed at {issue.deadline}. These totals are for the whole issue.
 
     Shares offered: {issue.shares_offered}, at {issue.price_text(issue.price)} each
-    Shares allotted: {totals.shares_from_rights + totals.extra_shares_allotted}
+    Shares allotted: {totals.shares_from_rights + totals.shares_bought + totals.extra_shares_allotted}
     Shares from exercised rights: {totals.shares_from_rights}
+    Shares bought: {totals.shares_bought}
 
     Extra shares available: {totals.extra_shares_available}
     Extra shares applied for: {totals.extra_shares_applied_for}
     Extra shares allotted: {totals.extra_shares_allotted}
 
-    Rights marked for sale: {totals.rights_for_sale}
-    Shares kept for their buyers: {totals.rights_for_sale / issue.rights_per_new_share}
+    {for_sale}
+    Rights sold: {totals.rights_sold}
+    Price of a right: {issue.right_price_text(totals.right_price)}
+    Sale proceeds: {issue.amount_text(totals.sale_proceeds)}
+
+    Amount due: {issue.amount_text(totals.amount_due)}
     """
 }
 
@@ -130,13 +142,24 @@ data Line is csv.Csv {
   extra_shares_applied_for: Int,
   extra_shares_allotted: Int,
   shares_allotted: Int,
+  shares_bought: Int,
+  rights_sold: Int,
+  rights_cost: Amount,
+  sale_proceeds: Amount,
+  amount_due: Amount,
 }
 
 fn line_for(issue: Issue, position: Position) -> Line {
-  // The registrar is given the shares that were saved, and no others.
+  // The registrar is given the figures that were saved, and no others.
   claim position.shares_from_rights == some(result.shares_from_rights)
   claim position.extra_shares_allotted == some(result.extra_shares_allotted)
-  claim result.shares_allotted == result.shares_from_rights + result.extra_shares_allotted
+  claim position.shares_bought == some(result.shares_bought)
+  claim position.rights_sold == some(result.rights_sold)
+  claim position.rights_cost == some(result.rights_cost)
+  claim position.sale_proceeds == some(result.sale_proceeds)
+  claim position.amount_due == some(result.amount_due)
+  claim result.shares_allotted
+    == result.shares_from_rights + result.shares_bought + result.extra_shares_allotted
 
   // The row is this holder's, and has the choice that they made.
   claim result.holder_id == position.id and result.rights == position.rights
@@ -163,11 +186,19 @@ fn line_for(issue: Issue, position: Position) -> Line {
     extra_shares_applied_for: position.choice.extra_shares,
     extra_shares_allotted: allotted.extra_shares,
     shares_allotted: allotted.total(),
+    shares_bought: allotted.shares_bought,
+    rights_sold: allotted.rights_sold,
+    rights_cost: allotted.rights_cost,
+    sale_proceeds: allotted.sale_proceeds,
+    amount_due: allotted.amount_due,
   }
 }
 
 fn spreadsheet(issue: Issue, positions: [Position]) -> Text {
-  var writer = csv.Writer.for_people(',')
+  // Only the name and the address are words. Unlisted, an amount would be too, and get a ' in
+  // front.
+  columns: List<csv.ColumnFormat> = [:general, :words, :words]
+  var writer = csv.Writer.for_people(',', columns + List.filled(14, csv.ColumnFormat.general))
   writer.write_header<Line>()
   for position in positions {
     writer.write_record(line_for(issue, position)) catch _ {

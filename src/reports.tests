@@ -1,5 +1,4 @@
 import server/scenarios { Reply, becomes_true, checkpoint, set_peer }
-import ./money { Amount }
 import ./rights { Choice }
 import ./scenes {
   choose, log_in, mail_to, new_holder, new_issue, pass_deadline, try_sql, with_server,
@@ -25,11 +24,11 @@ test "a holder's row has their allotment, and their name can't run as a formula"
     chosen_at: none,
     shares_from_rights: 4,
     extra_shares_allotted: 12,
-    shares_bought: 0,
-    rights_sold: 0,
-    rights_cost: money.nothing,
-    sale_proceeds: money.nothing,
-    amount_due: Amount { hundredths: 4000 },
+    shares_bought: 1,
+    rights_sold: 2,
+    rights_cost: Amount { hundredths: 300 },
+    sale_proceeds: Amount { hundredths: 400 },
+    amount_due: Amount { hundredths: -199_999_999_999_700_000_001 },
     confirmed_at: none,
   }
 
@@ -46,7 +45,12 @@ test "a holder's row has their allotment, and their name can't run as a formula"
       shares_from_rights: 4,
       extra_shares_applied_for: 15,
       extra_shares_allotted: 12,
-      shares_allotted: 16,
+      shares_allotted: 17,
+      shares_bought: 1,
+      rights_sold: 2,
+      rights_cost: Amount { hundredths: 300 },
+      sale_proceeds: Amount { hundredths: 400 },
+      amount_due: Amount { hundredths: -199_999_999_999_700_000_001 },
     },
   ]
 }
@@ -69,6 +73,44 @@ test "the registrar is mailed the totals" {
     mail = mail_to("registrar", since)
     expect mail.header("subject") == "Final allocation of the Acme plc rights issue, part 1 of 1"
     expect mail.contains("Shares allotted: 16") and mail.contains("Shares kept for their buyers: 1")
+    expect mail.contains("Price of a right: none") and mail.contains("Amount due: 40.00 GBP")
+  })
+}
+
+test "after an auction, the registrar is mailed its totals, and what each holder owes" {
+  with_server(() => {
+    registrar = log_in("registrar")
+    issue = scenes.busy_auction(registrar)
+    since = checkpoint()
+    pass_deadline(registrar, issue)
+
+    mail = mail_to("registrar", since)
+    expect mail.body.lines().join("\n").contains("""
+      Shares offered: 100, at 2.5 GBP each
+      Shares allotted: 100
+      Shares from exercised rights: 69
+      Shares bought: 30
+
+      Extra shares available: 1
+      Extra shares applied for: 5
+      Extra shares allotted: 1
+
+      Rights marked for sale: 153
+      Rights sold: 150
+      Price of a right: 0.3 GBP
+      Sale proceeds: 45.00 GBP
+
+      Amount due: 250.00 GBP
+      """)
+
+    expect not mail.contains("kept")
+    expect mail.contains(
+      "shares_allotted,shares_bought,rights_sold,rights_cost,sale_proceeds,amount_due"
+    )
+
+    // The writer quotes every cell in a row that has an address.
+    expect mail.body.lines().any(line => line.ends_with(`"0","98","0.00","29.40","-29.40"`))
+    expect lines_in(mail).map(line => line.shares_allotted) == [0, 0, 30, 33, 27, 10]
   })
 }
 
@@ -109,7 +151,7 @@ test "the registrar's rows add up to the saved totals, and match the confirmatio
       shares_bought: 0,
       rights_sold: 0,
       sale_proceeds: money.nothing,
-      amount_due: Amount { hundredths: 9250 },
+      amount_due: money.total(lines.map(line => line.amount_due)),
     }
 
     for line in lines {

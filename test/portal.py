@@ -5,6 +5,7 @@ import csv
 import datetime
 import email
 import email.policy
+import fractions
 import http.client
 import io
 import json
@@ -17,6 +18,8 @@ import time
 
 PORT = int(os.environ["PORT"])
 PASSWORD = "a password for the test"
+CELL_TYPES = {"name": str, "email": str, "rights_cost": fractions.Fraction, "sale_proceeds": fractions.Fraction,
+              "amount_due": fractions.Fraction}
 mailboxes = collections.defaultdict(list)
 
 
@@ -159,7 +162,7 @@ def reported_rows(parts):
     for part in range(parts):
         [file] = mail("registrar@example.com", part).iter_attachments()
         for row in csv.DictReader(io.StringIO(file.get_content())):
-            rows.append({key: cell if key in ("name", "email") else int(cell) for key, cell in row.items()})
+            rows.append({key: CELL_TYPES.get(key, int)(cell) for key, cell in row.items()})
     return sorted(rows, key=lambda row: row["holder_id"])
 
 
