@@ -68,6 +68,28 @@ test "a holder can't tell what another chose, even once the issue is allotted" {
   })
 }
 
+test "a bid that leaves the price as it is can't be told from another, even after the auction" {
+  set_time_limit(5m)
+  two_worlds.run(with_server, worlds => {
+    registrar = log_in("registrar")
+    issue = new_issue(registrar, auctioned())
+    (ann, bo) = (new_holder(registrar, issue, "ann", 60), new_holder(registrar, issue, "bo", 60))
+    cy = new_holder(registrar, issue, "cy", 80)
+    _ = choose(bo, issue, bid: bid_for(20, at: "0.3"))
+    _ = choose(cy, issue, sell: 80)
+    _ = worlds.secretly_either(
+      owner: ann,
+      outsiders: [bo, cy, anonymous()],
+      () => choose(ann, issue, bid: bid_for(4, at: "0.4")),
+      () => choose(ann, issue, bid: bid_for(4, at: "9")),
+    )
+
+    pass_deadline(registrar, issue)
+    wait(3s)
+    expect bo.get("{issue}/holding").int_at("shares_bought") == 12
+  })
+}
+
 fn with_one_issue(scene: fn()) {
   with_server(() => {
     _ = new_issue(log_in("registrar"), auctioned())
@@ -124,6 +146,25 @@ test "a choice is mailed only to its holder and the registrar, and isn't logged"
       Ann's application: mail to ann@example.com
       Ann's application: mail to registrar@example.com
       Ann's application: peer sql
+      """)
+  })
+}
+
+test "a bid is mailed only to its holder, and isn't logged" {
+  with_server(() => {
+    registrar = log_in("registrar")
+    issue = new_issue(registrar, auctioned())
+    (ann, bo) = (new_holder(registrar, issue, "ann", 60), new_holder(registrar, issue, "bo", 60))
+    _ = choose(new_holder(registrar, issue, "cy", 80), issue, sell: 80)
+    since = checkpoint()
+    expect choose(ann, issue, sell: 1, bid: bid_for(1, at: "987654.321")).status() == 409
+    _ = choose(ann, issue, bid: bid_for(1, at: "987654.321"))
+    _ = choose(bo, issue, bid: bid_for(1, at: "0.3"))
+    pass_deadline(registrar, issue)
+    for name in ["ann", "bo", "cy", "registrar"] { _ = mail_to(name, since) }
+    since.check_places_reached([("Ann's bid", "987654.321")], """
+      Ann's bid: mail to ann@example.com
+      Ann's bid: peer sql
       """)
   })
 }

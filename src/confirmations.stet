@@ -1,4 +1,4 @@
-// Mails each holder what they were allotted.
+// Mails each holder what they were allotted, and what they owe or are owed.
 import json { Json }
 import smtp
 import server/db { Tx }
@@ -7,9 +7,12 @@ import server/jobs_sql
 import server/row
 import ./access
 import ./accounts
+import ./allotment { Totals }
 import ./holdings { Position }
 import ./issues { Issue }
 import ./mailer
+import ./money { Amount, Price }
+import ./rights { Bid }
 
 data Confirmation { issue_id: Int, member_id: Text }
 Confirmation is Json { is_saved = true }
@@ -38,17 +41,30 @@ pub fn run(sender: smtp.Address) {
 
 fn send(sender: smtp.Address, job: jobs.Job<Confirmation>) {
   Confirmation { issue_id, member_id } = job.value
-  (issue, position) = db.snapshot(tx => {
+  (issue, position, right_price) = db.snapshot(tx => {
     tables = access.for_job()
     found = row.required(tx.find<Issue>(tables.issues, issue_id))
     rows = holdings.positions(tables.register.of_member(member_id), found)
     own = row.required(tx.one<Position>("select * from {rows} own"))
-    (found, own)
+    (found, own, right_price_of(edit tx, found))
   })
 
   address = accounts.address_of(member_id)
   subject = "Your allotment in the {issue.company} rights issue"
-  mailer.send(job.idempotency_key, sender, address, subject, letter(issue, position))
+  var text = letter(issue, position)
+  if issue.has_auction() {
+    text.add("\n\n{auction_results(issue, position, right_price)}")
+  }
+
+  mailer.send(job.idempotency_key, sender, address, subject, text)
+}
+
+fn right_price_of(edit tx: Tx, issue: Issue) -> Price? {
+  if not issue.has_auction() { return none }
+  allocations = access.for_job().allocations
+  row.required(
+    tx.one<Totals>("select * from {allocations} where issue_id = {issue.id}")
+  ).right_price
 }
 
 fn mark_sent(edit tx: Tx, sent: Confirmation) {
@@ -66,6 +82,7 @@ fn letter(issue: Issue, position: Position) -> Text {
 
     The {issue.company} rights issue closed at {issue.deadline}.
     You have been allotted {allotted.total().with_noun("new share", "new shares")}, at {issue.price_text(issue.price)} each.
+    {bill(issue, allotted.amount_due)}
 
     Your rights: {position.rights}
     Exercised: {position.choice.exercise}
@@ -78,5 +95,35 @@ fn letter(issue: Issue, position: Position) -> Text {
 
     Extra shares applied for: {position.choice.extra_shares}
     Extra shares allotted: {allotted.extra_shares}
+    """
+}
+
+fn bill(issue: Issue, due: Amount) -> Text {
+  if due.hundredths > 0 {
+    "You must pay {issue.amount_text(due)}."
+  } else if due.hundredths < 0 {
+    "You will receive {issue.amount_text(Amount { hundredths: -due.hundredths })}."
+  } else {
+    "Your amount due is {issue.amount_text(due)}, so you have nothing to pay or receive."
+  }
+}
+
+fn auction_results(issue: Issue, position: Position, right_price: Price?) -> Text {
+  allotted = position.allotted()
+  bid: Text = if position.choice.bid?.value is some(Bid { shares, price }) {
+    "{shares.with_noun("share", "shares")}, at up to {issue.price_text(price)} for a right"
+  } else {
+    "none"
+  }
+
+  """
+    Price of a right: {issue.right_price_text(right_price)}
+    Your bid: {bid}
+    Shares bought: {allotted.shares_bought}
+    Cost of their rights: {issue.amount_text(allotted.rights_cost)}
+
+    Rights sold: {allotted.rights_sold}
+    Rights unsold: {position.choice.sell - allotted.rights_sold}
+    Sale proceeds: {issue.amount_text(allotted.sale_proceeds)}
     """
 }

@@ -23,6 +23,7 @@ test "each holder is mailed their own allotment once, even if they never signed 
 
       The Acme plc rights issue closed at 2027-03-01T12:00:00.000Z.
       You have been allotted 16 new shares, at 2.5 GBP each.
+      You must pay 40.00 GBP.
 
       Your rights: 40
       Exercised: 23
@@ -39,8 +40,71 @@ test "each holder is mailed their own allotment once, even if they never signed 
 
     expect mail_to("bo", since).contains("allotted 0 new shares")
       and mail_to("bo", since).contains("Lapsed: 50")
+      and mail_to("bo", since).contains("nothing to pay or receive")
     expect consistently(10s, () => since.outgoing_calls("MAIL ann@example.com").size == 1)
     expect ann.get("{issue}/holding").json_at("confirmed_at") != "null"
+  })
+}
+
+test "after an auction, a confirmation says what was bought or sold, and what to pay or receive" {
+  with_server(() => {
+    registrar = log_in("registrar")
+    issue = scenes.busy_auction(registrar)
+    since = checkpoint()
+    pass_deadline(registrar, issue)
+    expect mail_to("di", since).body.trim().lines().join("\n") == """
+      Dear di,
+
+      The Acme plc rights issue closed at 2027-03-01T12:00:00.000Z.
+      You have been allotted 33 new shares, at 2.5 GBP each.
+      You must pay 102.00 GBP.
+
+      Your rights: 100
+      Exercised: 100
+      Marked for sale: 0
+      Lapsed: 0
+
+      Rights needed for one new share: 5
+      Shares from exercised rights: 20
+      Exercised rights left over: 0
+
+      Extra shares applied for: 0
+      Extra shares allotted: 0
+
+      Price of a right: 0.3 GBP
+      Your bid: 20 shares, at up to 0.3 GBP for a right
+      Shares bought: 13
+      Cost of their rights: 19.50 GBP
+
+      Rights sold: 0
+      Rights unsold: 0
+      Sale proceeds: 0.00 GBP
+      """
+
+    for line in [
+      "You will receive 29.40 GBP.",
+      "Price of a right: 0.3 GBP",
+      "Your bid: none",
+      "Rights sold: 98",
+      "Rights unsold: 2",
+      "Sale proceeds: 29.40 GBP",
+    ] {
+      expect mail_to("ann", since).body.lines().has(line)
+    }
+
+    expect mail_to("cy", since).contains("Your bid: 10 shares, at up to 0.4 GBP")
+  })
+}
+
+test "a confirmation says so when an auction sold nothing" {
+  with_server(() => {
+    registrar = log_in("registrar")
+    issue = new_issue(registrar, scenes.auctioned())
+    _ = choose(new_holder(registrar, issue, "ann", 40), issue, sell: 40)
+    since = checkpoint()
+    pass_deadline(registrar, issue)
+    letter = mail_to("ann", since)
+    expect letter.contains("Price of a right: none") and letter.contains("Rights unsold: 40")
   })
 }
 
