@@ -375,3 +375,62 @@ test "an issue with no auction sells nothing, and its holders owe for their shar
     expect sale_totals(registrar, issue) == `null 0 0 "0.00" "65.00"`
   })
 }
+
+// Every other holder may bid, and then sells nothing. There are few prices, so that bids tie.
+data Trader { drawn: Drawn, bid_shares: Few, bid_price: SmallRatio }
+type DrawnMarket = List<Trader> where 2 <= it.size <= 4
+
+test "the database takes the results of any auction" (
+  traders: DrawnMarket,
+  ratio: SmallRatio,
+  is_huge: Bool,
+) {
+  set_time_limit(2m)
+  unit = if is_huge { 2_000_000_000 } else { 1 }
+  rights = traders.map(trader => {
+    (trader.drawn.exercise + trader.drawn.sell + trader.drawn.lapse) * unit + 1
+  })
+
+  with_server(() => {
+    registrar = log_in("registrar")
+    offer = offering(max(rights.sum() / ratio, 1), ratio, price: "9000000000000.333333")
+    issue = new_issue(registrar, auctioned(offer))
+    var for_sale = 0, wanted = 0
+    for at, Trader { drawn, bid_shares, bid_price } in traders {
+      is_bidder = at % 2 == 1 and bid_shares > 0
+      sell = if is_bidder { 0 } else { drawn.sell * unit }
+      bid = bid_for(bid_shares * unit, at: "{unit}.00000{bid_price}")
+      holder = new_holder(registrar, issue, "holder{at}", rights[at])
+      sent: Str? = if is_bidder { bid } else { none }
+      expect choose(holder, issue, drawn.exercise * unit, sell, drawn.extra_shares * unit, sent)
+          .status()
+        == 200
+      for_sale += sell
+      if is_bidder { wanted += bid_shares * unit }
+    }
+
+    pass_deadline(registrar, issue)
+    expect registrar.get("{issue}/allocation").int_at("shares_bought")
+      == min(for_sale / ratio, wanted)
+  })
+}
+
+test "of the bids that race each other and the deadline, just those that were accepted buy" {
+  with_server(() => {
+    registrar = log_in("registrar")
+    deadline = Moment.from_ms(checkpoint().at) + 1h
+    issue = new_issue(registrar, auctioned().replace("2027-03-01T12:00:00Z", time.format(deadline)))
+    _ = choose(new_holder(registrar, issue, "ann", 100), issue, sell: 100)
+    holders = List.filled_by(4, i => new_holder(registrar, issue, "holder{i}", 10))
+    move_clock(deadline - 1s - Moment.from_ms(checkpoint().at))
+    statuses = tasks.map_index(4, i => {
+      wait([0ms, 0ms, 999ms, 1500ms][i])
+      choose(holders[i], issue, bid: bid_for(1, at: "1")).status()
+    })
+
+    expect statuses[..2] == [200, 200] and statuses[3] == 409
+    pass_deadline(registrar, issue)
+    expect registrar.get("{issue}/allocation").int_at("shares_bought")
+      == statuses.count(status => status == 200)
+  })
+}

@@ -449,5 +449,68 @@ pub Migrations is db.Schema {
         """,
     ),
     db_rules.drop("unused_rights_are_shared_out"),
+    // These check an auction and the amounts, as the rules above do the rest of an allocation.
+    db_rules.on_insert(
+      "bought_shares_fit_offer",
+      "allocation",
+      """
+        (select shares_offered from issue where id = new.issue_id) >= (
+          select coalesce(sum(shares_from_rights + shares_bought + extra_shares_allotted), 0)
+          from allotment where issue_id = new.issue_id)
+        """,
+    ),
+    db_rules.on_insert(
+      "sales_balance",
+      "allocation",
+      """
+        (select coalesce(sum(rights_cost) = sum(sale_proceeds)
+            and sum(rights_sold)
+              = sum(shares_bought) * (select rights_per_new_share from issue where id = new.issue_id), true)
+          from allotment where issue_id = new.issue_id)
+        """,
+    ),
+    db_rules.on_insert(
+      "amounts_add_up",
+      "allocation",
+      """
+        (select new.shares_bought = coalesce(sum(shares_bought), 0)
+            and new.rights_sold = coalesce(sum(rights_sold), 0)
+            and new.sale_proceeds = coalesce(sum(sale_proceeds), 0)
+            and new.amount_due = coalesce(sum(amount_due), 0)
+          from allotment where issue_id = new.issue_id)
+        """,
+    ),
+    // Nobody sells more than they marked for sale, or buys more than they bid for at the price. A
+    // bid above the price is filled.
+    db_rules.on_insert(
+      "sales_follow_choices",
+      "allocation",
+      """
+        not exists (
+          select 1 from allotment
+          left join election
+            on election.member_id = allotment.member_id and election.issue_id = allotment.issue_id
+          where allotment.issue_id = new.issue_id
+            and (allotment.rights_sold > coalesce(election.sell, 0)
+              or allotment.shares_bought > case when (election.bid->'price')::numeric >= new.right_price
+                then (election.bid->'shares')::bigint else 0 end
+              or allotment.shares_bought < case when (election.bid->'price')::numeric > new.right_price
+                then (election.bid->'shares')::bigint else 0 end))
+        """,
+    ),
+    db_rules.on_insert(
+      "amounts_follow_prices",
+      "allocation",
+      """
+        not exists (
+          select 1 from allotment
+          where issue_id = new.issue_id
+            and (rights_cost * 100 <> ceil(coalesce(new.right_price, 0) * 100 * shares_bought
+                * (select rights_per_new_share from issue where id = new.issue_id))
+              or (amount_due - rights_cost + sale_proceeds) * 100
+                <> ceil((select price from issue where id = new.issue_id) * 100
+                  * (shares_from_rights + shares_bought + extra_shares_allotted))))
+        """,
+    ),
   ]
 }

@@ -173,6 +173,61 @@ test "an allotted issue takes no choice, even if the clock is set back" {
   })
 }
 
+// What the allotment of `scenes.busy_auction` saves, as `Closing` has it. Money is in hundredths.
+data Auction {
+  right_price: Text = "0.3",
+  bought: List<Int> = [0, 0, 10, 13, 7, 0],
+  sold: List<Int> = [98, 52, 0, 0, 0, 0],
+  cost: List<Int> = [0, 0, 1500, 1950, 1050, 0],
+  proceeds: List<Int> = [2940, 1560, 0, 0, 0, 0],
+  due: List<Int> = [-2940, -1560, 9000, 10200, 7800, 2500],
+  totals: List<Int> = [30, 150, 4500, 25000],
+}
+
+fn Auction.try_saving(self) -> Text {
+  try_sql("""
+    with allotted as (
+      insert into allotment
+      select member_id, 1, from_rights, extra, null, bought, sold, cost * 0.01, proceeds * 0.01, due * 0.01
+      from unnest(array[0, 0, 20, 20, 20, 9], array[0, 0, 0, 0, 0, 1], {@bought}::bigint[],
+          {@sold}::bigint[], {@cost}::bigint[], {@proceeds}::bigint[], {@due}::bigint[])
+        with ordinality as given (from_rights, extra, bought, sold, cost, proceeds, due, id)
+      join holding using (id)
+    ), closed as (update issue set allot_at = null where id = 1)
+    insert into allocation
+    values (1, 69, 153, 1, 5, 1, {@right_price}::numeric, {@totals[0]}, {@totals[1]},
+      {@totals[2]} * 0.01, {@totals[3]} * 0.01)
+    """)
+}
+
+test "an auction's results are refused unless they balance, and follow from the choices" {
+  with_server(() => {
+    _ = scenes.busy_auction(log_in("registrar"))
+    kill()
+    move_clock(3h)
+    for (rule, wrong) in [
+      ("bought_shares_fit_offer", Auction { bought: [0, 0, 10, 14, 7, 0] }),
+      ("sales_balance", Auction { sold: [98, 53, 0, 0, 0, 0] }),
+      ("sales_balance", Auction { proceeds: [2940, 1559, 0, 0, 0, 0] }),
+      ("amounts_add_up", Auction { totals: [30, 151, 4500, 25000] }),
+      ("amounts_add_up", Auction { totals: [30, 150, 4501, 25000] }),
+      ("amounts_add_up", Auction { totals: [30, 150, 4500, 25001] }),
+      ("sales_follow_choices", Auction { sold: [96, 54, 0, 0, 0, 0] }),
+      ("sales_follow_choices", Auction { bought: [0, 0, 10, 9, 11, 0] }),
+      ("sales_follow_choices", Auction { bought: [0, 0, 10, 13, 6, 1] }),
+      ("sales_follow_choices", Auction { bought: [0, 0, 9, 14, 7, 0] }),
+      ("sales_follow_choices", Auction { right_price: "0.4" }),
+      ("amounts_follow_prices", Auction { cost: [0, 0, 1501, 1949, 1050, 0] }),
+      ("amounts_follow_prices", Auction { due: [-2941, -1559, 9000, 10200, 7800, 2500] }),
+      ("spare_rights_are_shared_out", Auction { totals: [29, 150, 4500, 25000] }),
+    ] {
+      expect wrong.try_saving() == rule
+    }
+
+    expect Auction {}.try_saving() == "saved"
+  })
+}
+
 // How many migrations come before "add_min_right_price".
 const steps_before_auctions = 50
 
