@@ -125,10 +125,10 @@ def mails_about(subject, address):
     return [message for message in received if message["subject"].startswith(subject)]
 
 
-def add_issue(registrar, shares_offered, ratio, deadline):
+def add_issue(registrar, shares_offered, ratio, deadline, **other_terms):
     terms = {"company": "Acme plc", "shares_offered": shares_offered, "rights_per_new_share": ratio,
              "price": 2.5, "currency": "GBP",
-             "deadline": datetime.datetime.fromtimestamp(deadline, datetime.timezone.utc).isoformat()}
+             "deadline": datetime.datetime.fromtimestamp(deadline, datetime.timezone.utc).isoformat(), **other_terms}
     return f"/issues/{succeed('POST', '/issues', terms, registrar)['id']}"
 
 
@@ -137,15 +137,35 @@ def run_sql(statements):
                    input=statements)
 
 
-def choose_for_all_and_close(issue, exercise, sell, extra_shares, before_closing=""):
+def add_accounts(count):
+    """Inviting them all would take minutes, so this writes their accounts by psql."""
+    run_sql(f"""
+        insert into st_member (id, name, login_name, stamp)
+          select md5(n::text), n || '@example.com', n || '@example.com', '' from generate_series(1, {count}) n;
+        insert into shareholder select id, name from st_member where role = 0;
+        analyze shareholder;
+        """)
+
+
+def enter_accounts(issue, count, rights=1000):
+    """Puts that many of them on the register, and sends no notice."""
+    run_sql(f"""
+        alter table holding disable trigger user;
+        insert into holding (member_id, issue_id, name, shares_held, rights)
+          select member_id, {issue.split("/")[-1]}, 'Zoë', {rights}, {rights} from shareholder limit {count};
+        alter table holding enable trigger user;
+        """)
+
+
+def choose_for_all_and_close(issue, exercise, sell, extra_shares, bid="null", before_closing=""):
     """Signing thousands in would take hours, so this writes their choices by psql, and brings the
-    deadline forward. Each number is SQL about the holder's row."""
+    deadline forward. Each part of the choice is SQL about the holder's row."""
     issue_id = issue.split("/")[-1]
     run_sql(f"""
         begin;
         alter table election disable trigger user;
         alter table issue disable trigger user;
-        insert into election select member_id, issue_id, {exercise}, {sell}, {extra_shares}, now()
+        insert into election select member_id, issue_id, {exercise}, {sell}, {extra_shares}, now(), {bid}
           from holding where issue_id = {issue_id};
         {before_closing};
         update issue set deadline = now(), allot_at = now() where id = {issue_id};
