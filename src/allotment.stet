@@ -2,12 +2,9 @@
 import json { Json }
 import sql { Row }
 import ./auction { Sale }
-import ./money { Amount, Money, Price, cost_of, is_rounded_up }
+import ./money { Amount, Price, cost_of, hundredths_in, is_rounded_up }
 import ./pro_rata { is_within_one_share }
-import ./rights { Choice, Count, Ratio }
-
-// An issue is allotted in one transaction, with its whole register in memory.
-pub const max_holders = 100_000
+import ./rights { Choice, Count, Ratio, max_holders }
 
 // One holder's rights, and what they chose to do with them.
 pub data Entry is Row { rights: Count, choice: Choice } where choice.fits(rights)
@@ -29,7 +26,7 @@ pub data Totals is Row {
 pub Totals is Json { writes_null = true }
 
 // The terms that an allocation depends on.
-pub data Offer { shares: Count, ratio: Ratio, price: Money, has_auction: Bool }
+pub data Offer { shares: Count, ratio: Ratio, price: Price, has_auction: Bool }
 
 // Each list has a number for each entry, in the same order.
 pub data Allocation {
@@ -55,6 +52,7 @@ spec fn pool(offer: Offer, entries: [Entry], sale: Sale) -> Int {
 }
 
 pub fn allot(offer: Offer, entries: [Entry]) -> Allocation {
+  require entries.size <= max_holders
   spec applied = entries.sum(entry => entry.choice.extra_shares)
   spec for_sale = entries.sum(entry => entry.choice.sell)
   spec kept_for_buyers = if offer.has_auction { 0 } else { for_sale / offer.ratio }
@@ -109,6 +107,38 @@ pub fn allot(offer: Offer, entries: [Entry]) -> Allocation {
       and result.totals.extra_shares_allotted == result.extra_shares.sum()
   }
 
+  // Rights only change hands in an auction, where each seller and buyer is matched by the others.
+  claim if succeeds {
+    result.sale.has_size(entries.size) and result.sale.balances(offer.ratio)
+  }
+
+  claim if succeeds and not offer.has_auction { result.sale == auction.no_sale(entries.size) }
+
+  claim if succeeds and offer.has_auction {
+    result.sale == auction.hold(entries.map(entry => entry.choice), offer.ratio)
+  }
+
+  // Each holder owes for all of their shares, plus their rights' cost, less their proceeds.
+  claim if succeeds {
+    result.amounts_due.size == entries.size and every at, due in result.amounts_due {
+      is_rounded_up(
+        due.hundredths
+          - result.sale.rights_cost[at].hundredths
+          + result.sale.sale_proceeds[at].hundredths,
+        result.shares_from_rights[at] + result.sale.shares_bought[at] + result.extra_shares[at],
+        offer.price,
+      )
+    }
+  }
+
+  claim if succeeds {
+    result.totals.right_price == result.sale.right_price
+      and result.totals.shares_bought == result.sale.shares_bought.sum()
+      and result.totals.rights_sold == result.sale.rights_sold.sum()
+      and result.totals.sale_proceeds.hundredths == hundredths_in(result.sale.sale_proceeds)
+      and result.totals.amount_due.hundredths == hundredths_in(result.amounts_due)
+  }
+
   ratio = offer.ratio
   if entries.sum(entry => entry.rights) / ratio > offer.shares { fail Overissued {} }
 
@@ -126,7 +156,6 @@ pub fn allot(offer: Offer, entries: [Entry]) -> Allocation {
   }
 
   rights_for_sale = entries.sum(entry => entry.choice.sell)
-  proof rounding_down_adds_no_share(shares_from_rights.sum(), unused, for_sale, ratio)
 
   var sale = auction.no_sale(entries.size)
   if offer.has_auction {
@@ -134,13 +163,21 @@ pub fn allot(offer: Offer, entries: [Entry]) -> Allocation {
     unused += rights_for_sale - sale.rights_sold.sum()
   }
 
+  spec bought = sale.shares_bought.sum()
+  spec kept = if offer.has_auction { 0 } else { for_sale }
+  prove (shares_from_rights.sum() + bought) * ratio + unused + kept
+    == entries.sum(entry => entry.rights)
+  prove unused / ratio == pool(offer, entries, sale)
+  proof rounding_down_adds_no_share(shares_from_rights.sum() + bought, unused, kept, ratio)
+
   applications = entries.map(entry => entry.choice.extra_shares)
   extra_shares = pro_rata.share_out(unused / ratio, applications)
-  amounts_due = List.filled_by(entries.size, at => {
-    shares = shares_from_rights[at] + sale.shares_bought[at] + extra_shares[at]
-    amount_due(shares, offer.price, sale.rights_cost[at], sale.sale_proceeds[at])
+  share_costs = List.filled_by(entries.size, at => {
+    cost_of(shares_from_rights[at] + sale.shares_bought[at] + extra_shares[at], offer.price)
   })
 
+  amounts_due = net_of_trades(share_costs, sale)
+  proof sum_bounds(share_costs, cost => cost.hundredths, 0, money.max_total / max_holders)
   totals = Totals {
     shares_from_rights: shares_from_rights.sum(),
     rights_for_sale,
@@ -151,16 +188,25 @@ pub fn allot(offer: Offer, entries: [Entry]) -> Allocation {
     shares_bought: sale.shares_bought.sum(),
     rights_sold: sale.rights_sold.sum(),
     sale_proceeds: money.total(sale.sale_proceeds),
-    amount_due: money.total(amounts_due),
+    amount_due: money.total(share_costs),  // What's paid for rights cancels out.
   }
 
   Allocation { shares_from_rights, extra_shares, sale, amounts_due, totals }
 }
 
-// It's negative if the holder is owed money.
-fn amount_due(shares: Int, price: Money, rights_cost: Amount, sale_proceeds: Amount) -> Amount {
-  for_shares = cost_of(shares, price)
-  Amount { hundredths: for_shares.hundredths + rights_cost.hundredths - sale_proceeds.hundredths }
+// Adds each holder's rights' cost, and takes off their proceeds.
+fn net_of_trades(share_costs: [Amount], sale: Sale) -> List<Amount> {
+  proved require sale.has_size(share_costs.size)
+  claim hundredths_in(result)
+    == hundredths_in(share_costs)
+      + hundredths_in(sale.rights_cost)
+      - hundredths_in(sale.sale_proceeds)
+
+  List.filled_by(share_costs.size, at => Amount {
+    hundredths: share_costs[at].hundredths
+      + sale.rights_cost[at].hundredths
+      - sale.sale_proceeds[at].hundredths,
+  })
 }
 
 // This is only here for its claims. No choice, however large, can keep an issue from being

@@ -35,6 +35,16 @@ pub fn cost_of(count: Int, price: Money) -> Amount {
   Amount { hundredths: (i128(count) * price.units).div_round(10_000, :ceiling) else never }
 }
 
+pub spec fn hundredths_in(amounts: [Amount]) -> Int { amounts.sum(amount => amount.hundredths) }
+
+// In hundredths. It's far more than the largest register's rights would cost, at the highest price.
+pub const max_total: i128 = 10_000_000_000_000_000_000_000_000_000_000_000_000
+
 pub fn total(amounts: [Amount]) -> Amount {
+  proved require every amount in amounts { amount.hundredths >= 0 }
+  proved require hundredths_in(amounts) <= max_total
+  claim never panics
+  claim result.hundredths == hundredths_in(amounts)
+
   Amount { hundredths: amounts.sum(amount => amount.hundredths) }
 }

@@ -8,10 +8,9 @@ import server/row
 import server/verbs { Verbs }
 import ./access { Registrar }
 import ./accounts { Email }
-import ./allotment { max_holders }
 import ./issues { Issue, Name }
 import ./notices
-import ./rights { PositiveCount }
+import ./rights { PositiveCount, max_holders }
 
 pub fn add_routes(edit router: http.Router<Text>) {
   router.with(http.Options { max_body: 2_000_000 }, group => {

@@ -151,7 +151,7 @@ test "the registrar's rows add up to the saved totals, and match the confirmatio
       shares_bought: 0,
       rights_sold: 0,
       sale_proceeds: money.nothing,
-      amount_due: money.total(lines.map(line => line.amount_due)),
+      amount_due: Amount { hundredths: lines.sum(line => line.amount_due.hundredths) },
     }
 
     for line in lines {

@@ -5,6 +5,9 @@ import ./money { Price }
 
 pub const max_count = 1_000_000_000_000
 
+// An issue is allotted in one transaction, with its whole register in memory.
+pub const max_holders = 100_000
+
 // A number of shares or rights.
 pub type Count = Int where 0 <= it <= max_count
 pub type PositiveCount = Int where 1 <= it <= max_count
