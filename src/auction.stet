@@ -124,20 +124,25 @@ pub fn hold(choices: [Choice], ratio: Ratio) -> Sale {
   }
 
   for_sale = choices.map(choice => choice.sell)
-  shares_sold = min(for_sale.sum() / ratio, demand_above(choices, 0))
+  shares_sold = min(shares_on_sale(for_sale, ratio), demand_above(choices, 0))
   proof sum_same(choices, choice => shares_bid_above(choice, 0), choice => shares_wanted(choice))
   if shares_sold == 0 { return no_sale(choices.size) }
 
   price = lowest_winning_price(choices, shares_sold)
   shares_bought = fill_bids(choices, shares_sold, price)
   rights_sold = pro_rata.share_out(shares_sold * ratio, for_sale)
-  prove every shares in shares_bought { shares <= shares_sold }
-  prove shares_sold * ratio <= max_holders * max_count
-  prove every shares in shares_bought { shares * ratio <= max_holders * max_count }
-  rights_cost = shares_bought.map(shares => cost_of(shares * ratio, price))
-  proof sum_bounds(rights_cost, cost => cost.hundredths, 0, money.max_total / max_holders)
+  rights_cost = costs_of_rights(shares_bought, ratio, price)
   sale_proceeds = pro_rata.share_money(money.total(rights_cost), rights_sold)
   Sale { right_price: price, shares_bought, rights_sold, rights_cost, sale_proceeds }
+}
+
+fn shares_on_sale(for_sale: [Count], ratio: Ratio) -> Int {
+  require for_sale.size <= max_holders
+  claim never panics
+  claim result == for_sale.sum() / ratio
+  claim 0 <= result * ratio <= for_sale.sum() <= max_holders * max_count
+
+  for_sale.sum() / ratio
 }
 
 fn shares_bid_above(choice: Choice, price: Money) -> Count {
@@ -205,4 +210,20 @@ fn fill_bids(choices: [Choice], shares_sold: Int, price: Price) -> List<Count> {
   at_price = choices.map(choice => shares_bid_at(choice, price))
   shared = pro_rata.share_out(shares_sold - demand_above(choices, price), at_price)
   List.filled_by(choices.size, at => Count(shares_bid_above(choices[at], price) + shared[at]))
+}
+
+fn costs_of_rights(shares_bought: [Count], ratio: Ratio, price: Price) -> List<Amount> {
+  require shares_bought.size <= max_holders
+  proved require shares_bought.sum() * ratio <= max_holders * max_count
+  claim never panics
+  claim result.size == shares_bought.size and hundredths_in(result) <= money.max_total
+  claim every at, shares in shares_bought {
+    result[at].hundredths >= 0 and is_rounded_up(result[at].hundredths, shares * ratio, price)
+  }
+
+  prove every shares in shares_bought { shares <= shares_bought.sum() }
+  prove every shares in shares_bought { shares * ratio <= max_holders * max_count }
+  costs = shares_bought.map(shares => cost_of(shares * ratio, price))
+  proof sum_bounds(costs, cost => cost.hundredths, 0, money.max_total / max_holders)
+  costs
 }
