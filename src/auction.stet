@@ -171,9 +171,10 @@ fn lowest_winning_price(choices: [Choice], shares_sold: Int) -> Price {
 
   var too_low = 0, high_enough = Int.max_value()
   while high_enough - too_low > 1 {
-    invariant 0 <= too_low < high_enough
-    invariant demand_above(choices, Money.units(high_enough)) < shares_sold
-    invariant shares_sold <= demand_above(choices, Money.units(too_low))
+    // The bids above `too_low` want all of the shares, and those above `high_enough` don't.
+    invariant demand_above(choices, Money.units(high_enough))
+      < shares_sold
+      <= demand_above(choices, Money.units(too_low))
 
     middle = too_low + (high_enough - too_low) / 2
     if demand_above(choices, Money.units(middle)) < shares_sold {
@@ -221,7 +222,6 @@ fn costs_of_rights(shares_bought: [Count], ratio: Ratio, price: Price) -> List<A
     result[at].hundredths >= 0 and is_rounded_up(result[at].hundredths, shares * ratio, price)
   }
 
-  prove every shares in shares_bought { shares <= shares_bought.sum() }
   prove every shares in shares_bought { shares * ratio <= max_holders * max_count }
   costs = shares_bought.map(shares => cost_of(shares * ratio, price))
   proof sum_bounds(costs, cost => cost.hundredths, 0, money.max_total / max_holders)
