@@ -395,7 +395,8 @@ pub Migrations is db.Schema {
         """,
     ),
     // Earlier issues sold nothing, so their holders owe just for their shares. The rules that make
-    // an allocation final are only off inside the step's own transaction.
+    // an allocation final are only off inside the step's own transaction. `amount_due` has no
+    // default, so that a copy of an older build that's still running can't allot without it.
     db.step(
       "add_amounts",
       """
