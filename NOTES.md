@@ -53,7 +53,7 @@ None.
 - A start with a new `REGISTRAR_EMAIL` ends the former registrar's sessions and reset codes, and their login gets 403. They can be made registrar again, with the password they had. `REGISTRAR_PASSWORD` is only read to make an account.
 - A start fails, and changes no one's access, if its address is a shareholder's, if it's new and the password can't be used, or if the port is taken.
 - Each try at a final allocation goes to whoever is registrar as it begins. One that's under way isn't recalled, and one that was sent isn't sent again to a new registrar.
-- The registrar's allocation comes in one mail for each 5,000 holders.
+- The registrar's allocation comes in one mail for each 5,000 holders. Its CSV doesn't have the bids. Its amounts are plain numbers, so a spreadsheet may round one of over 15 digits.
 - A confirmation, a report, a notice or mail about a strike is retried until the relay takes it or rejects it, and no route sends a rejected one again. If it rejects a confirmation, that holding's `confirmed_at` stays null. After a crash one may come twice, with the same Message-ID.
 - An invitation or a reset code is retried for only three days. `POST /forgot-password` then sends another, unless the invitation has expired, when only the registrar can.
 - An address that isn't ASCII before its @ gets no mail unless the relay offers SMTPUTF8.

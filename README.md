@@ -3,14 +3,17 @@
 An HTTP service on Postgres for rights issues. The registrar sets up an issue and enters its
 shareholders, who are mailed a notice of it, and an invitation if they have no password. Until the
 deadline, each of them can exercise rights, mark them for sale or let them lapse, and apply for extra
-shares. At the deadline, the shares of lapsed rights go to the applicants in proportion. Each holder
-is mailed a confirmation, and the registrar is mailed the final allocation as CSV. NOTES.md has the
-open questions and the finer rules.
+shares. If the issue has an auction, they can also bid for the rights that others sell. At the
+deadline, those are sold at one price, and the shares of lapsed and unsold rights go to the applicants
+in proportion. Each holder is mailed a confirmation with what they owe or are owed, and the registrar
+is mailed the final allocation as CSV. NOTES.md has the finer rules.
 
 ## Running it
 `stet release` builds out/main. Any number of copies can share one database (Postgres 14 or later).
-Before you upgrade, stop any copy of a build that allowed several registrars, since it would still
-mail allocations to its own address. Such a build can't start again afterward.
+Before you upgrade, stop every copy of an older build. One from before auctions can't allot an issue
+any more, and its confirmations would leave out the shares that were bought. One that allowed several
+registrars would still mail allocations to its own address. Neither can start again afterward. The first
+start works out the amounts due in earlier issues, which takes about 2 seconds for 100,000 holdings.
 
 | Setting | |
 |-|-|
@@ -42,7 +45,8 @@ Set `code` to the code in Ann's invitation, which is in the server's log, and ch
     log_in '{"email": "ann@example.com", "password": "another long secret"}'
     api PUT /issues/1/choice '{"exercise": 103, "sell": 0, "extra_shares": 15}'
 
-That's 20 shares, with 3 rights left over. Bo does nothing, so at the deadline Ann gets 10 extra.
+That's 20 shares, with 3 rights left over. Bo does nothing, so at the deadline Ann gets 10 extra, and
+owes 75.00.
 
 ## Routes
 Bodies are JSON. Lists take `?limit=` (up to 1,000) and `?after=`, which is the last page's `next`.
@@ -53,16 +57,16 @@ Bodies are JSON. Lists take `?limit=` (up to 1,000) and `?after=`, which is the 
 | `POST /forgot-password` | Anyone | Takes `email`, and mails a code |
 | `POST /password` | Anyone | Takes a mailed `code` and a new `password` |
 | `GET /issues`, `GET /issues/:id` | Both | The terms. A holder sees only the issues that they have rights in |
-| `GET /issues/:id/holding` | Holder | Their rights, their choice, its outcome, and later their extra shares |
-| `PUT /issues/:id/choice` | Holder | Replaces their choice. `exercise` and `sell` count rights, and the rest lapse |
-| `POST /issues` | Registrar | As above. `rights_per_held_share` is 1 unless it's given. An optional `extra_limit_percent` (0 to 10,000) limits each application to that percentage of the shares that its exercise buys |
+| `GET /issues/:id/holding` | Holder | Their rights, their choice, its outcome, and later their extra shares, `shares_bought`, `rights_sold`, `rights_cost`, `sale_proceeds` and `amount_due` |
+| `PUT /issues/:id/choice` | Holder | Replaces their choice. `exercise` and `sell` count rights, and the rest lapse. In an auction it may add `"bid": {"shares": 10, "price": 0.3}`, whose price is for one right |
+| `POST /issues` | Registrar | As above. `rights_per_held_share` is 1 unless it's given. An optional `extra_limit_percent` (0 to 10,000) limits each application to that percentage of the shares that its exercise buys. An optional `min_right_price` gives the issue an auction |
 | `POST /issues/:id/holders` | Registrar | Adds up to 1,000 holders, or none if one is refused |
 | `GET /issues/:id/holders` | Registrar | Every holding, as its holder sees it |
 | `DELETE /issues/:id/holders/:holder_id` | Registrar | Removes a wrong entry, unless its holder has chosen |
 | `POST /issues/:id/holders/:holder_id/strike` | Registrar | Takes a `reason`, and strikes out the holding with any choice |
 | `GET /issues/:id/struck` | Registrar | Each holding that was struck out, as it last stood, oldest first |
 | `POST /invitations` | Registrar | Takes `email`, and sends a new invitation |
-| `GET /issues/:id/allocation` | Registrar | The final totals, or 409 until there are some |
+| `GET /issues/:id/allocation` | Registrar | The final totals and the `right_price`, or 409 until there are some |
 
 ## What's proved, and what isn't
 ### Proved
@@ -70,19 +74,31 @@ These are mostly about the calculations. The proofs stop at the database: they t
 that were read as given, and say nothing of what's then saved or sent.
 - Any register of up to 100,000 holders whose rights fit the offer gets an allocation, with no
   overflow or panic.
-- The shares allotted never exceed the shares offered, even if buyers exercise every right that's for sale.
+- The shares allotted, including those bought, never exceed the shares offered. Without an auction,
+  nothing is sold, and that holds even if outside buyers exercise every right that's for sale.
+- In an auction, sellers give up exactly the rights that buyers get, and receive exactly the money that
+  buyers pay. The shares sold are those on sale, or those bid for if that's fewer.
+- The price of a right is the lowest that won a share. A bid above it is filled, one below it wins
+  nothing, and nobody buys more than they bid for or sells more than they marked for sale.
+- The shares of the bids at that price, the rights sold and the proceeds are each less than one share,
+  right or hundredth from their exact proportion.
+- A buyer's cost is their rights times that price, rounded up to a hundredth. A holder's amount due is
+  all their shares times the issue's price, rounded up, plus that cost, less their proceeds. The totals
+  are the sums of these. How an amount is written is only tested.
 - Nobody gets more extra shares than they applied for. If there are enough, everyone gets all that
   they asked for. If not, all are handed out, and each allotment is less than one share from its
   exact proportional share.
 - A holder's rights are their shares times the issue's rate, unless that's over a trillion.
 - Exercising r rights gives r divided by the ratio, rounded down, with the remainder as rights left over.
 - A choice is taken exactly when the time that was read is before the deadline, the issue isn't
-  allotted, the holder has the rights, and the application is within any limit on extra shares.
-  A refused choice changes nothing. Under a limit, nobody applies without buying a share. Which
-  refusal is given, and its message, are only tested.
+  allotted, the holder has the rights, the application is within any limit on extra shares, and any
+  bid is in an auction, at or above its minimum, from a holder who sells nothing. A refused choice
+  changes nothing. Under a limit, nobody applies without buying a share. Which refusal is given, and
+  its message, are only tested.
 - Each place on the register falls in exactly one part of the registrar's report. A holder's row has
-  their choice and the shares that were read from their allotment, and accounts for all of their
-  rights. Fetching a part's rows, writing them as CSV and the words of a confirmation are only tested.
+  their choice, apart from any bid, and the shares and amounts that were read from their allotment, and
+  accounts for all of their rights. Fetching a part's rows, writing them as CSV and the words of a
+  confirmation are only tested.
 - Every route that invites someone first asks for its turn. That this stops two from clashing over
   one address is only tested.
 
@@ -92,6 +108,7 @@ stop `truncate` or a change to the schema.
 - An issue's terms never change, and its register's rights fit the offer.
 - A choice fits its holder's rights and any limit on extra shares, and is never moved to another
   holder or issue. It's only deleted along with its holding, and when a strike has it on record.
+- A bid is in an issue with an auction, meets its minimum, and comes from a holder who sells nothing.
 - A strike is made before the deadline, and is never changed or deleted.
 - No choice is made or changed, and no holder is added or removed, after the deadline. Once an issue
   is allotted, that holds even if the clock is set back. A choice that passed this check in time
@@ -102,11 +119,15 @@ stop `truncate` or a change to the schema.
   shares from rights are their exercise divided by the ratio. Their extra shares are at most those
   applied for, and less than one from the exact proportion. An issue that was allotted by a build
   without these rules has only been checked against its offer.
+- When it's saved, its rights sold equal its rights bought, and its proceeds equal its costs. Nobody
+  sells more than they marked, or buys more than they bid for at the price, and a bid above the price
+  is filled. Each cost and amount due follows from the prices.
 
 ### Only tested
 - **Privacy.** Each route is tried by another holder of the same issue, and by one of another issue.
   A holder gets the same replies whatever another has chosen, except that an applicant's extra shares
-  depend on everyone's choices. How long a reply takes isn't compared.
+  depend on everyone's choices, and so do an auction's price and what each holder buys or sells in it.
+  A bid is mailed only to its holder, and isn't logged. How long a reply takes isn't compared.
 - **That there's one registrar,** after drawn runs of starts, of which some fail, and after several at
   once. Every password, token and reset code is tried, beside a copy that has the first address.
 - **That every accepted choice counts,** including one that's being committed at the deadline, and in
@@ -114,6 +135,9 @@ stop `truncate` or a change to the schema.
 - **That the allotment runs and its mail goes out,** through crashes and outages, and when the relay
   rejects or puts off one recipient. test/long_register.py, which needs psql, has a report in two parts.
   test/later_issues.py times large issues while Postgres's statistics are out of date.
+- **Auctions against plain models,** down to who gets each odd share, right and hundredth: small drawn
+  ones, and one of 100,000 holders at the largest amounts, in test/largest_auction.py.
+- **The amounts of issues that were allotted earlier,** which a migration works out.
 - **Notices and mail about strikes:** their words, that they outlast outages, and when a notice is dropped.
 - **That a strike records the holding as it last stood,** when it races a choice, another strike or the
   deadline. The database only checks the recorded choice.
@@ -121,4 +145,4 @@ stop `truncate` or a change to the schema.
   sign-in, and what replies show.
 
 slow/largest_register.py is run by hand. It took 100,000 holders through an issue in under 150 MB.
-Their allotment took about 14 seconds, and a strike a tenth of a second.
+Their allotment took about 17 seconds, and a strike a tenth of a second.
