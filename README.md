@@ -48,6 +48,14 @@ Set `code` to the code in Ann's invitation, which is in the server's log, and ch
 That's 20 shares, with 3 rights left over. Bo does nothing, so at the deadline Ann gets 10 extra, and
 owes 75.00.
 
+### A slow database
+An issue is still allotted while each of the database's answers takes 4 seconds. It then takes about a
+minute and a half, plus 18 seconds for each 1,000 holders, and overdue issues wait their turn.
+- An allotment that needs over 30 minutes is undone and begun again. At 4 seconds, 100,000 holders only
+  just fit, so a register of that size may have to wait until the database is quicker.
+- Nothing slower than 4 seconds has been tried, and at 15 seconds Postgres ends the transaction.
+- Only the allotment is made to cope. While answers take over 2 seconds, mail may wait and requests may fail.
+
 ## Routes
 Bodies are JSON. Lists take `?limit=` (up to 1,000) and `?after=`, which is the last page's `next`.
 
@@ -146,3 +154,5 @@ stop `truncate` or a change to the schema.
 
 slow/largest_register.py is run by hand. It took 100,000 holders through an issue in under 150 MB.
 Their allotment took about 17 seconds, and a strike a tenth of a second.
+slow/slow_database.py is run by hand too. It allots 5,000 holders over a link that delays each of a
+real database's answers by 4 seconds.
