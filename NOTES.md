@@ -1,7 +1,9 @@
 # Notes
 
 ## Open questions about the spec
-None.
+- Should an issue be extended once its deadline has passed? The ticket makes no exception for that, but
+  reopening one would break rule 5, and rule 7 if it's allotted. So it gets 409 `closed`, even if the
+  allotment hasn't run yet, and a company has to decide on more days before its deadline.
 
 ## Rules that must always hold
 1. The shares allotted, from exercised rights, bought rights and extra applications, never exceed the shares offered.
@@ -19,9 +21,11 @@ None.
    access, or is mailed a final allocation, whichever copy of the server sends it.
 9. No accepted choice is over its issue's limit on extra shares.
 10. Sellers give up exactly the rights that buyers get, and receive exactly the money that buyers pay.
+11. A deadline only ever moves later.
+12. An extension changes no holding, choice or bid, and no other term.
 
 ## Other rules
-- The deadline goes by the database's clock. A choice, or a change to the register, that's sent just before it, but isn't saved in time, is refused.
+- The deadline goes by the database's clock. A choice, an extension or a change to the register that's sent just before it, but isn't saved in time, is refused.
 - An issue is allotted even while the database takes 4 seconds to answer, though later. README.md has the limits. Mail may wait while it takes over 2 seconds.
 - A holder who never chooses lets all of their rights lapse. A choice has to give all three numbers.
 - An account may send each copy of the server 100 choices an hour with an `Idempotency-Key`, and then gets 429. A choice without a key has no limit.
@@ -40,7 +44,11 @@ None.
 - An issue may have an `extra_limit_percent`, from 0 to 10,000. A choice may then apply for at most that percentage of the shares that its own exercise buys, rounded down. One over that gets 409 `extra_over_limit`, but `closed` and `too_few_rights` come first. Without the term there's no limit, and replies leave it out.
 - Extra shares, and each sharing in an auction, are rounded down, and the odd ones go to the largest fractions. A tie goes to whoever was entered on the register first.
 - Offered shares that no right was issued for are not allotted.
-- An issue's terms, including its deadline, can't be changed, and it can't be canceled. The portal takes no payments.
+- Apart from its deadline, an issue's terms can't be changed, and it can't be canceled. The portal takes no payments.
+- Until the deadline, the registrar may extend it, any number of times. Choices, the register and the allotment then go by the new one, and earlier choices stand, with their `chosen_at`.
+- An extension's refusals are, in order, 400 for a deadline that isn't in the future, 409 `not_later` for one that's no later than the present one, and 409 `closed`.
+- An extended issue's terms show `original_deadline`, the one that it was set up with. For other issues, replies leave it out.
+- An extension sends no mail. Any mail that's written afterward gives the new deadline, even a notice that was already waiting.
 - Holders can be added until the deadline, unless the register's rights would then buy more shares than are offered. One can be removed until the deadline, unless they have chosen.
 - Until the deadline, the registrar may strike out any holding, with a reason. Its rights can be entered again, its choice counts for nothing, and its address no longer sees the issue, but is mailed the company and the reason. Entered again, that address starts with no choice.
 - A choice that's resent under its `Idempotency-Key` gets 409, and no receipt, once its holding has been struck out.
