@@ -513,5 +513,39 @@ pub Migrations is db.Schema {
                   * (shares_from_rights + shares_bought + extra_shares_allotted))))
         """,
     ),
+    // `original_deadline` is null until the issue is first extended.
+    db.step("add_original_deadline", "alter table issue add column original_deadline timestamptz"),
+    db_rules.on_update("deadline_only_moves_later", "issue", "new.deadline >= old.deadline"),
+    // Otherwise an extension would reopen an issue whose choices, or allocation, were final.
+    db_rules.on_update(
+      "extended_while_open",
+      "issue",
+      """
+        new.deadline = old.deadline
+          or (clock_timestamp() < old.deadline
+            and not exists (select 1 from allocation where issue_id = old.id))
+        """,
+      message: "The deadline has passed.",
+    ),
+    db_rules.on_update(
+      "original_deadline_is_kept",
+      "issue",
+      """
+        coalesce(new.original_deadline, new.deadline) = coalesce(old.original_deadline, old.deadline)
+          and new.original_deadline is distinct from new.deadline
+        """,
+    ),
+    // Like the rule that it replaces, but it leaves the deadline to the three above.
+    db_rules.on_update(
+      "other_terms_are_final",
+      "issue",
+      """
+        (new.company, new.shares_offered, new.rights_per_held_share, new.rights_per_new_share,
+          new.price, new.currency)
+        = (old.company, old.shares_offered, old.rights_per_held_share, old.rights_per_new_share,
+          old.price, old.currency)
+        """,
+    ),
+    db_rules.drop("terms_are_final"),
   ]
 }

@@ -173,6 +173,46 @@ test "an allotted issue takes no choice, even if the clock is set back" {
   })
 }
 
+const first_deadline: Str = "2027-03-01T12:00Z"
+
+fn try_moving_deadline(deadline: Str, original: Str? = first_deadline) -> Text {
+  try_sql("""
+    update issue
+    set deadline = {deadline}::text::timestamptz,
+      allot_at = case when not is_allotted then {deadline}::text::timestamptz end,
+      original_deadline = {original}::text::timestamptz
+    where id = 1
+    """)
+}
+
+test "a deadline only moves later, and the first one stays on record" {
+  with_server(() => {
+    _ = new_issue(log_in("registrar"))
+    expect try_moving_deadline("2027-03-01T11:00Z") == "deadline_only_moves_later"
+    expect try_moving_deadline(first_deadline) == "original_deadline_is_kept"
+    expect try_moving_deadline("2027-03-03T12:00Z", original: none) == "original_deadline_is_kept"
+    expect try_moving_deadline("2027-03-03T12:00Z") == "saved"
+
+    expect try_moving_deadline("2027-03-02T12:00Z") == "deadline_only_moves_later"
+    expect try_moving_deadline("2027-03-04T12:00Z", original: "2027-03-03T12:00Z")
+      == "original_deadline_is_kept"
+    expect try_sql("update issue set original_deadline = null") == "original_deadline_is_kept"
+    expect try_moving_deadline("2027-03-04T12:00Z") == "saved"
+  })
+}
+
+test "a deadline that has passed doesn't move, nor an allotted issue's if the clock is set back" {
+  with_server(() => {
+    set_up_issues()
+    kill()
+    move_clock(3h)
+    expect try_moving_deadline("2027-03-02T12:00Z") == too_late
+    expect Closing {}.try_saving() == "saved"
+    move_clock(-1h)
+    expect try_moving_deadline("2027-03-02T12:00Z") == too_late
+  })
+}
+
 // What the allotment of `scenes.busy_auction` saves, as `Closing` has it. Money is in hundredths.
 data Auction {
   right_price: Text = "0.3",

@@ -3,7 +3,7 @@ import ./scenes { auctioned, limited, log_in, new_issue, terms, try_sql, with_se
 
 with scenarios
 
-test "the registrar sets up an issue, whose terms are then final" {
+test "the registrar sets up an issue, whose terms but the deadline are then final" {
   with_server(() => {
     registrar = log_in("registrar")
     expect anonymous().post("/issues", terms).status() == 401
@@ -14,9 +14,12 @@ test "the registrar sets up an issue, whose terms are then final" {
     expect registrar.get("/issues/2").status() == 404
 
     expect try_sql("update issue set deadline = deadline") == "saved"
-    expect try_sql("update issue set deadline = '2027-03-02', allot_at = '2027-03-02'")
-      == "terms_are_final"
-    expect try_sql("update issue set rights_per_new_share = 4") == "terms_are_final"
+    expect try_sql("update issue set company = 'Other plc'") == "other_terms_are_final"
+    expect try_sql("update issue set shares_offered = 41") == "other_terms_are_final"
+    expect try_sql("update issue set rights_per_held_share = 2") == "other_terms_are_final"
+    expect try_sql("update issue set rights_per_new_share = 4") == "other_terms_are_final"
+    expect try_sql("update issue set price = 2") == "other_terms_are_final"
+    expect try_sql("update issue set currency = 'EUR'") == "other_terms_are_final"
   })
 }
 
