@@ -92,7 +92,10 @@ test "a bid that leaves the price as it is can't be told from another, even afte
 
 fn with_one_issue(scene: fn()) {
   with_server(() => {
-    _ = new_issue(log_in("registrar"), auctioned())
+    // An earlier issue, with no holders, gives the registrar an allocation to read.
+    registrar = log_in("registrar")
+    _ = new_issue(registrar, auctioned().replace("03-01", "03-02"))
+    pass_deadline(registrar, new_issue(registrar))
     scene()
   })
 }
@@ -102,12 +105,14 @@ fn join_the_only_issue(name: Str) -> Customer {
   holder = new_holder(registrar, "/issues/1", name, 50)
   _ = choose(holder, "/issues/1", exercise: 25, sell: 5, extra_shares: 1)
   _ = choose(holder, "/issues/1", exercise: 25, extra_shares: 1, bid: bid_for(2, at: "0.3"))
+  _ = registrar.get("/issues/2/allocation")
   Customer {
     people: [holder, log_in(name)],
     staff: [registrar],
     staff_only: [
       "POST /issues",
       "/invitations",
+      "/issues/:id/extend",
       "/issues/:id/holders/*",
       "/issues/:id/struck",
       "/issues/:id/allocation",

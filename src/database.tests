@@ -3,8 +3,8 @@ import sql
 import server/db { Schema }
 import server/scenarios { checkpoint, consistently, kill, move_clock }
 import ./scenes {
-  choose, holders_json, log_in, new_holder, new_issue, pass_deadline, too_late, try_sql,
-  with_server,
+  choose, first_deadline, holders_json, log_in, new_holder, new_issue, pass_deadline, too_late,
+  try_sql, with_server,
 }
 
 with scenarios
@@ -172,8 +172,6 @@ test "an allotted issue takes no choice, even if the clock is set back" {
       == too_late
   })
 }
-
-const first_deadline: Str = "2027-03-01T12:00Z"
 
 fn try_moving_deadline(deadline: Str, original: Str? = first_deadline) -> Text {
   try_sql("""

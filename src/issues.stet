@@ -1,4 +1,4 @@
-// A rights issue and its terms, which the registrar sets once.
+// A rights issue and its terms, which the registrar sets once. Only its deadline may then move.
 import error
 import json { Json }
 import sql { Row }
@@ -57,6 +57,7 @@ pub data Issue is Json, Row {
   extra_limit_percent: ExtraLimit?,
   min_right_price: Price?,
   deadline: Moment,
+  original_deadline: Moment?,  // It's none until the issue is extended.
   is_allotted: Bool,
 }
 
@@ -109,8 +110,14 @@ pub type Paging = owned.Wanted<1000>
 // this call, and not when the transaction began, which may have been before a wait for a lock.
 pub fn time_now(edit tx: Tx) -> Moment { row.required(tx.one<Moment>("select clock_timestamp()")) }
 
+pub fn check_new_deadline(deadline: Moment, now: Moment) {
+  if deadline <= now {
+    fail error.bad_request("The deadline must be in the future.")
+  }
+}
+
 fn add_issue(registrar: Registrar, edit tx: Tx, new: NewIssue) -> Created<Issue> {
-  error.check(time_now(edit tx) < new.deadline, "The deadline must be in the future.")
+  check_new_deadline(new.deadline, time_now(edit tx))
   Created(row.required(tx.execute_one<Issue>("""
     insert into {access.all_issues(registrar)}
       (company, shares_offered, rights_per_held_share, rights_per_new_share, price, currency,

@@ -18,6 +18,7 @@ import ./closing
 import ./confirmations
 import ./database
 import ./elections
+import ./extensions
 import ./holdings
 import ./issues
 import ./mailer
@@ -32,6 +33,7 @@ claim before password_reset.invite(_, _, _, _) inside db.change { accounts.wait_
 fn add_routes(edit router: http.Router<Text>) {
   accounts.add_routes(edit router)
   issues.add_routes(edit router)
+  extensions.add_routes(edit router)
   register.add_routes(edit router)
   strikes.add_routes(edit router)
   holdings.add_routes(edit router)

@@ -69,6 +69,7 @@ fn set_up_shareholder(name: Str) -> Customer {
     staff_only: [
       "POST /issues",
       "/invitations",
+      "/issues/:id/extend",
       "/issues/:id/holders/*",
       "/issues/:id/struck",
       "/issues/:id/allocation",

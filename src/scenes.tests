@@ -89,6 +89,14 @@ pub fn new_issue(registrar: TestClient, body: Str = terms) -> Text {
   "/issues/{registrar.post("/issues", body).int_at("id")}"
 }
 
+// The deadline in `terms`, and one a day after it, as replies and mail write them.
+pub const first_deadline: Str = "2027-03-01T12:00:00.000Z"
+pub const day_later: Str = "2027-03-02T12:00:00.000Z"
+
+pub fn extend(caller: TestClient, issue: Str, deadline: Str) -> Reply {
+  caller.post("{issue}/extend", json.object().put("deadline", deadline).finish())
+}
+
 pub fn holders_json(holders: [(Str, Int)]) -> Text {
   items = holders.map(((name, shares_held)) => {
     json.object()
