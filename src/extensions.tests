@@ -1,8 +1,12 @@
 import tasks
-import server/scenarios { Reply, anonymous, checkpoint, consistently, move_clock }
+import time
+import server/scenarios {
+  Reply, anonymous, checkpoint, consistently, move_clock, TestClient, becomes_true, kill, start,
+  set_peer, wait,
+}
 import ./scenes {
   choose, day_later, extend, first_deadline, log_in, new_holder, new_issue, offering, pass_deadline,
-  with_server,
+  with_server, auctioned, bid_for, holders_json, mail_about, mail_to, notice, results,
 }
 
 with scenarios
@@ -16,10 +20,10 @@ fn is_conflict(reply: Reply, code: Str) -> Bool {
 test "an extension shows both deadlines, changes nothing else, and mails nobody" {
   with_server(() => {
     registrar = log_in("registrar")
-    issue = new_issue(registrar, scenes.auctioned(scenes.limited(100, offering(30))))
+    issue = new_issue(registrar, auctioned(scenes.limited(100, offering(30))))
     (ann, bo) = (new_holder(registrar, issue, "ann", 103), new_holder(registrar, issue, "bo", 47))
     receipt = choose(ann, issue, exercise: 103, extra_shares: 15)
-    expect choose(bo, issue, bid: scenes.bid_for(1, at: "0.2")).status() == 200
+    expect choose(bo, issue, bid: bid_for(1, at: "0.2")).status() == 200
     (terms, holdings) = (registrar.get(issue), registrar.get("{issue}/holders"))
     expect not terms.contains("original_deadline")
 
@@ -114,5 +118,114 @@ test "of several extensions at once, the latest deadline stands" {
     expect [replies[1].status(), replies[3].status()].sorted() == [200, 409]
     expect registrar.get(issue).text_at("deadline") == "2027-03-05T12:00:00.000Z"
     expect registrar.get(issue).text_at("original_deadline") == first_deadline
+  })
+}
+
+fn move_clock_to(moment: Str, offset: Duration = 0s) {
+  target = time.parse(moment) else panic("it's a time")
+  move_clock(target + offset - Moment.from_ms(checkpoint().at))
+}
+
+// Returns the registrar, who has to sign in again after a day.
+fn pass_new_deadline(issue: Str) -> TestClient {
+  move_clock_to(day_later, -5s)
+  registrar = log_in("registrar")
+  expect consistently(3s, () => registrar.get("{issue}/allocation").status() == 409)
+  expect becomes_true(5s, () => registrar.get("{issue}/allocation").status() == 200)
+  registrar
+}
+
+test "choices, the allotment and its mail go by the new deadline, even after a restart" {
+  with_server(() => {
+    registrar = log_in("registrar")
+    issue = new_issue(registrar, offering(30))
+    (ann, bo) = (new_holder(registrar, issue, "ann", 103), new_holder(registrar, issue, "bo", 47))
+    _ = choose(ann, issue, exercise: 103, extra_shares: 15)
+    expect extend(registrar, issue, day_later).status() == 200
+    kill()
+    start([])
+
+    move_clock_to(first_deadline, 1h)
+    expect consistently(15s, () => registrar.get("{issue}/allocation").status() == 409)
+    expect choose(bo, issue, exercise: 45).status() == 200
+
+    since = checkpoint()
+    expect results(pass_new_deadline(issue), issue)
+      == [`0 0 "0.00" "0.00" 1 "52.50"`, `0 0 "0.00" "0.00" 0 "22.50"`]
+    expect is_conflict(choose(log_in("bo"), issue), "closed")
+    expect mail_to("ann", since).contains("allotted 21 new shares")
+    expect mail_to("bo", since).contains("allotted 9 new shares")
+    for name in ["ann", "bo", "registrar"] {
+      expect mail_to(name, since).contains("closed at {day_later}")
+    }
+  })
+}
+
+test "the register stays open until the new deadline, and other issues close as they would have" {
+  with_server(() => {
+    registrar = log_in("registrar")
+    (issue, other) = (new_issue(registrar), new_issue(registrar))
+    _ = registrar.post("{issue}/holders", holders_json([("ann", 10), ("bo", 10)]))
+    expect extend(registrar, issue, day_later).status() == 200
+    expect not registrar.get(other).contains("original_deadline")
+    move_clock_to(first_deadline)
+    expect becomes_true(2s, () => registrar.get("{other}/allocation").status() == 200)
+
+    move_clock(1h)
+    since = checkpoint()
+    expect registrar.post("{issue}/holders", holders_json([("cy", 10)])).status() == 201
+    expect mail_about(notice, "cy", since).contains("Deadline: {day_later}")
+    expect registrar.delete("{issue}/holders/1").status() == 204
+    expect scenes.strike(registrar, issue).status() == 204
+
+    late = pass_new_deadline(issue).post("{issue}/holders", holders_json([("di", 10)]))
+    expect is_conflict(late, "closed")
+  })
+}
+
+test "a bid can be raised after the first deadline, and sets the price" {
+  with_server(() => {
+    registrar = log_in("registrar")
+    issue = new_issue(registrar, auctioned())
+    _ = choose(new_holder(registrar, issue, "ann", 100), issue, sell: 100)
+    bo = new_holder(registrar, issue, "bo", 100)
+    _ = choose(bo, issue, exercise: 100, bid: bid_for(20, at: "0.2"))
+    expect extend(registrar, issue, day_later).status() == 200
+    move_clock_to(first_deadline, 1h)
+    expect choose(bo, issue, exercise: 100, bid: bid_for(20, at: "0.3")).status() == 200
+
+    (since, returned) = (checkpoint(), pass_new_deadline(issue))
+    expect returned.get("{issue}/allocation").json_at("right_price") == "0.300000"
+    expect results(returned, issue)
+      == [`0 100 "0.00" "30.00" 0 "-30.00"`, `20 0 "30.00" "0.00" 0 "130.00"`]
+    expect mail_to("bo", since).contains("allotted 40 new shares")
+  })
+}
+
+test "a notice that was waiting outlasts the first deadline, and gives the new one" {
+  with_server(() => {
+    (registrar, since) = (log_in("registrar"), checkpoint())
+    issue = new_issue(registrar)
+    set_peer("smtp", :down)
+    _ = registrar.post("{issue}/holders", holders_json([("ann", 10)]))
+    wait(5s)
+    expect extend(registrar, issue, day_later).status() == 200
+    set_peer("smtp", :ok)
+    move_clock_to(first_deadline, 1h)
+    expect mail_about(notice, "ann", since).contains("Deadline: {day_later}")
+  })
+}
+
+test "whatever fails, an extension is saved whole or not at all, and is kept if it was accepted" {
+  set_time_limit(5m)
+  with_server(() => {
+    registrar = log_in("registrar")
+    issue = new_issue(registrar)
+    was_accepted = simulate(() => extend(registrar, issue, day_later).end is :status(200))
+    expect becomes_true(1m, () => registrar.get(issue).status() == 200)
+    terms = registrar.get(issue)
+    is_extended = terms.contains("original_deadline")
+    expect is_extended or not was_accepted
+    expect terms.text_at("deadline") == if is_extended { day_later } else { first_deadline }
   })
 }
