@@ -46,6 +46,7 @@
 - Offered shares that no right was issued for are not allotted.
 - Apart from its deadline, an issue's terms can't be changed, and it can't be canceled. The portal takes no payments.
 - Until the deadline, the registrar may extend it, any number of times. Choices, the register and the allotment then go by the new one, and earlier choices stand, with their `chosen_at`.
+- An extension that's checked in time may finish saving just after the old deadline. A choice that comes in between gets 409 `closed`, and can be sent again.
 - An extension's refusals are, in order, 400 for a deadline that isn't in the future, 409 `not_later` for one that's no later than the present one, and 409 `closed`.
 - An extended issue's terms show `original_deadline`, the one that it was set up with. For other issues, replies leave it out.
 - An extension sends no mail. Any mail that's written afterward gives the new deadline, even a notice that was already waiting.
@@ -53,7 +54,7 @@
 - Until the deadline, the registrar may strike out any holding, with a reason. Its rights can be entered again, its choice counts for nothing, and its address no longer sees the issue, but is mailed the company and the reason. Entered again, that address starts with no choice.
 - A choice that's resent under its `Idempotency-Key` gets 409, and no receipt, once its holding has been struck out.
 - A strike is on record for good. If the holder hadn't chosen, its `choice` is all zeros and its `chosen_at` is null. From the deadline on, a strike gets 409 `closed`, even for an unknown holding.
-- Each new holding brings one notice of the issue, besides any invitation. It's dropped if the holding is gone or the deadline has passed when a try begins. Mail about a strike is sent however late. Neither holds up an allotment.
+- Each new holding brings one notice of the issue, besides any invitation. It isn't sent if the holding is gone or the deadline has passed when a try begins. Mail about a strike is sent however late. Neither holds up an allotment.
 - An issue has at most 100,000 holders, and no number in its terms, a holding or a choice can be over a trillion.
 - An address, in any case, has one account for all issues, and one holding in each. Until it has a password, each new holding brings a new invitation, which ends the last one.
 - Nobody changes sides. An address that was ever the registrar's can't be entered as a holder, and one that was ever invited can't be made registrar, even if its holding was removed or struck out.

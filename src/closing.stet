@@ -4,7 +4,6 @@ import error
 import sql { Row }
 import tasks
 import server/db { Tx }
-import server/row
 import ./access
 import ./allotment { Entry, Offer, Overissued, Totals }
 import ./confirmations
@@ -60,8 +59,11 @@ fn close(edit tx: Tx, id: Int) {
   tables = access.for_job()
 
   // This waits for the choices that are being saved, so it has to come before they're read.
-  issue = row.required(tx.one<Issue>("select * from {tables.issues} where id = {id} for update"))
-  if issue.is_allotted { return }
+  // By then the issue may have been allotted, or extended, and no longer be due.
+  issue = tx.one<Issue>("""
+    select * from {tables.issues} where id = {id} and allot_at <= clock_timestamp() for update
+    """)
+    else return
 
   // The order is the register's, which decides a tie for the last share. See `holdings.positions`
   // for why this isn't a plain join.

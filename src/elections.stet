@@ -112,15 +112,25 @@ data Receipt { holding: Id<Holdings>?, choice: Choice, chosen_at: Moment, outcom
 Receipt is Json { skip holding }
 Receipt is row_ids.Searchable  // Without this line, the search would skip the holding too.
 
+data IssueNow is Row { issue: Issue, now: Moment }
+
+// A choice's locks don't hold up an extension, so the deadline is read along with the time.
+fn read_issue(holder: Holder, edit tx: Tx, id: Int) -> IssueNow {
+  error.found(tx.one<IssueNow>("""
+    select *, clock_timestamp() as now from {access.own_issues(holder)} where id = {id}
+    """))
+}
+
 fn save_choice(chooser: Chooser, edit tx: Tx, id: Int, new: NewChoice) -> Receipt {
   holder = chooser.holder
 
   // A late request is refused before it takes a lock, so that it can't hold up the allotment.
-  error.found(tx.find<Issue>(access.own_issues(holder), id)).check_open(issues.time_now(edit tx))
+  on_arrival = read_issue(holder, edit tx, id)
+  on_arrival.issue.check_open(on_arrival.now)
 
   // Holders share this lock, and the allotment waits for it, so it sees every accepted choice.
-  issue = error.found(
-    tx.one<Issue>("select * from {access.own_issues_to_lock(holder)} where id = {id} for key share")
+  _ = error.found(
+    tx.one<Int>("select id from {access.own_issues_to_lock(holder)} where id = {id} for key share")
   )
 
   // A holder's choices take turns before they read the time, so the latest receipt is what stands.
@@ -128,7 +138,7 @@ fn save_choice(chooser: Chooser, edit tx: Tx, id: Int, new: NewChoice) -> Receip
     select id from {access.own_holdings_to_lock(holder)} where issue_id = {id} for no key update
     """))
 
-  now = issues.time_now(edit tx)
+  IssueNow { issue, now } = read_issue(holder, edit tx, id)
   choice = Choice {
     exercise: new.exercise,
     sell: new.sell,

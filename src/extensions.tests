@@ -1,9 +1,12 @@
+import sql
 import tasks
 import time
+import server/db
 import server/scenarios {
   Reply, anonymous, checkpoint, consistently, move_clock, TestClient, becomes_true, kill, start,
   set_peer, wait,
 }
+import server/test_db
 import ./scenes {
   choose, day_later, extend, first_deadline, log_in, new_holder, new_issue, offering, pass_deadline,
   with_server, auctioned, bid_for, holders_json, mail_about, mail_to, notice, results,
@@ -227,5 +230,98 @@ test "whatever fails, an extension is saved whole or not at all, and is kept if 
     is_extended = terms.contains("original_deadline")
     expect is_extended or not was_accepted
     expect terms.text_at("deadline") == if is_extended { day_later } else { first_deadline }
+  })
+}
+
+// Runs `during` while another transaction has sent these statements, and then commits that.
+fn before_commit_of(statements: [sql.Statement], during: fn()) {
+  with db.Pool = db.new_pool(), db.Db = test_db.of_scene() {
+    db.transaction_no_retry(tx => {
+      for statement in statements { _ = tx.execute_and_count(statement) }
+      during()
+    })
+  }
+}
+
+test "an extension that isn't saved by the deadline is refused, and the issue is allotted" {
+  with_server(() => {
+    registrar = log_in("registrar")
+    issue = new_issue(registrar)
+    move_clock_to(first_deadline, -500ms)
+    (_, reply) = tasks.all(
+      () => before_commit_of(["select id from issue for share"], () => wait(1s)),
+      () => {
+        wait(200ms)
+        extend(registrar, issue, day_later)
+      },
+    )
+
+    expect is_conflict(reply, "closed")
+    expect becomes_true(5s, () => registrar.get("{issue}/allocation").status() == 200)
+  })
+}
+
+// An extension by a day, which has passed the database's checks and only has to be committed.
+fn checked_extension() -> List<sql.Statement> {
+  [
+    """
+      update issue
+      set deadline = '2027-03-02T12:00Z', allot_at = '2027-03-02T12:00Z', original_deadline = deadline
+      """,
+    "set constraints all immediate",
+  ]
+}
+
+// The issue looks overdue meanwhile. `closing.catch_up` looks every 10 s, so one try meets it.
+test "the allotment waits for an extension that's still being committed, and then lets it stand" {
+  begins_in = each(0s, 2s, 4s, 6s, 8s)
+  with_server(() => {
+    registrar = log_in("registrar")
+    issue = new_issue(registrar)
+    wait(begins_in)
+    since = checkpoint()
+    before_commit_of(checked_extension(), () => {
+      move_clock_to(first_deadline, 1m)
+      wait(2500ms)
+    })
+
+    expect consistently(3s, () => registrar.get("{issue}/allocation").status() == 409)
+    expect not since.was_logged("the rule")
+    _ = pass_new_deadline(issue)
+  })
+}
+
+test "a choice that's under way as its issue is extended goes by the new deadline" {
+  with_server(() => {
+    registrar = log_in("registrar")
+    issue = new_issue(registrar)
+    ann = new_holder(registrar, issue, "ann", 10)
+    move_clock_to(first_deadline, -1s)
+    (_, receipt) = tasks.all(
+      () => before_commit_of(["select id from holding for share"], () => {
+        wait(400ms)
+        expect extend(registrar, issue, day_later).status() == 200
+        wait(1s)
+      }),
+      () => {
+        wait(200ms)
+        choose(ann, issue, exercise: 10)
+      },
+    )
+
+    expect receipt.status() == 200 and receipt.text_at("chosen_at") > first_deadline
+  })
+}
+
+test "a notice that's being written as its issue is extended isn't dropped at the first deadline" {
+  with_server(() => {
+    (registrar, since) = (log_in("registrar"), checkpoint())
+    issue = new_issue(registrar)
+    move_clock_to(first_deadline, -2s)
+    _ = registrar.post("{issue}/holders", holders_json([("ann", 10)]))
+
+    // The lock holds up the notice's try, which sees the first deadline, until that has passed.
+    before_commit_of(["lock table holding"] + checked_extension(), () => wait(2200ms))
+    expect mail_about(notice, "ann", since).contains("Deadline: {day_later}")
   })
 }

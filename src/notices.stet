@@ -56,7 +56,10 @@ fn entry_letter(edit tx: Tx, holding_id: Int) -> Letter? {
   tables = access.for_job()
   holding = try tx.find<Holding>(tables.register.holdings, holding_id)
   issue = row.required(tx.find<Issue>(tables.issues, holding.issue_id))
-  if not issue.is_open(issues.time_now(edit tx)) { return none }
+  if issue.is_allotted { return none }
+
+  // An extension that was made just in time may not show yet, so only the allotment settles it.
+  if not issue.is_open(issues.time_now(edit tx)) { fail jobs.again_in(30s) }
 
   in_full = Choice { exercise: holding.rights }.outcome(holding.rights, issue.rights_per_new_share)
   var options: Text = if issue.extra_limit_percent is some(percent) {
