@@ -7,8 +7,8 @@ import sys
 import time
 
 sys.path.insert(0, str(pathlib.Path(__file__).resolve().parent.parent / "test"))
-from portal import (add_issue, call, check_rules, choose_for_all_and_close, log_in, mailboxes, reported_rows,
-                    running, succeed, wait_for)
+from portal import (add_issue, call, check_rules, choose_for_all_and_close, extend, log_in, mailboxes,
+                    reported_rows, running, succeed, wait_for)
 
 HOLDERS, BATCH, RATIO, OFFERED = 100_000, 1000, 7, 1_000_000_000_000
 
@@ -35,6 +35,9 @@ with running(replicas=1) as [server]:
     assert call("POST", f"{issue}/holders", batch([HOLDERS]), registrar)[1]["code"] == "register_full"
     wait_for(lambda: all(len(mailboxes[f"holder{n}@example.com"]) == 2 for n in reversed(range(HOLDERS))), 1800)
     report("the rest, and the invitations and notices")
+
+    extend(registrar, issue, time.time() + 2 * 86_400)
+    report("an extension")
 
     # The last holder is struck out and entered again, so the register's order stays the same.
     last = batch([HOLDERS - 1])

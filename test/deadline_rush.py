@@ -1,11 +1,11 @@
 #!/usr/bin/env python3
-"""Holders keep changing their choices, on two copies of the server, right through the deadline.
-The allocation has to have each one's last accepted choice."""
+"""Holders keep changing their choices, on two copies of the server, right through the deadline,
+which the registrar extends meanwhile. The allocation has to have each one's last accepted choice."""
 import time
 from concurrent.futures import ThreadPoolExecutor
 
-from portal import (PASSWORD, add_issue, call, check_rules, log_in, mail_about, mailboxes, mails_about, reported_rows,
-                    running, succeed)
+from portal import (PASSWORD, add_issue, call, check_rules, extend, log_in, mail_about, mailboxes, mails_about,
+                    reported_rows, running, succeed)
 
 addresses = [f"holder{i}@example.com" for i in range(12)]
 register = {"holders": [{"name": "Zoë", "email": address, "shares_held": 1_000_000} for address in addresses]}
@@ -19,8 +19,9 @@ with running(replicas=2):
         succeed("POST", "/password", {"code": code, "password": PASSWORD})
     tokens = [log_in(address) for address in addresses]
 
-    deadline = time.time() + 8
-    issue = add_issue(registrar, 2_000_000, 7, deadline)
+    first_deadline = time.time() + 8
+    deadline = first_deadline + 3
+    issue = add_issue(registrar, 2_000_000, 7, first_deadline)
     succeed("POST", f"{issue}/holders", register, registrar)
 
     def rush(holder):
@@ -36,7 +37,10 @@ with running(replicas=2):
             accepted += 1
 
     with ThreadPoolExecutor(len(tokens)) as pool:
-        last_accepted = list(pool.map(rush, range(len(tokens))))
+        rushes = pool.map(rush, range(len(tokens)))
+        time.sleep(1)
+        extend(registrar, issue, deadline)
+        last_accepted = list(rushes)
 
     rows = reported_rows(parts=1)
     assert [row["rights_exercised"] for row in rows] == last_accepted

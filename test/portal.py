@@ -125,11 +125,18 @@ def mails_about(subject, address):
     return [message for message in received if message["subject"].startswith(subject)]
 
 
+def time_text(seconds):
+    return datetime.datetime.fromtimestamp(seconds, datetime.timezone.utc).isoformat()
+
+
 def add_issue(registrar, shares_offered, ratio, deadline, **other_terms):
     terms = {"company": "Acme plc", "shares_offered": shares_offered, "rights_per_new_share": ratio,
-             "price": 2.5, "currency": "GBP",
-             "deadline": datetime.datetime.fromtimestamp(deadline, datetime.timezone.utc).isoformat(), **other_terms}
+             "price": 2.5, "currency": "GBP", "deadline": time_text(deadline), **other_terms}
     return f"/issues/{succeed('POST', '/issues', terms, registrar)['id']}"
+
+
+def extend(registrar, issue, deadline):
+    succeed("POST", f"{issue}/extend", {"deadline": time_text(deadline)}, registrar)
 
 
 def run_sql(statements):
