@@ -6,7 +6,8 @@ deadline, each of them can exercise rights, mark them for sale or let them lapse
 shares. If the issue has an auction, they can also bid for the rights that others sell. At the
 deadline, those are sold at one price, and the shares of lapsed and unsold rights go to the applicants
 in proportion. Each holder is mailed a confirmation with what they owe or are owed, and the registrar
-is mailed the final allocation as CSV. NOTES.md has the finer rules.
+is mailed the final allocation as CSV. Until the deadline, the registrar can extend it. NOTES.md has
+the finer rules.
 
 ## Running it
 `stet release` builds out/main. Any number of copies can share one database (Postgres 14 or later).
@@ -68,6 +69,7 @@ Bodies are JSON. Lists take `?limit=` (up to 1,000) and `?after=`, which is the 
 | `GET /issues/:id/holding` | Holder | Their rights, their choice, its outcome, and later their extra shares, `shares_bought`, `rights_sold`, `rights_cost`, `sale_proceeds` and `amount_due` |
 | `PUT /issues/:id/choice` | Holder | Replaces their choice. `exercise` and `sell` count rights, and the rest lapse. In an auction it may add `"bid": {"shares": 10, "price": 0.3}`, whose price is for one right |
 | `POST /issues` | Registrar | As above. `rights_per_held_share` is 1 unless it's given. An optional `extra_limit_percent` (0 to 10,000) limits each application to that percentage of the shares that its exercise buys. An optional `min_right_price` gives the issue an auction |
+| `POST /issues/:id/extend` | Registrar | Takes a later `deadline`, and returns the terms, which from then on also have `original_deadline`. Choices stand, and no mail is sent. Once the deadline has passed, it gets 409 `closed` |
 | `POST /issues/:id/holders` | Registrar | Adds up to 1,000 holders, or none if one is refused |
 | `GET /issues/:id/holders` | Registrar | Every holding, as its holder sees it |
 | `DELETE /issues/:id/holders/:holder_id` | Registrar | Removes a wrong entry, unless its holder has chosen |
@@ -103,6 +105,9 @@ that were read as given, and say nothing of what's then saved or sent.
   bid is in an auction, at or above its minimum, from a holder who sells nothing. A refused choice
   changes nothing. Under a limit, nobody applies without buying a share. Which refusal is given, and
   its message, are only tested.
+- An extension is taken exactly when the time that was read is before the present deadline, the new
+  one is later than that, and the issue isn't allotted. So it never reopens an issue, or cuts short the
+  time to choose. The first deadline is kept as the original. Which refusal is given is only tested.
 - Each place on the register falls in exactly one part of the registrar's report. A holder's row has
   their choice, apart from any bid, and the shares and amounts that were read from their allotment, and
   accounts for all of their rights. Fetching a part's rows, writing them as CSV and the words of a
@@ -113,7 +118,10 @@ that were read as given, and say nothing of what's then saved or sent.
 ### Checked by the database, at each commit
 These hold for any insert, update or delete, whichever route, job or program sends it. They don't
 stop `truncate` or a change to the schema.
-- An issue's terms never change, and its register's rights fit the offer.
+- Apart from its deadline, an issue's terms never change, and its register's rights fit the offer.
+- A deadline only moves later, and only before it has passed and the issue is allotted. The first one
+  stays on record. An extension that passed this check in time may finish committing after the old
+  deadline, and the allotment then waits for it.
 - A choice fits its holder's rights and any limit on extra shares, and is never moved to another
   holder or issue. It's only deleted along with its holding, and when a strike has it on record.
 - A bid is in an issue with an auction, meets its minimum, and comes from a holder who sells nothing.
@@ -140,6 +148,9 @@ stop `truncate` or a change to the schema.
   once. Every password, token and reset code is tried, beside a copy that has the first address.
 - **That every accepted choice counts,** including one that's being committed at the deadline, and in
   a rush on two real servers. Of a holder's overlapping choices, the one with the latest receipt stands.
+- **That an extension changes no holding, choice or bid, and sends no mail,** and that choices, the
+  register, the allotment and later mail go by the new deadline. That's also tried with a choice, a
+  notice or the allotment under way, with several extensions at once, and in the rush on real servers.
 - **That the allotment runs and its mail goes out,** through crashes and outages, and when the relay
   rejects or puts off one recipient. test/long_register.py, which needs psql, has a report in two parts.
   test/later_issues.py times large issues while Postgres's statistics are out of date.
