@@ -80,40 +80,59 @@ Bodies are JSON. Lists take `?limit=` (up to 1,000) and `?after=`, which is the 
 
 ## What's proved, and what isn't
 ### Proved
-These are mostly about the calculations. The proofs stop at the database: they take the rows and the time
-that were read as given, and say nothing of what's then saved or sent.
-- Any register of up to 100,000 holders whose rights fit the offer gets an allocation, with no
-  overflow or panic.
-- The shares allotted, including those bought, never exceed the shares offered. Without an auction,
-  nothing is sold, and that holds even if outside buyers exercise every right that's for sale.
-- In an auction, sellers give up exactly the rights that buyers get, and receive exactly the money that
-  buyers pay. The shares sold are those on sale, or those bid for if that's fewer.
-- The price of a right is the lowest that won a share. A bid above it is filled, one below it wins
-  nothing, and nobody buys more than they bid for or sells more than they marked for sale.
-- The shares of the bids at that price, the rights sold and the proceeds are each less than one share,
-  right or hundredth from their exact proportion.
-- A buyer's cost is their rights times that price, rounded up to a hundredth. A holder's amount due is
-  all their shares times the issue's price, rounded up, plus that cost, less their proceeds. The totals
-  are the sums of these. How an amount is written is only tested.
+The proofs cover the calculations and decisions below. They don't cover reading a request, fetching the
+right terms, choices and time, or saving and sending each result for the right holder. The next two
+sections say what checks those.
+
+**Choices and extensions**
+- A holder's rights are their shares times the issue's rate, unless that's over a trillion.
+- Exercising r rights gives r divided by the ratio, rounded down, with the remainder as rights left over.
+- A choice passes the rules exactly when all of these hold. One that fails them changes nothing.
+  - The deadline hasn't come, and the issue isn't allotted.
+  - The holder has the rights that they exercise and sell.
+  - The application is within any limit on extra shares. Under a limit, nobody can apply without
+    exercising enough rights for one share.
+  - Any bid is in an auction, at or above its minimum, from a holder who sells nothing.
+- An extension passes the rules exactly when the present deadline hasn't come, the new one is later, and
+  the issue isn't allotted. So it never reopens an issue, or cuts short the time to choose. The first
+  deadline is kept as the original.
+
+It isn't proved that a choice or an extension that passes is accepted. It's still refused if it isn't
+saved by the deadline, or if a choice is over the hourly limit on idempotency keys. Which refusal is
+given, and its message, are only tested.
+
+**The allotment**
+- An allocation can be worked out for any register of up to 100,000 holders whose rights fit the offer,
+  with no overflow or crash.
+- The shares allotted, including those bought in an auction, never exceed the shares offered.
+- Without an auction, the portal sells no rights. The offer still isn't exceeded if outside buyers
+  exercise every right that's for sale.
+- The extra shares are those that the lapsed and left-over rights would buy, along with any rights that
+  an auction didn't sell.
 - Nobody gets more extra shares than they applied for. If there are enough, everyone gets all that
   they asked for. If not, all are handed out, and each allotment is less than one share from its
   exact proportional share.
-- A holder's rights are their shares times the issue's rate, unless that's over a trillion.
-- Exercising r rights gives r divided by the ratio, rounded down, with the remainder as rights left over.
-- A choice is taken exactly when the time that was read is before the deadline, the issue isn't
-  allotted, the holder has the rights, the application is within any limit on extra shares, and any
-  bid is in an auction, at or above its minimum, from a holder who sells nothing. A refused choice
-  changes nothing. Under a limit, nobody applies without buying a share. Which refusal is given, and
-  its message, are only tested.
-- An extension is taken exactly when the time that was read is before the present deadline, the new
-  one is later than that, and the issue isn't allotted. So it never reopens an issue, or cuts short the
-  time to choose. The first deadline is kept as the original. Which refusal is given is only tested.
-- Each place on the register falls in exactly one part of the registrar's report. A holder's row has
-  their choice, apart from any bid, and the shares and amounts that were read from their allotment, and
-  accounts for all of their rights. Fetching a part's rows, writing them as CSV and the words of a
-  confirmation are only tested.
-- Every route that invites someone first asks for its turn. That this stops two from clashing over
-  one address is only tested.
+
+**Auctions and money**
+- Sellers give up exactly the rights that buyers get, and receive exactly the money that buyers pay.
+- The shares sold are those on sale, or those bid for if that's fewer. Nobody buys more than they bid
+  for, or sells more than they marked for sale.
+- The price of a right is the lowest that won a share. A bid above it is filled, and one below it wins nothing.
+- Bids at that price share the rest in proportion to the shares bid for. Sellers sell in proportion to
+  the rights that they marked, and are paid in proportion to those that they sold. Each is less than one
+  share, right or hundredth from its exact proportion.
+- A buyer's cost is the rights that they bought times that price, rounded up to a hundredth.
+- A holder's amount due is all their shares times the issue's price, rounded up to a hundredth, plus
+  that cost, less their proceeds. The issue's totals of proceeds and amounts due are the holders' sums.
+
+**Mail**
+- The parts of the registrar's report cover each place on the register exactly once.
+- A holder's row in it has their choice, apart from any bid, and the shares and amounts that were read
+  from their allotment. It accounts for all of their rights.
+- Every route that invites someone first calls the step that makes invitations wait for each other.
+  That the wait works, so that two don't clash over one address, is only tested.
+
+A row's name and address, writing the CSV, how an amount is written and the words of any mail are only tested.
 
 ### Checked by the database, at each commit
 These hold for any insert, update or delete, whichever route, job or program sends it. They don't
