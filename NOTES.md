@@ -1,9 +1,7 @@
 # Notes
 
 ## Open questions about the spec
-- Should an issue be extended once its deadline has passed? The ticket makes no exception for that, but
-  reopening one would break rule 5, and rule 7 if it's allotted. So it gets 409 `closed`, even if the
-  allotment hasn't run yet, and a company has to decide on more days before its deadline.
+None.
 
 ## Rules that must always hold
 1. The shares allotted, from exercised rights, bought rights and extra applications, never exceed the shares offered.
@@ -46,6 +44,7 @@
 - Offered shares that no right was issued for are not allotted.
 - Apart from its deadline, an issue's terms can't be changed, and it can't be canceled. The portal takes no payments.
 - Until the deadline, the registrar may extend it, any number of times. Choices, the register and the allotment then go by the new one, and earlier choices stand, with their `chosen_at`.
+- Once its deadline has passed, an issue can't be extended, even if the allotment hasn't run yet.
 - An extension that's checked in time may finish saving just after the old deadline. A choice that comes in between gets 409 `closed`, and can be sent again.
 - An extension's refusals are, in order, 400 for a deadline that isn't in the future, 409 `not_later` for one that's no later than the present one, and 409 `closed`.
 - An extended issue's terms show `original_deadline`, the one that it was set up with. For other issues, replies leave it out.
