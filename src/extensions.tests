@@ -1,15 +1,13 @@
 import sql
 import tasks
-import time
-import server/db
 import server/scenarios {
   Reply, anonymous, checkpoint, consistently, move_clock, TestClient, becomes_true, kill, start,
   set_peer, wait,
 }
-import server/test_db
 import ./scenes {
   choose, day_later, extend, first_deadline, log_in, new_holder, new_issue, offering, pass_deadline,
   with_server, auctioned, bid_for, holders_json, mail_about, mail_to, notice, results,
+  before_commit_of, move_clock_to,
 }
 
 with scenarios
@@ -124,11 +122,6 @@ test "of several extensions at once, the latest deadline stands" {
   })
 }
 
-fn move_clock_to(moment: Str, offset: Duration = 0s) {
-  target = time.parse(moment) else panic("it's a time")
-  move_clock(target + offset - Moment.from_ms(checkpoint().at))
-}
-
 // Returns the registrar, who has to sign in again after a day.
 fn pass_new_deadline(issue: Str) -> TestClient {
   move_clock_to(day_later, -5s)
@@ -231,16 +224,6 @@ test "whatever fails, an extension is saved whole or not at all, and is kept if 
     expect is_extended or not was_accepted
     expect terms.text_at("deadline") == if is_extended { day_later } else { first_deadline }
   })
-}
-
-// Runs `during` while another transaction has sent these statements, and then commits that.
-fn before_commit_of(statements: [sql.Statement], during: fn()) {
-  with db.Pool = db.new_pool(), db.Db = test_db.of_scene() {
-    db.transaction_no_retry(tx => {
-      for statement in statements { _ = tx.execute_and_count(statement) }
-      during()
-    })
-  }
 }
 
 test "an extension that isn't saved by the deadline is refused, and the issue is allotted" {

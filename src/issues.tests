@@ -1,5 +1,10 @@
-import server/scenarios { anonymous }
-import ./scenes { auctioned, limited, log_in, new_issue, terms, try_sql, with_server }
+import tasks
+import server/scenarios { Reply, TestClient, anonymous, wait }
+import server/test_db
+import ./scenes {
+  auctioned, choose, first_deadline, limited, log_in, move_clock_to, new_issue, terms, try_sql,
+  with_server,
+}
 
 with scenarios
 
@@ -75,5 +80,60 @@ test "the minimum price of a right is shown with the terms, and is as final as t
 
     expect try_sql("update issue set min_right_price = null") == "min_right_price_is_final"
     expect try_sql("update issue set min_right_price = 0.2") == "min_right_price_is_final"
+  })
+}
+
+// The requests that have to be saved by the deadline.
+type Change = choice | extension | batch | removal | strike
+
+data OpenIssue { path: Text, registrar: TestClient, ann: TestClient }
+
+// Ann has chosen, and Bo hasn't.
+fn open_issue() -> OpenIssue {
+  registrar = log_in("registrar")
+  path = new_issue(registrar)
+  ann = scenes.new_holder(registrar, path, "ann", 10)
+  _ = scenes.new_holder(registrar, path, "bo", 10)
+  expect choose(ann, path, exercise: 5).status() == 200
+  OpenIssue { path, registrar, ann }
+}
+
+fn OpenIssue.send(self, change: Change) -> Reply {
+  match change {
+    :choice => choose(@ann, @path, exercise: 10)
+    :extension => scenes.extend(@registrar, @path, scenes.day_later)
+    :batch => @registrar.post("{@path}/holders", scenes.holders_json([("cy", 10)]))
+    :removal => @registrar.delete("{@path}/holders/2")
+    :strike => scenes.strike_by_id(@registrar, @path, 1)
+  }
+}
+
+// All that those requests can change.
+fn saved_by_changes() -> List<List<Text?>> {
+  test_db.rows("""
+    select deadline::text from issue union all select holding::text from holding
+    union all select election::text from election union all select strike::text from strike order by 1
+    """)
+}
+
+test "a request that the database keeps waiting past the deadline gets `closed`, and changes nothing" {
+  change = each(Change.all)
+  with_server(() => {
+    issue = open_issue()
+    before = saved_by_changes()
+    move_clock_to(first_deadline, -1s)
+    (_, reply) = tasks.all(
+      () => scenes.before_commit_of(
+        ["lock table issue, holding, election in share mode"],
+        () => wait(3s),
+      ),
+      () => {
+        wait(100ms)
+        issue.send(change)
+      },
+    )
+
+    expect reply.status() == 409 and reply.text_at("code") == "closed"
+    expect saved_by_changes() == before
   })
 }

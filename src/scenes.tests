@@ -2,6 +2,7 @@
 // simulated network and clock.
 import json
 import sql
+import time
 import server/db { Schema }
 import server/scenarios {
   Checkpoint, OutgoingCall, Reply, TestClient, anonymous, as_user, becomes_true, checkpoint,
@@ -92,6 +93,11 @@ pub fn new_issue(registrar: TestClient, body: Str = terms) -> Text {
 // The deadline in `terms`, and one a day after it, as replies and mail write them.
 pub const first_deadline: Str = "2027-03-01T12:00:00.000Z"
 pub const day_later: Str = "2027-03-02T12:00:00.000Z"
+
+pub fn move_clock_to(moment: Str, offset: Duration = 0s) {
+  target = time.parse(moment) else panic("it's a time")
+  move_clock(target + offset - Moment.from_ms(checkpoint().at))
+}
 
 pub fn extend(caller: TestClient, issue: Str, deadline: Str) -> Reply {
   caller.post("{issue}/extend", json.object().put("deadline", deadline).finish())
@@ -204,3 +210,15 @@ pub fn try_sql(statement: sql.Statement) -> Text {
 }
 
 pub const too_late: Str = "The deadline has passed."
+
+// Runs `during` while another transaction has sent these statements, and then commits that.
+pub fn before_commit_of(statements: [sql.Statement], during: fn()) {
+  var patient = test_db.of_scene()
+  patient.idle_transaction_timeout = 1m
+  with db.Pool = db.new_pool(), db.Db = patient {
+    db.transaction_no_retry(tx => {
+      for statement in statements { _ = tx.execute_and_count(statement) }
+      during()
+    })
+  }
+}
