@@ -227,6 +227,8 @@ test "whatever fails, an extension is saved whole or not at all, and is kept if 
 }
 
 test "an extension that isn't saved by the deadline is refused, and the issue is allotted" {
+  // The second of these passes too, while the extension waits.
+  new_deadline = each(day_later, "2027-03-01T12:00:00.100Z")
   with_server(() => {
     registrar = log_in("registrar")
     issue = new_issue(registrar)
@@ -235,7 +237,7 @@ test "an extension that isn't saved by the deadline is refused, and the issue is
       () => before_commit_of(["select id from issue for share"], () => wait(1s)),
       () => {
         wait(200ms)
-        extend(registrar, issue, day_later)
+        extend(registrar, issue, new_deadline)
       },
     )
 

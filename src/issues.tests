@@ -1,5 +1,5 @@
 import tasks
-import server/scenarios { Reply, TestClient, anonymous, wait }
+import server/scenarios { Reply, TestClient, anonymous, checkpoint, set_peer, wait }
 import server/test_db
 import ./scenes {
   auctioned, choose, first_deadline, limited, log_in, move_clock_to, new_issue, terms, try_sql,
@@ -86,16 +86,29 @@ test "the minimum price of a right is shown with the terms, and is as final as t
 // The requests that have to be saved by the deadline.
 type Change = choice | extension | batch | removal | strike
 
-data OpenIssue { path: Text, registrar: TestClient, ann: TestClient }
+data OpenIssue {
+  path: Text,
+  deadline: Moment,
+  registrar: TestClient,
+  ann: TestClient,
+  holder_ids: [Int; 2],
+}
 
-// Ann has chosen, and Bo hasn't.
-fn open_issue() -> OpenIssue {
+// Returns the registrar and Ann, who has an account.
+fn sign_in_both() -> (TestClient, TestClient) {
   registrar = log_in("registrar")
-  path = new_issue(registrar)
-  ann = scenes.new_holder(registrar, path, "ann", 10)
-  _ = scenes.new_holder(registrar, path, "bo", 10)
+  (registrar, scenes.new_holder(registrar, new_issue(registrar), "ann", 10))
+}
+
+// It closes in a minute. Ann has chosen, and Bo hasn't.
+fn open_issue(registrar: TestClient, ann: TestClient) -> OpenIssue {
+  deadline = Moment.from_ms(checkpoint().at) + 1m
+  path = new_issue(registrar, terms.replace("2027-03-01T12:00:00Z", "{deadline}"))
+  _ = registrar.post("{path}/holders", scenes.holders_json([("ann", 10), ("bo", 10)]))
   expect choose(ann, path, exercise: 5).status() == 200
-  OpenIssue { path, registrar, ann }
+  listed = registrar.get("{path}/holders")
+  holder_ids = [listed.int_at("items.0.id"), listed.int_at("items.1.id")]
+  OpenIssue { path, deadline, registrar, ann, holder_ids }
 }
 
 fn OpenIssue.send(self, change: Change) -> Reply {
@@ -103,8 +116,8 @@ fn OpenIssue.send(self, change: Change) -> Reply {
     :choice => choose(@ann, @path, exercise: 10)
     :extension => scenes.extend(@registrar, @path, scenes.day_later)
     :batch => @registrar.post("{@path}/holders", scenes.holders_json([("cy", 10)]))
-    :removal => @registrar.delete("{@path}/holders/2")
-    :strike => scenes.strike_by_id(@registrar, @path, 1)
+    :removal => @registrar.delete("{@path}/holders/{@holder_ids[1]}")
+    :strike => scenes.strike_by_id(@registrar, @path, @holder_ids[0])
   }
 }
 
@@ -119,9 +132,10 @@ fn saved_by_changes() -> List<List<Text?>> {
 test "a request that the database keeps waiting past the deadline gets `closed`, and changes nothing" {
   change = each(Change.all)
   with_server(() => {
-    issue = open_issue()
+    (registrar, ann) = sign_in_both()
+    issue = open_issue(registrar, ann)
     before = saved_by_changes()
-    move_clock_to(first_deadline, -1s)
+    move_clock_to("{issue.deadline}", -1s)
     (_, reply) = tasks.all(
       () => scenes.before_commit_of(
         ["lock table issue, holding, election in share mode"],
@@ -135,5 +149,30 @@ test "a request that the database keeps waiting past the deadline gets `closed`,
 
     expect reply.status() == 409 and reply.text_at("code") == "closed"
     expect saved_by_changes() == before
+  })
+}
+
+test "at whichever step the deadline overtakes a request, it's either saved or gets `closed`" {
+  set_time_limit(3m)
+  change = each(Change.all)
+  with_server(() => {
+    (registrar, ann) = sign_in_both()
+    for round_trips in 0..40 {
+      issue = open_issue(registrar, ann)
+      before = saved_by_changes()
+      move_clock_to("{issue.deadline}", -(100ms * round_trips + 50ms))
+      set_peer("sql", :slow(100ms))
+      reply = issue.send(change)
+      set_peer("sql", :ok)
+      if reply.status() < 300 {
+        expect round_trips > 0 and saved_by_changes() != before
+        return
+      }
+
+      expect reply.status() == 409 and reply.text_at("code") == "closed"
+      expect saved_by_changes() == before
+    }
+
+    panic("it was never in time")
   })
 }
