@@ -23,7 +23,7 @@ None.
 12. An extension changes no holding, choice or bid, and no other term.
 
 ## Other rules
-- The deadline goes by the database's clock. A choice, an extension or a change to the register that's sent just before it, but isn't saved in time, is refused.
+- The deadline goes by the database's clock. A choice, an extension or a change to the register that's sent just before it, but isn't saved in time, gets 409 `closed`, like any other that's too late.
 - An issue is allotted even while the database takes 4 seconds to answer, though later. README.md has the limits. Mail may wait while it takes over 2 seconds.
 - A holder who never chooses lets all of their rights lapse. A choice has to give all three numbers.
 - An account may send each copy of the server 100 choices an hour with an `Idempotency-Key`, and then gets 429. A choice without a key has no limit.
@@ -46,7 +46,7 @@ None.
 - Until the deadline, the registrar may extend it, any number of times. Choices, the register and the allotment then go by the new one, and earlier choices stand, with their `chosen_at`.
 - Once its deadline has passed, an issue can't be extended, even if the allotment hasn't run yet.
 - An extension that's checked in time may finish saving just after the old deadline. A choice that comes in between gets 409 `closed`, and can be sent again.
-- An extension's refusals are, in order, 400 for a deadline that isn't in the future, 409 `not_later` for one that's no later than the present one, and 409 `closed`.
+- An extension's refusals are, in order, 400 for a deadline that isn't in the future when the request reaches the database, 409 `not_later` for one that's no later than the present one, and 409 `closed`.
 - An extended issue's terms show `original_deadline`, the one that it was set up with. For other issues, replies leave it out.
 - An extension sends no mail. Any mail that's written afterward gives the new deadline, even a notice that was already waiting.
 - Holders can be added until the deadline, unless the register's rights would then buy more shares than are offered. One can be removed until the deadline, unless they have chosen.

@@ -27,7 +27,6 @@ fn extended(issue: Issue, deadline: Moment, now: Moment) -> Issue {
 
   claim if succeeds { result.is_open(now) == issue.is_open(now) }
 
-  issues.check_new_deadline(deadline, now)
   if deadline <= issue.deadline {
     fail error.conflict("That's no later than the present deadline.", code: "not_later")
   }
@@ -43,6 +42,10 @@ fn extend_issue(registrar: Registrar, edit tx: Tx, id: Int, new: Extension) -> I
 
   // This takes turns with the allotment, but not with choices, so a rush of them can't hold it up.
   issue = error.found(tx.find_for_update<Issue>(all_issues, id))
+
+  // If the new deadline has only passed during that wait, the request is late, and not mistaken.
+  began_at = row.required(tx.one<Moment>("select now()"))
+  issues.check_new_deadline(new.deadline, began_at)
   later = extended(issue, new.deadline, issues.time_now(edit tx))
   row.required(tx.execute_one<Issue>("""
     update {all_issues}

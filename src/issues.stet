@@ -99,9 +99,17 @@ pub fn Issue.amount_text(self, amount: Amount) -> Text { "{amount} {@currency}" 
 pub fn Issue.is_open(self, now: Moment) -> Bool { now < @deadline and not @is_allotted }
 
 pub fn Issue.check_open(self, now: Moment) {
-  if not @is_open(now) {
-    fail error.conflict("The deadline has passed.", code: "closed")
-  }
+  if not @is_open(now) { fail closed() }
+}
+
+// The database's rules about the deadline have the same message.
+fn closed() -> error.Error { error.conflict("The deadline has passed.", code: "closed") }
+
+// A request that misses the deadline as it's being saved is refused by one of those rules, after
+// its handler has returned. A rule can't have a code, so it gets one here.
+pub fn error_reply(request: http.Request, failure: error.Error) -> http.Response {
+  is_too_late = failure.status == 409 and failure.reason == closed().reason
+  if is_too_late { http.json_errors(request, closed()) } else { http.json_errors(request, failure) }
 }
 
 pub type Paging = owned.Wanted<1000>

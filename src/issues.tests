@@ -131,16 +131,23 @@ fn saved_by_changes() -> List<List<Text?>> {
 
 test "a request that the database keeps waiting past the deadline gets `closed`, and changes nothing" {
   change = each(Change.all)
+
+  // A holding's deletion is sent along with its commit, for which a scene's clock then stands
+  // still. So those requests are kept waiting sooner here, and test/late_requests.py holds up the
+  // deletion.
+  lock: sql.Statement = if change is :removal | :strike {
+    "lock table holding in exclusive mode"
+  } else {
+    "lock table issue, holding, election in share mode"
+  }
+
   with_server(() => {
     (registrar, ann) = sign_in_both()
     issue = open_issue(registrar, ann)
     before = saved_by_changes()
     move_clock_to("{issue.deadline}", -1s)
     (_, reply) = tasks.all(
-      () => scenes.before_commit_of(
-        ["lock table issue, holding, election in share mode"],
-        () => wait(3s),
-      ),
+      () => scenes.before_commit_of([lock], () => wait(3s)),
       () => {
         wait(100ms)
         issue.send(change)

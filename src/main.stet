@@ -73,7 +73,7 @@ fn main() {
         port,
         http_config,
         accounts.identify,
-        http.json_errors,
+        issues.error_reply,
         (edit router: http.Router<Text>) => {
           add_routes(edit router)
           router.background(() => accounts.mail_codes(sender))

@@ -125,6 +125,14 @@ def mails_about(subject, address):
     return [message for message in received if message["subject"].startswith(subject)]
 
 
+def holders(*names, shares_held=1):
+    return {"holders": [{"name": name, "email": f"{name}@example.com", "shares_held": shares_held} for name in names]}
+
+
+def use_code(message):
+    return call("POST", "/password", {"code": message.get_content().split()[-1], "password": PASSWORD})[0]
+
+
 def time_text(seconds):
     return datetime.datetime.fromtimestamp(seconds, datetime.timezone.utc).isoformat()
 
