@@ -86,18 +86,21 @@ def is_up(replica):
         return False
 
 
+def start_copy(replica, before=(), **settings):
+    usual = dict(os.environ, SMTP=f"127.0.0.1:{PORT}", MAIL_FROM="portal@example.com", PORT=str(PORT + 1 + replica),
+                 REGISTRAR_EMAIL="registrar@example.com", REGISTRAR_PASSWORD=PASSWORD)
+    with open(f"server-{replica}.log", "a") as log:
+        return subprocess.Popen([*before, os.environ["PROGRAM"]], stdout=log, stderr=log, env=usual | settings)
+
+
 @contextlib.contextmanager
 def running(replicas):
     relay = RelayServer(("127.0.0.1", PORT), Relay)
     threading.Thread(target=relay.serve_forever, daemon=True).start()
-    settings = dict(os.environ, SMTP=f"127.0.0.1:{PORT}", MAIL_FROM="portal@example.com",
-                    REGISTRAR_EMAIL="registrar@example.com", REGISTRAR_PASSWORD=PASSWORD)
     servers = []
     try:
         for replica in range(replicas):
-            with open(f"server-{replica}.log", "w") as log:
-                servers.append(subprocess.Popen([os.environ["PROGRAM"]], stdout=log, stderr=log,
-                                                env=dict(settings, PORT=str(PORT + 1 + replica))))
+            servers.append(start_copy(replica))
             wait_for(lambda: is_up(replica))
         yield servers
     finally:
