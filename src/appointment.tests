@@ -256,3 +256,24 @@ test "after a change of registrar, each kind of start gives access only as the r
 
   check_only_the_latest_sees([Start { address: :second, mishap: none }, next])
 }
+
+test "a start that fails leaves its new address free, with no password" {
+  is_entered = each(false, true)
+  with_server(() => {
+    expect try_sql("alter table registrar add constraint stop check (email not like 'new%')")
+      == "saved"
+    mistaken = "PORT=9000 REGISTRAR_EMAIL=new@example.com REGISTRAR_PASSWORD='a mistaken password'"
+    expect start_command(mistaken).wait_for_exit(1m) == 1
+    expect try_sql("alter table registrar drop constraint stop") == "saved"
+
+    if is_entered {
+      registrar = log_in("registrar")
+      _ = new_holder(registrar, new_issue(registrar), "new", 10)
+    } else {
+      stop(start_copy("new"))
+    }
+
+    expect try_password("new", "a mistaken password").status() == 401
+    expect try_password("new", "the password of new").status() == 200
+  })
+}

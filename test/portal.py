@@ -86,11 +86,11 @@ def is_up(replica):
         return False
 
 
-def start_copy(replica, before=(), **settings):
+def start_copy(replica, **settings):
     usual = dict(os.environ, SMTP=f"127.0.0.1:{PORT}", MAIL_FROM="portal@example.com", PORT=str(PORT + 1 + replica),
                  REGISTRAR_EMAIL="registrar@example.com", REGISTRAR_PASSWORD=PASSWORD)
     with open(f"server-{replica}.log", "a") as log:
-        return subprocess.Popen([*before, os.environ["PROGRAM"]], stdout=log, stderr=log, env=usual | settings)
+        return subprocess.Popen([os.environ["PROGRAM"]], stdout=log, stderr=log, env=usual | settings)
 
 
 @contextlib.contextmanager
