@@ -59,7 +59,8 @@ None.
 - Nobody changes sides. An address that was ever the registrar's can't be entered as a holder, and one that was ever invited can't be made registrar, even if its holding was removed or struck out.
 - An invitation lasts 90 days, a reset code an hour, and a session a day.
 - A start with a new `REGISTRAR_EMAIL` ends the former registrar's sessions and reset codes, and their login gets 403. They can be made registrar again, with the password they had. `REGISTRAR_PASSWORD` is only read to make an account.
-- A start fails, and changes no one's access, if its address is a shareholder's, if it's new and the password can't be used, or if the port is taken.
+- A start fails if its address is a shareholder's, or if it's new and the password can't be used. One that fails for any reason changes no one's access, and makes no account.
+- A start has succeeded once it's listening and has saved its address as the registrar's. Until then its requests wait, even health checks, and it waits out any outage of the database.
 - Each try at a final allocation goes to whoever is registrar as it begins. One that's under way isn't recalled, and one that was sent isn't sent again to a new registrar.
 - The registrar's allocation comes in one mail for each 5,000 holders. Its CSV doesn't have the bids. Its amounts are plain numbers, so a spreadsheet may round one of over 15 digits.
 - A confirmation, a report, a notice or mail about a strike is retried until the relay takes it or rejects it, and no route sends a rejected one again. If it rejects a confirmation, that holding's `confirmed_at` stays null. After a crash one may come twice, with the same Message-ID.

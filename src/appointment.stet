@@ -1,10 +1,15 @@
 // There's one registrar, and it's the address that the latest successful start was given. That's
 // kept in the database, since other copies of the server may have started with another.
 import backoff
+import error
 import settings
 import smtp
+import system
+import tasks
+import server/account
 import server/config
 import server/db { Tx }
+import server/http
 import server/members { Member }
 import server/members_sql
 import server/row
@@ -16,35 +21,62 @@ pub fn address_from_settings() -> Email {
     else fail config.invalid("REGISTRAR_EMAIL", "it isn't set")
 }
 
-// This runs at every start, so a dropped connection mustn't stop the server. It's safe to repeat.
-pub fn appoint(email: Email) {
-  backoff.retry(
-    () => {
-      member = members_sql.any_by_name(email) else add_account(email)
-      if member.role != registrar_role {
-        fail config.invalid("REGISTRAR_EMAIL", "it's a shareholder's address")
-      }
+// This is a start's last step, and runs once the server is listening, so that nothing is left to
+// fail after it. It ends the process if the registrar can't be appointed.
+pub fn finish_start(email: Email, port: Int) {
+  appoint(email) catch failure {
+    if tasks.is_canceled() { return }  // The server is being stopped.
+    Log.line("error: {failure}")
+    tasks.quit(failure.exit_code())
+  }
 
-      db.transaction(tx => hand_over(edit tx, member.id, email))
-    },
-    should_retry: failure => failure.status == 503,
-    max_attempts: 8,
-  )
+  Startup.finish()
+  Console.print("ready {port}")
 }
 
-// The account begins disabled, so that it has no access unless the hand-over is saved too.
-fn add_account(email: Email) -> Member {
+// A hand-over whose answer was lost may have been saved, so this outlasts any outage.
+fn appoint(email: Email) {
+  var pauses = backoff.Backoff(max_attempts: system.no_limit)
+  loop {
+    try_appointing(email) catch failure {
+      if failure.status == 503 and pauses.wait() { continue }
+      fail failure
+    }
+
+    return
+  }
+}
+
+fn try_appointing(email: Email) {
+  member = members_sql.any_by_name(email) else return appoint_newcomer(email)
+  check_role(member)
+  db.transaction(tx => hand_over(edit tx, member.id, email))
+}
+
+// The account is only made if the hand-over is saved too.
+fn appoint_newcomer(email: Email) {
   members.add_admin_from_env_with(
     "REGISTRAR_EMAIL",
     "REGISTRAR_PASSWORD",
     accounts.accounts,
     registrar_role,
-    (tx, added) => members.disable(edit tx, added.id, members.allowed_by_app(), accounts.accounts),
+    (tx, added) => hand_over(edit tx, added.id, email),
   )
 
-  // If the library can't use the password, it only logs why.
-  members_sql.any_by_name(email)
-    else fail config.invalid("REGISTRAR_PASSWORD", "a new registrar needs a usable password")
+  if members_sql.any_by_name(email) is some(member) { return check_role(member) }
+
+  // The library has only logged why it couldn't.
+  _ = account.hash_env_password("REGISTRAR_PASSWORD", account.PasswordRules {}) catch _ {
+    fail config.invalid("REGISTRAR_PASSWORD", "a new registrar needs a usable password")
+  }
+
+  fail error.other("the registrar's account couldn't be saved")
+}
+
+fn check_role(member: Member) {
+  if member.role != registrar_role {
+    fail config.invalid("REGISTRAR_EMAIL", "it's a shareholder's address")
+  }
 }
 
 // Disabling an account ends its sessions and its reset codes, but keeps its password.
@@ -65,4 +97,31 @@ fn hand_over(edit tx: Tx, member_id: Str, email: Email) {
 pub fn present_address() -> smtp.Address {
   email = row.required(db.one<Text>("select email from {access.registrars()}"))
   smtp.Address.parse_international(email) else panic("an address is checked before it's appointed")
+}
+
+pub locked port Startup = Progress { finish, is_finished }
+default Startup = Progress {}
+
+pub type Progress { has_finished: Bool = false }
+
+const finished = tasks.Notify.new()
+
+pub fn Progress.finish(edit self) {
+  @has_finished = true
+  finished.wake_all()
+}
+
+pub fn Progress.is_finished(self) -> Bool { @has_finished }
+
+// Returns false if the wait is cut short.
+pub fn wait_for_start() -> Bool { finished.wait_until(() => Startup.is_finished()) }
+
+// A copy answers no request until its own address is the registrar's.
+pub data AfterStart {}
+
+pub AfterStart is http.Order<Text> {
+  fn answer(self, edit arrived: http.Arrived<Text>, steps: http.OrderSteps<Text>) -> http.Response {
+    if not wait_for_start() { fail error.unavailable("the server is still starting") }
+    http.UsualOrder {}.answer(edit arrived, steps)
+  }
 }

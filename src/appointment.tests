@@ -129,7 +129,7 @@ test "a start that fails once it has made the new account changes no one's acces
     expect try_sql("alter table registrar add constraint stop check (email not like 'new%')")
       == "saved"
     expect start_copy("new").exit_code() == some(1)
-    expect try_password("new", "the password of new").status() == 403
+    expect try_password("new", "the password of new").status() == 401
     expect registrar.get("/issues").status() == 200
 
     expect try_sql("alter table registrar drop constraint stop") == "saved"
@@ -149,6 +149,7 @@ test "the first start ends the access of every registrar that an older build add
     """
 
   scenes.with_data(database.Migrations.steps[..steps_before_registrar], [older], () => {
+    expect anonymous().get("/healthz").status() == 200
     expect only_registrar() == "registrar@example.com"
   })
 }
@@ -275,5 +276,41 @@ test "a start that fails leaves its new address free, with no password" {
 
     expect try_password("new", "a mistaken password").status() == 401
     expect try_password("new", "the password of new").status() == 200
+  })
+}
+
+test "at whichever step a start loses the database, it waits, and then appoints its registrar" {
+  set_time_limit(3m)
+  with_server(() => {
+    for round_trips in 0..100 {
+      // Every other start has an address with no account yet.
+      var was_ready = true
+      for name in ["new{round_trips}", "registrar"] {
+        set_peer("sql", :slow(20ms))
+        server = start_command("PORT=9000 REGISTRAR_EMAIL={name}@example.com")
+        while not server.stderr().contains("listening") { wait(10ms) }
+        wait(20ms * round_trips + 10ms)
+        was_ready = was_ready and server.stdout().contains("ready")
+        set_peer("sql", :down, optional: true)
+        wait(200ms)
+        set_peer("sql", :ok)
+        expect becomes_true(1m, () => server.stdout().contains("ready"))
+        expect only_registrar() == "{name}@example.com"
+        stop(server)
+      }
+
+      if was_ready { return }
+    }
+
+    panic("the outage never came after the start")
+  })
+}
+
+test "a copy that's starting answers nobody until its address is the registrar's" {
+  with_server(() => {
+    _ = log_in("registrar")
+    set_peer("sql", :slow(200ms))
+    start(["REGISTRAR_EMAIL=new@example.com"])
+    expect try_password("new", "the password of registrar").status() == 200
   })
 }

@@ -40,7 +40,7 @@ fn add_routes(edit router: http.Router<Text>) {
   elections.add_routes(edit router)
   router.background(closing.run)
   router.background(closing.catch_up)
-  router.health("/healthz", () => true)
+  router.health("/healthz", appointment.wait_for_start)
 }
 
 fn main() {
@@ -62,10 +62,6 @@ fn main() {
   var opened = db.open_from_settings(db.all_read_committed())
   opened.migrate<database.Migrations>()
 
-  // A start that fails mustn't change the registrar, so the port is taken first.
-  config.reserve_port(host, port)
-  with Db = opened { appointment.appoint(registrar) }
-
   cores.each(config.core_count(port), _ => {
     with Db = opened, session.Sessions = session_sql.in_db(), mail.Transport = mailer.relay() {
       http.serve(
@@ -76,11 +72,13 @@ fn main() {
         issues.error_reply,
         (edit router: http.Router<Text>) => {
           add_routes(edit router)
+          router.on_ready(bound => appointment.finish_start(registrar, bound))
           router.background(() => accounts.mail_codes(sender))
           router.background(() => notices.run(sender))
           router.background(() => confirmations.run(sender))
           router.background(() => reports.run(sender))
         },
+        order: appointment.AfterStart {},
       )
     }
   })
