@@ -1,5 +1,7 @@
 import tasks
-import server/scenarios { checkpoint, consistently, day, move_clock, set_peer, wait }
+import server/scenarios {
+  Reply, TestClient, checkpoint, consistently, day, move_clock, set_peer, wait,
+}
 import ./scenes { choose, holders_json, log_in, new_holder, new_issue, terms, try_sql, with_server }
 
 with scenarios
@@ -222,5 +224,58 @@ test "a batch is added while one of its new holders is being invited" {
     )
 
     expect statuses == (204, 201)
+  })
+}
+
+fn enter(registrar: TestClient, issue: Str, names: [Str]) -> Reply {
+  registrar.post("{issue}/holders", holders_json(names.map(name => (name, 5))))
+}
+
+fn refuses_row(reply: Reply, at: Int, code: Str) -> Bool {
+  reply.status() == 409
+    and reply.text_at("code") == code
+    and reply.text_at("error").contains("holders[{at}]")
+}
+
+test "an accent is the same whether it's one character or two" {
+  (first, second) = each(("jos\u{e9}", "jose\u{301}"), ("jose\u{301}", "jos\u{e9}"))
+  with_server(() => {
+    registrar = log_in("registrar")
+    jose = new_holder(registrar, new_issue(registrar), first, 10)
+    (issue, since) = (new_issue(registrar), checkpoint())
+    expect enter(registrar, issue, ["bo", second]).status() == 201
+    expect jose.get("{issue}/holding").int_at("rights") == 5
+
+    // Bo gets an invitation and a notice, and José only a notice.
+    wait(5s)
+    expect scenes.mails_about(scenes.notice, first, since).size == 1
+    expect since.outgoing_calls("MAIL").size == 3
+    expect refuses_row(enter(registrar, issue, [first]), 0, "already_listed")
+  })
+}
+
+test "an address with a Kelvin sign doesn't keep out the one with a k" {
+  with_server(() => {
+    registrar = log_in("registrar")
+    issue = new_issue(registrar)
+    expect enter(registrar, issue, ["\u{212a}im"]).status() == 201
+    expect registrar.delete("{issue}/holders/1").status() == 204
+    expect new_holder(registrar, issue, "kim", 7).get("{issue}/holding").int_at("rights") == 7
+  })
+}
+
+test "a batch with a present or a former registrar's address is told which row that is" {
+  with_server(() => {
+    _ = log_in("registrar")
+    scenarios.start(["REGISTRAR_EMAIL=new@example.com", "REGISTRAR_PASSWORD=the password of new"])
+    (registrar, since) = (log_in("new"), checkpoint())
+    issue = new_issue(registrar)
+    for name in ["new", "NEW", "registrar"] {
+      reply = enter(registrar, issue, ["ed", name, "flo"])
+      expect refuses_row(reply, 1, "taken") and reply.contains("a registrar can't be a holder")
+    }
+
+    expect registrar.get("{issue}/holders").int_at("items.size") == 0
+    expect consistently(5s, () => since.outgoing_calls("MAIL").is_empty())
   })
 }
