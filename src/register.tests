@@ -1,7 +1,10 @@
 import tasks
+import unicode
+import server/members_sql
 import server/scenarios {
   Reply, TestClient, checkpoint, consistently, day, move_clock, set_peer, wait,
 }
+import server/test_db
 import ./scenes { choose, holders_json, log_in, new_holder, new_issue, terms, try_sql, with_server }
 
 with scenarios
@@ -278,4 +281,82 @@ test "a batch with a present or a former registrar's address is told which row t
     expect registrar.get("{issue}/holders").int_at("items.size") == 0
     expect consistently(5s, () => since.outgoing_calls("MAIL").is_empty())
   })
+}
+
+// Pieces of an address that some ways of comparing text take for each other.
+const lookalikes: [Str] = [
+  "k",
+  "K",
+  "\u{212a}",
+  "s",
+  "\u{17f}",
+  "\u{df}",
+  "\u{1e9e}",
+  "\u{1e9b}",
+  "e",
+  "\u{e9}",
+  "\u{c9}",
+  "\u{301}",
+  "\u{307}",
+  "i",
+  "\u{130}",
+  "\u{3c2}",
+  "\u{3a3}",
+  "\u{3b1}",
+  "\u{345}",
+  "\u{1fbc}",
+  "`",
+  "\u{1fef}",
+]
+
+// Sign-in's own lookup says which account an address has, if any.
+fn check_register_agrees_with_sign_in(names: [Text]) {
+  with_server(() => {
+    registrar = log_in("registrar")
+    issue = new_issue(registrar, scenes.offering(10_000))
+    for name in names {
+      has_account = with db.Pool = db.new_pool(), db.Db = test_db.of_scene() {
+        members_sql.by_name("{name}@example.com") is not none
+      }
+
+      reply = enter(registrar, issue, [name])
+      expect if has_account {
+        refuses_row(reply, 0, "already_listed")
+      } else {
+        reply.status() == 201
+      }
+    }
+
+    expect test_db.rows("select count(*) from holding")
+      == test_db.rows("select count(*) from st_member where role = 0")
+  })
+}
+
+test "of all spellings of two pieces, those are one address that are one at sign-in" {
+  set_time_limit(3m)
+  check_register_agrees_with_sign_in(
+    lookalikes.flat_map(first => lookalikes.map(second => "{first}{second}"))
+  )
+}
+
+type Lookalike = Int where 0 <= it < lookalikes.size
+type Pieces = List<Lookalike> where 1 <= it.size <= 8
+type Spellings = List<Pieces> where 1 <= it.size <= 4
+
+test "however an address is respelled, it's the same one exactly if it is at sign-in" (
+  drawn: Spellings,
+) {
+  set_time_limit(3m)
+  check_register_agrees_with_sign_in(drawn.flat_map(pieces => {
+    name = pieces.map(at => lookalikes[at]).join("")
+    respelled: List<Text> = [
+      name,
+      unicode.nfd(name),
+      unicode.nfc(name),
+      unicode.upper(name),
+      unicode.fold_simple(name),
+      name.upper_ascii(),
+    ]
+    respelled
+  }))
 }
