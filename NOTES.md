@@ -21,6 +21,7 @@ None.
 10. Sellers give up exactly the rights that buyers get, and receive exactly the money that buyers pay.
 11. A deadline only ever moves later.
 12. An extension changes no holding, choice or bid, and no other term.
+13. An address has one account, and at most one holding in an issue, in any spelling that sign-in accepts for it.
 
 ## Other rules
 - The deadline goes by the database's clock. A choice, an extension or a change to the register that's sent just before it, but isn't saved in time, gets 409 `closed`, like any other that's too late.
@@ -55,8 +56,9 @@ None.
 - A strike is on record for good. If the holder hadn't chosen, its `choice` is all zeros and its `chosen_at` is null. From the deadline on, a strike gets 409 `closed`, even for an unknown holding.
 - Each new holding brings one notice of the issue, besides any invitation. It isn't sent if the holding is gone or the deadline has passed when a try begins. Mail about a strike is sent however late. Neither holds up an allotment.
 - An issue has at most 100,000 holders, and no number in its terms, a holding or a choice can be over a trillion.
-- An address, in any case, has one account for all issues, and one holding in each. Until it has a password, each new holding brings a new invitation, which ends the last one.
-- Nobody changes sides. An address that was ever the registrar's can't be entered as a holder, and one that was ever invited can't be made registrar, even if its holding was removed or struck out.
+- Two spellings are one address on the register exactly when they're one at sign-in: they differ only in case, or in whether an accent is a character of its own. But in an address with a character that passes for ASCII, such as a Kelvin sign, only the case of ASCII letters is ignored. The register shows sign-in's spelling, and mail goes to the one that was first given.
+- Until an address has a password, each new holding brings a new invitation, which ends the last one.
+- Nobody changes sides. An address that was ever the registrar's can't be entered as a holder, and one that was ever invited can't be made registrar, even if its holding was removed or struck out. A batch with a registrar's address gets 409 `taken`, which names the row, as any refusal of one row does.
 - An invitation lasts 90 days, a reset code an hour, and a session a day.
 - A start with a new `REGISTRAR_EMAIL` ends the former registrar's sessions and reset codes, and their login gets 403. They can be made registrar again, with the password they had. `REGISTRAR_PASSWORD` is only read to make an account.
 - A start fails if its address is a shareholder's, or if it's new and the password can't be used. One that fails for any reason changes no one's access, and makes no account.

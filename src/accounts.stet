@@ -58,6 +58,20 @@ pub type Email = Text
   where account.is_email(it) and smtp.Address.parse_international(it) is not none,
     "must be an email address"
 
+// The one spelling by which sign-in finds an address's account, and which the register has. The
+// library doesn't export its own, so a foreign key and register.tests check that the two agree.
+pub fn login_name(email: Email) -> Text {
+  if email.char_list().any(passes_for_ascii) { return email.lower_ascii() }
+  without_case(email)
+}
+
+fn without_case(text: Str) -> Text { unicode.nfc(unicode.fold_simple(unicode.nfc(text))) }
+
+// As the Kelvin sign does for K. Mail to such an address may reach someone else.
+fn passes_for_ascii(char: Char) -> Bool {
+  char.utf8_size() > 1 and without_case("{char}").is_ascii()
+}
+
 data Recipient is Json { email: Email }
 
 // The reply is the same whether or not the address has an account.
@@ -77,15 +91,13 @@ pub fn wait_for_turn(edit tx: Tx) {
   tx.execute("select pg_advisory_xact_lock(hashtext('add holders'))")
 }
 
-// Returns the id of the shareholder's account, which serves for all of their issues. Until they
-// have a password they're invited each time, since an earlier invitation may no longer work.
-pub fn find_or_invite(registrar: Registrar, edit tx: Tx, email: Email) -> Text {
+// Returns the id of the shareholder's account, which serves for all of their issues, or none if the
+// address is a registrar's. Until they have a password they're invited each time, since an earlier
+// invitation may no longer work.
+pub fn find_or_invite(registrar: Registrar, edit tx: Tx, email: Email) -> Text? {
   shareholders = access.all_shareholders(registrar)
-  member_id = tx.one<Text>(
-    "select member_id from {shareholders} where email = {unicode.fold_simple(email)}"
-  ) else return invite(registrar, edit tx, email)
-
-  invite(registrar, edit tx, email) catch error.Error { status: 409, .. } { member_id }
+  known = tx.one<Text>("select member_id from {shareholders} where email = {login_name(email)}")
+  some(invite(registrar, edit tx, email)) catch error.Error { status: 409, .. } { known }
 }
 
 // Returns the account's id. This fails with 409 if the account already has a password.
@@ -93,13 +105,13 @@ fn invite(registrar: Registrar, edit tx: Tx, email: Email) -> Text {
   member = password_reset.invite(edit tx, email, members.as_staff(registrar), accounts)
   tx.execute("""
     insert into {access.all_shareholders(registrar)} (member_id, email)
-    values ({member.id}, {unicode.fold_simple(email)})
+    values ({member.id}, {login_name(email)})
     on conflict (member_id) do nothing
     """)
   copy member.id
 }
 
-// The account has the address as it was spelled, and the register only in lower case.
+// The account has the address as it was spelled, and the register only its `login_name`.
 pub fn address_of(member_id: Str) -> smtp.Address {
   member = members_sql.get(member_id) else panic("a shareholder refers to their account")
   smtp.Address.parse_international(member.name)

@@ -547,5 +547,20 @@ pub Migrations is db.Schema {
         """,
     ),
     db_rules.drop("terms_are_final"),
+    // The register spells each address as sign-in does. One row's new spelling may be another's old
+    // one.
+    db.step(
+      "spell_addresses_as_sign_in_does",
+      """
+        alter table shareholder drop constraint shareholder_email_key;
+        update shareholder set email = login_name from st_member
+          where id = member_id and email <> login_name;
+        alter table st_member add unique (id, login_name);
+        alter table shareholder
+          add constraint shareholder_email_key unique (email),
+          add constraint email_is_login_name
+            foreign key (member_id, email) references st_member (id, login_name)
+        """,
+    ),
   ]
 }

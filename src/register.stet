@@ -39,7 +39,10 @@ fn add_holders(
   for at, holder in new.holders {
     rights = issue.rights_for(holder.shares_held)
       else fail error.bad_request("holders[{at}] would have over a trillion rights.")
-    member_id = accounts.find_or_invite(registrar, edit tx, holder.email)
+    member_id = accounts.find_or_invite(registrar, edit tx, holder.email) else fail error.conflict(
+      "holders[{at}] has a present or former registrar's address, and a registrar can't be a holder.",
+      code: "taken",
+    )
     holding_id = tx.execute_one<Int>("""
       insert into {holdings} (member_id, issue_id, name, shares_held, rights)
       values ({member_id}, {id}, {holder.name}, {holder.shares_held}, {rights})

@@ -1,6 +1,7 @@
 import tasks
 import unicode
 import server/members_sql
+import ./database
 import server/scenarios {
   Reply, TestClient, checkpoint, consistently, day, move_clock, set_peer, wait,
 }
@@ -359,4 +360,29 @@ test "however an address is respelled, it's the same one exactly if it is at sig
     ]
     respelled
   }))
+}
+
+// How many migrations come before "spell_addresses_as_sign_in_does".
+const steps_before_respelling = 73
+
+test "the accounts of an older build are found as sign-in finds them" {
+  // The last row's old spelling is the new one of the row before it.
+  older: Sql = """
+    insert into st_member (id, name, login_name, stamp) values
+      ('kelvin', '\u{212a}im@example.com', '\u{212a}im@example.com', ''),
+      ('jose', 'jose\u{301}@example.com', 'jos\u{e9}@example.com', ''),
+      ('long s', 'jo\u{17f}\u{e9}@example.com', 'jo\u{17f}\u{e9}@example.com', '');
+    insert into shareholder values
+      ('kelvin', 'kim@example.com'), ('jose', 'jose\u{301}@example.com'), ('long s', 'jos\u{e9}@example.com')
+    """
+
+  scenes.with_data(database.Migrations.steps[..steps_before_respelling], [older], () => {
+    registrar = log_in("registrar")
+    issue = new_issue(registrar)
+    expect enter(registrar, issue, ["jos\u{e9}", "jo\u{17f}\u{e9}", "\u{212a}im", "kim"]).status()
+      == 201
+    expect test_db.rows("select member_id from holding order by id limit 3")
+      == [[some("jose")], [some("long s")], [some("kelvin")]]
+    expect refuses_row(enter(registrar, issue, ["jose\u{301}"]), 0, "already_listed")
+  })
 }
