@@ -1,0 +1,50 @@
+import server/scenarios {
+  Checkpoint, TestClient, anonymous, becomes_true, checkpoint, set_peer, wait,
+}
+import ./scenes {
+  email_of, holders_json, invitation, log_in, mails_about, new_holder, new_issue, use_code,
+  with_server,
+}
+
+with scenarios
+
+const large = 120
+const last_holder: Str = "holder119"
+const reset: Str = "Reset your password"
+
+// Enters a register whose invitations will take a minute. slow/busy_relay.py has the ticket's
+// 12,000.
+fn enter_large_register(registrar: TestClient) {
+  set_peer("smtp", :slow(4s))
+  issue = new_issue(registrar, scenes.terms.replace("03-01", "03-15"))
+  names = List.filled_by(large, n => "holder{n}")
+  expect registrar.post("{issue}/holders", holders_json(names.map(name => (name[..], 1)))).status()
+    == 201
+}
+
+test "holders sign in and choose in an issue that closes soon, while a large register is being invited" {
+  with_server(() => {
+    registrar = log_in("registrar")
+    _ = new_holder(registrar, new_issue(registrar), "ann", 10)
+    enter_large_register(registrar)
+    (issue, since) = (new_issue(registrar, scenes.offering(20, ratio: 1)), checkpoint())
+    _ = registrar.post("{issue}/holders", holders_json([("ann", 10), ("cy", 10)]))
+    _ = anonymous().post("/forgot-password", email_of("ann"))
+    _ = registrar.post("/invitations", email_of(last_holder))
+    wait(15s)
+    for (subject, name) in [(reset, "ann"), (invitation, "cy"), (invitation, last_holder)] {
+      expect mails_about(subject, name, since).size == 1
+      expect use_code(scenes.mail_about(subject, name, since), "the password of {name}").status()
+        == 204
+    }
+
+    for name in ["ann", "cy"] {
+      expect scenes.choose(log_in(name), issue, exercise: 10).status() == 200
+    }
+
+    scenes.pass_deadline(registrar, issue)
+    for name in ["ann", "cy"] {
+      expect scenes.mail_about("Your allotment", name, since).contains("allotted 10 new shares")
+    }
+  })
+}
