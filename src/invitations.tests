@@ -1,5 +1,5 @@
 import server/scenarios {
-  Checkpoint, TestClient, anonymous, becomes_true, checkpoint, set_peer, wait,
+  Checkpoint, TestClient, anonymous, becomes_true, checkpoint, kill, set_peer, start, wait,
 }
 import ./scenes {
   email_of, holders_json, invitation, log_in, mails_about, new_holder, new_issue, use_code,
@@ -45,6 +45,63 @@ test "holders sign in and choose in an issue that closes soon, while a large reg
     scenes.pass_deadline(registrar, issue)
     for name in ["ann", "cy"] {
       expect scenes.mail_about("Your allotment", name, since).contains("allotted 10 new shares")
+    }
+  })
+}
+
+// What has happened since the large register was entered.
+type Meanwhile = nothing | restart | kill | outage
+
+fn go_through(meanwhile: Meanwhile) {
+  wait(2s)
+  match meanwhile {
+    :nothing => {}
+    :restart => start([])
+    :kill => {
+      kill()
+      start([])
+    }
+    :outage => {
+      set_peer("smtp", :down)
+      wait(5s)
+      set_peer("smtp", :slow(4s))
+    }
+  }
+}
+
+test "no kind of mail waits for a large register's" {
+  set_time_limit(3m)
+  meanwhile = each(Meanwhile.all)
+  with_server(() => {
+    registrar = log_in("registrar")
+    (closing, sooner) =
+      (new_issue(registrar), new_issue(registrar, scenes.terms.replace("03-01", "03-02")))
+    _ = new_holder(registrar, closing, "ann", 10)
+    _ = new_holder(registrar, sooner, "bo", 10)
+    scenes.move_clock_to(scenes.first_deadline, -5s)
+    since = checkpoint()
+    enter_large_register(registrar)
+    go_through(meanwhile)
+
+    // Three of these are on the large register too.
+    _ = scenes.strike(registrar, sooner)
+    _ = registrar.post("{sooner}/holders", holders_json([("cy", 1), ("holder117", 1)]))
+    for name in ["ann", "holder118"] { _ = anonymous().post("/forgot-password", email_of(name)) }
+    for name in ["di", "holder119"] { _ = registrar.post("/invitations", email_of(name)) }
+    wait(15s)
+    for (subject, name) in [
+      (reset, "ann"),
+      (invitation, "cy"),
+      (invitation, "di"),
+      (invitation, "holder117"),
+      (invitation, "holder118"),
+      (invitation, "holder119"),
+      (scenes.notice, "cy"),
+      ("Your holding", "bo"),
+      ("Your allotment", "ann"),
+      ("Final allocation", "registrar"),
+    ] {
+      expect not mails_about(subject, name, since).is_empty()
     }
   })
 }

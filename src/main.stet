@@ -30,6 +30,11 @@ import ./strikes
 // No route invites anyone out of turn.
 claim before password_reset.invite(_, _, _, _) inside db.change { accounts.wait_for_turn called }
 
+// The library's queue has everyone's reset codes too, so no route may fill it with invitations.
+claim before password_reset.invite(_, _, _, _) inside db.change {
+  password_reset.invite never called
+}
+
 fn add_routes(edit router: http.Router<Text>) {
   accounts.add_routes(edit router)
   issues.add_routes(edit router)
