@@ -22,6 +22,7 @@ None.
 11. A deadline only ever moves later.
 12. An extension changes no holding, choice or bid, and no other term.
 13. An address has one account, and at most one holding in an issue, in any spelling that sign-in accepts for it.
+14. Every holder without a password is sent an invitation, however large the register.
 
 ## Other rules
 - The deadline goes by the database's clock. A choice, an extension or a change to the register that's sent just before it, but isn't saved in time, gets 409 `closed`, like any other that's too late.
@@ -57,7 +58,9 @@ None.
 - Each new holding brings one notice of the issue, besides any invitation. It isn't sent if the holding is gone or the deadline has passed when a try begins. Mail about a strike is sent however late. Neither holds up an allotment.
 - An issue has at most 100,000 holders, and no number in its terms, a holding or a choice can be over a trillion.
 - Two spellings are one address on the register exactly when they're one at sign-in: they differ only in case, or in whether an accent is a character of its own. But in an address with a character that passes for ASCII, such as a Kelvin sign, only the case of ASCII letters is ignored. The register shows sign-in's spelling, and mail goes to the one that was first given.
-- Until an address has a password, each new holding brings a new invitation, which ends the last one.
+- Until an address has a password, each new holding brings a new invitation, which ends the last one as it's sent. Holdings whose invitations are waiting together share one.
+- Issues take turns to send their invitations, and nothing that `POST /invitations` or `POST /forgot-password` asks for waits behind them. If that holder's invitation was waiting, it's sent then, and not again.
+- The last invitation to reach an address is the one that works, unless the relay took over 30 seconds for the one before.
 - Nobody changes sides. An address that was ever the registrar's can't be entered as a holder, and one that was ever invited can't be made registrar, even if its holding was removed or struck out. A batch with a registrar's address gets 409 `taken`, which names the row, as any refusal of one row does.
 - An invitation lasts 90 days, a reset code an hour, and a session a day.
 - A start with a new `REGISTRAR_EMAIL` ends the former registrar's sessions and reset codes, and their login gets 403. They can be made registrar again, with the password they had. `REGISTRAR_PASSWORD` is only read to make an account.
@@ -66,5 +69,5 @@ None.
 - Each try at a final allocation goes to whoever is registrar as it begins. One that's under way isn't recalled, and one that was sent isn't sent again to a new registrar.
 - The registrar's allocation comes in one mail for each 5,000 holders. Its CSV doesn't have the bids. Its amounts are plain numbers, so a spreadsheet may round one of over 15 digits.
 - A confirmation, a report, a notice or mail about a strike is retried until the relay takes it or rejects it, and no route sends a rejected one again. If it rejects a confirmation, that holding's `confirmed_at` stays null. After a crash one may come twice, with the same Message-ID.
-- An invitation or a reset code is retried for only three days. `POST /forgot-password` then sends another, unless the invitation has expired, when only the registrar can.
+- A new holding's invitation is retried until the relay takes it or rejects it. Any other, or a reset code, is retried for only three days. `POST /forgot-password` then sends another, unless the invitation has expired, when only the registrar can.
 - An address that isn't ASCII before its @ gets no mail unless the relay offers SMTPUTF8.

@@ -8,6 +8,10 @@ limits src/main.stet
   only src/access may use server/tables
   only src/elections may use src/access.own_stake, src/access.own_issues_to_lock, src/access.own_holdings_to_lock
   only src/closing, src/confirmations, src/notices, src/reports may use src/access.for_job
-  only src/appointment may use src/access.registrars, members.allowed_by_app, members_sql.any_by_name
+  only src/appointment may use src/access.registrars, members_sql.any_by_name
+  only src/appointment, src/invitations may use members.allowed_by_app
+  only src/invitations may use src/access.owed_invitations, src/access.invitation_owed_to, src/access.invitation_turns
+  only src/invitations may use password_reset.invite_by_hand, password_reset.send_codes, new_token.any_token_text
+  nobody may use password_reset.queue_code
   only src/strikes may use src/access.elections_to_strike
   only src/closing may use src/access.allotment_times

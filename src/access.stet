@@ -36,6 +36,37 @@ pub fn all_shareholders(registrar: Registrar) -> sql.Writable<Shareholders, sql.
   Shareholders.whole().for_staff(registrar)
 }
 
+pub type OwedInvitations {}
+
+OwedInvitations is tables.OfMember {
+  name = "owed_invitation"
+  member_column = "member_id"
+}
+
+// package.stet lets only src/invitations call this and the next.
+pub fn owed_invitations() -> sql.Writable<OwedInvitations, sql.Everyone> {
+  OwedInvitations.whole().shared()
+}
+
+pub fn invitation_owed_to(login_name: Str) -> sql.Writable<OwedInvitations, sql.Everyone> {
+  shareholders = Shareholders.whole().shared().read_only()
+  owed_invitations().where("""
+    member_id = (select shareholder.member_id from {shareholders} where shareholder.email = {login_name})
+    """)
+}
+
+pub type InvitationTurns {}
+
+InvitationTurns is tables.OfMember {
+  name = "invitation_turn"
+  member_column = "member_id"
+}
+
+// package.stet lets only src/invitations call this.
+pub fn invitation_turns() -> sql.Writable<InvitationTurns, sql.Everyone> {
+  InvitationTurns.whole().shared()
+}
+
 pub type Holdings {}
 
 Holdings is tables.OfMember {

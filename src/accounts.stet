@@ -29,9 +29,7 @@ pub fn add_routes(edit router: http.Router<Text>) {
     group.write("POST /password", set_password)
   })
 
-  router.write("POST /forgot-password", send_reset_code)
   router.write("POST /logout", log_out)
-  router.change("POST /invitations", send_invitation)
 }
 
 pub fn identify(request: http.SignInRequest) -> auth.SignIn<Text> {
@@ -72,65 +70,55 @@ fn passes_for_ascii(char: Char) -> Bool {
   char.utf8_size() > 1 and without_case("{char}").is_ascii()
 }
 
-data Recipient is Json { email: Email }
-
-// The reply is the same whether or not the address has an account.
-fn send_reset_code(_: Anyone<NoLimit>, request: Request, to: Recipient) -> Response {
-  password_reset.request_code(request, to.email, accounts)
-  http.empty(202)
-}
-
-fn send_invitation(registrar: Registrar, edit tx: Tx, to: Recipient) {
-  wait_for_turn(edit tx)
-  _ = invite(registrar, edit tx, to.email)
-}
-
-// Transactions that may invite someone take turns, or two could both make one address's account.
+// Transactions that may add an account take turns, or two could both make one address's account.
 // A turn lasts until the commit.
 pub fn wait_for_turn(edit tx: Tx) {
   tx.execute("select pg_advisory_xact_lock(hashtext('add holders'))")
 }
 
 // Returns the id of the shareholder's account, which serves for all of their issues, or none if the
-// address is a registrar's. Until they have a password they're invited each time, since an earlier
-// invitation may no longer work.
-pub fn find_or_invite(registrar: Registrar, edit tx: Tx, email: Email) -> Text? {
+// address is a registrar's.
+pub fn find_or_add(registrar: Registrar, edit tx: Tx, email: Email) -> Text? {
   shareholders = access.all_shareholders(registrar)
-  known = tx.one<Text>("select member_id from {shareholders} where email = {login_name(email)}")
-  some(invite(registrar, edit tx, email)) catch error.Error { status: 409, .. } { known }
+  tx.one<Text>("select member_id from {shareholders} where email = {login_name(email)}")
+    else add(registrar, edit tx, email)
 }
 
-// Returns the account's id. This fails with 409 if the account already has a password.
-fn invite(registrar: Registrar, edit tx: Tx, email: Email) -> Text {
+// Makes the account if there's none. This fails with 409 if it already has a password.
+pub fn invite(registrar: Registrar, edit tx: Tx, email: Email) {
   member = password_reset.invite(edit tx, email, members.as_staff(registrar), accounts)
+  add_shareholder(registrar, edit tx, member.id, email)
+}
+
+// Makes an account with no password, and returns its id, or none if the address already has one.
+fn add(registrar: Registrar, edit tx: Tx, email: Email) -> Text? {
+  member = members.add_account(
+    edit tx,
+    email,
+    members.no_password(),
+    accounts,
+  ) catch error.Error { status: 409, .. } {
+    return none
+  }
+
+  add_shareholder(registrar, edit tx, member.id, email)
+  copy member.id
+}
+
+fn add_shareholder(registrar: Registrar, edit tx: Tx, member_id: Str, email: Email) {
   tx.execute("""
     insert into {access.all_shareholders(registrar)} (member_id, email)
-    values ({member.id}, {login_name(email)})
+    values ({member_id}, {login_name(email)})
     on conflict (member_id) do nothing
     """)
-  copy member.id
 }
 
 // The account has the address as it was spelled, and the register only its `login_name`.
 pub fn address_of(member_id: Str) -> smtp.Address {
-  member = members_sql.get(member_id) else panic("a shareholder refers to their account")
-  smtp.Address.parse_international(member.name)
-    else panic("an address is checked before it's invited")
+  address_in(members_sql.get(member_id) else panic("a shareholder refers to their account"))
 }
 
-// Runs until the server stops. An invitation lasts long enough for any likely offer period.
-pub fn mail_codes(sender: smtp.Address) {
-  password_reset.mail_codes(
-    sender.as_str(),
-    accounts,
-    code => "Use this code within an hour to choose a new password:\n\n{code}\n",
-    invitation_lifetime: 24h * 90,
-    invitation_subject: "Your invitation to the rights portal",
-    invitation_text: code => """
-      Use this code within 90 days to choose your password. It replaces any that we sent before:
-
-      {code}
-
-      """,
-  )
+pub fn address_in(member: members.Member) -> smtp.Address {
+  smtp.Address.parse_international(member.name)
+    else panic("an address is checked before it's invited")
 }

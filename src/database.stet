@@ -562,5 +562,24 @@ pub Migrations is db.Schema {
             foreign key (member_id, email) references st_member (id, login_name)
         """,
     ),
+    // A holder who has been entered, and has yet to be invited. `job_id` is null until a job takes
+    // that on.
+    db.step(
+      "create_owed_invitation",
+      """
+        create table owed_invitation (
+          member_id text primary key references shareholder,
+          job_id text)
+        """,
+    ),
+    // A holder has a row while an invitation to them is being sent.
+    db.step(
+      "create_invitation_turn",
+      """
+        create table invitation_turn (
+          member_id text primary key references shareholder,
+          ends_at timestamptz not null)
+        """,
+    ),
   ]
 }

@@ -1,6 +1,8 @@
 import server/scenarios {
-  Checkpoint, TestClient, anonymous, becomes_true, checkpoint, kill, set_peer, start, wait,
+  Checkpoint, TestClient, anonymous, becomes_true, checkpoint, consistently, kill, move_clock,
+  set_peer, start, wait,
 }
+import server/test_db
 import ./scenes {
   email_of, holders_json, invitation, log_in, mails_about, new_holder, new_issue, use_code,
   with_server,
@@ -64,7 +66,7 @@ fn go_through(meanwhile: Meanwhile) {
     :outage => {
       set_peer("smtp", :down)
       wait(5s)
-      set_peer("smtp", :slow(4s))
+      set_peer("smtp", :slow(4s), optional: true)
     }
   }
 }
@@ -89,7 +91,7 @@ test "no kind of mail waits for a large register's" {
     for name in ["ann", "holder118"] { _ = anonymous().post("/forgot-password", email_of(name)) }
     for name in ["di", "holder119"] { _ = registrar.post("/invitations", email_of(name)) }
     wait(15s)
-    for (subject, name) in [
+    wanted: [(Str, Str)] = [
       (reset, "ann"),
       (invitation, "cy"),
       (invitation, "di"),
@@ -100,8 +102,84 @@ test "no kind of mail waits for a large register's" {
       ("Your holding", "bo"),
       ("Your allotment", "ann"),
       ("Final allocation", "registrar"),
-    ] {
-      expect not mails_about(subject, name, since).is_empty()
+    ]
+
+    expect wanted.filter(((subject, name)) => mails_about(subject, name, since).is_empty()) == []
+  })
+}
+
+test "everyone on a large register is invited, and the last invitation that they get works" {
+  set_time_limit(3m)
+  meanwhile = each(Meanwhile.all)
+  with_server(() => {
+    (registrar, since) = (log_in("registrar"), checkpoint())
+    enter_large_register(registrar)
+    for name in ["holder118", last_holder] { _ = registrar.post("/invitations", email_of(name)) }
+    wait(5s)
+    _ = scenes.accept_invitation(last_holder, since)
+    go_through(meanwhile)
+    set_peer("smtp", :ok)
+    wait(longest_turn + 15s)
+
+    for n in 0..large {
+      name = "holder{n}"
+      expect not mails_about(scenes.notice, name, since).is_empty()
+      status =
+        use_code(scenes.mail_about(invitation, name, since), "the password of {name}").status()
+      expect status == if name == last_holder { 403 } else { 204 }
     }
+
+    // The register's invitation doesn't replace one that the registrar has sent in its place.
+    expect mails_about(invitation, "holder118", since).size == 1
+    expect log_in(last_holder).get("/issues").int_at("items.size") == 1
+  })
+}
+
+type Occasion = entry | request | forgotten_password
+
+fn cause_invitation(occasion: Occasion, registrar: TestClient) {
+  reply = match occasion {
+    :entry => registrar.post("{new_issue(registrar)}/holders", holders_json([("ann", 1)]))
+    :request => registrar.post("/invitations", email_of("ann"))
+    :forgotten_password => anonymous().post("/forgot-password", email_of("ann"))
+  }
+
+  expect reply.status() < 300
+}
+
+test "an invitation doesn't overtake the one that it replaces" {
+  (first, second) = (each(Occasion.all), each(Occasion.entry, Occasion.request))
+  with_server(() => {
+    registrar = log_in("registrar")
+    cause_invitation(:request, registrar)
+    wait(2s)
+    move_clock(11m)  // Codes that anyone can ask for are sent at least ten minutes apart.
+
+    since = checkpoint()
+    set_peer("smtp", :slow(8s))
+    cause_invitation(first, registrar)
+    wait(2s)
+    set_peer("smtp", :ok)
+    cause_invitation(second, registrar)
+    expect consistently(4s, () => mails_about(invitation, "ann", since).size == 1)
+    wait(5s)
+    expect mails_about(invitation, "ann", since).size == 2
+    _ = scenes.accept_invitation("ann", since)
+  })
+}
+
+test "whatever fails, a holder who was entered gets an invitation that works" {
+  set_time_limit(5m)
+  with_server(() => {
+    (registrar, since) = (log_in("registrar"), checkpoint())
+    path = "{new_issue(registrar)}/holders"
+    was_accepted = simulate(() => {
+      reply = registrar.post(path, holders_json([("ann", 1)]))
+      wait(1s)
+      reply.end is :status(201)
+    })
+
+    expect becomes_true(20m, () => test_db.rows("select id from st_jobs").is_empty())
+    if was_accepted { _ = scenes.accept_invitation("ann", since) }
   })
 }

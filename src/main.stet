@@ -9,6 +9,7 @@ import server/config
 import server/db { Db }
 import server/http
 import server/mail
+import server/members
 import server/password_reset
 import server/session
 import server/session_sql
@@ -20,6 +21,7 @@ import ./database
 import ./elections
 import ./extensions
 import ./holdings
+import ./invitations
 import ./issues
 import ./mailer
 import ./notices
@@ -27,7 +29,8 @@ import ./register
 import ./reports
 import ./strikes
 
-// No route invites anyone out of turn.
+// No route invites anyone, or makes their account, out of turn.
+claim before members.add_account(_, _, _, _) inside db.change { accounts.wait_for_turn called }
 claim before password_reset.invite(_, _, _, _) inside db.change { accounts.wait_for_turn called }
 
 // The library's queue has everyone's reset codes too, so no route may fill it with invitations.
@@ -37,6 +40,7 @@ claim before password_reset.invite(_, _, _, _) inside db.change {
 
 fn add_routes(edit router: http.Router<Text>) {
   accounts.add_routes(edit router)
+  invitations.add_routes(edit router)
   issues.add_routes(edit router)
   extensions.add_routes(edit router)
   register.add_routes(edit router)
@@ -78,7 +82,8 @@ fn main() {
         (edit router: http.Router<Text>) => {
           add_routes(edit router)
           router.on_ready(bound => appointment.finish_start(registrar, bound))
-          router.background(() => accounts.mail_codes(sender))
+          router.background(() => invitations.run(sender))
+          router.background(() => invitations.run_requested(sender))
           router.background(() => notices.run(sender))
           router.background(() => confirmations.run(sender))
           router.background(() => reports.run(sender))

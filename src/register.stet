@@ -8,6 +8,7 @@ import server/row
 import server/verbs { Verbs }
 import ./access { Registrar }
 import ./accounts { Email }
+import ./invitations
 import ./issues { Issue, Name }
 import ./notices
 import ./rights { PositiveCount, max_holders }
@@ -39,7 +40,7 @@ fn add_holders(
   for at, holder in new.holders {
     rights = issue.rights_for(holder.shares_held)
       else fail error.bad_request("holders[{at}] would have over a trillion rights.")
-    member_id = accounts.find_or_invite(registrar, edit tx, holder.email) else fail error.conflict(
+    member_id = accounts.find_or_add(registrar, edit tx, holder.email) else fail error.conflict(
       "holders[{at}] has a present or former registrar's address, and a registrar can't be a holder.",
       code: "taken",
     )
@@ -50,6 +51,7 @@ fn add_holders(
       """)
       else fail error.conflict("holders[{at}] is already on the register.", code: "already_listed")
 
+    invitations.queue(edit tx, id, member_id)
     notices.queue(edit tx, id, :entered(holding_id))
   }
 
