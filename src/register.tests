@@ -3,7 +3,7 @@ import unicode
 import server/members_sql
 import ./database
 import server/scenarios {
-  Reply, TestClient, checkpoint, consistently, day, move_clock, set_peer, wait,
+  Reply, TestClient, becomes_true, checkpoint, consistently, day, move_clock, set_peer, wait,
 }
 import server/test_db
 import ./scenes { choose, holders_json, log_in, new_holder, new_issue, terms, try_sql, with_server }
@@ -384,5 +384,33 @@ test "the accounts of an older build are found as sign-in finds them" {
     expect test_db.rows("select member_id from holding order by id limit 3")
       == [[some("jose")], [some("long s")], [some("kelvin")]]
     expect refuses_row(enter(registrar, issue, ["jose\u{301}"]), 0, "already_listed")
+  })
+}
+
+fn numbered(prefix: Str, count: Size) -> List<Text> { List.filled_by(count, n => "{prefix}{n}") }
+
+fn batch_of(names: [Text]) -> Text { holders_json(names.map(name => (name[..], 1))) }
+
+test "a full batch is entered, all or none, while the database is 10 ms away" {
+  set_time_limit(5m)
+  with_server(() => {
+    (registrar, since) = (log_in("registrar"), checkpoint())
+    path = "{new_issue(registrar, scenes.offering(2000, ratio: 1))}/holders"
+    set_peer("sql", :slow(10ms))
+    entered = registrar.post(path, batch_of(numbered("holder", 1000)))
+    expect entered.status() == 201 and entered.body.trim() == `{"holders":1000,"rights":1000}`
+    refusal = registrar.post(path, batch_of(numbered("other", 999) + ["holder0"]))
+    expect refuses_row(refusal, 999, "already_listed")
+
+    set_peer("sql", :ok)
+    expect becomes_true(1m, () => test_db.rows("select id from st_jobs limit 1").is_empty())
+    expect test_db.rows("select count(*) from holding") == [[some("1000")]]
+    mails = since.outgoing_calls("MAIL")
+    expect mails.size == 2000
+    for subject in [scenes.invitation, scenes.notice] {
+      sent = mails.filter(mail => mail.header("subject").starts_with(subject))
+      recipients = Set.of(sent.map(mail => mail.header("to")))
+      expect recipients.size == 1000 and recipients.all(to => to.contains("holder"))
+    }
   })
 }
