@@ -414,3 +414,28 @@ test "a full batch is entered, all or none, while the database is 10 ms away" {
     }
   })
 }
+
+// How many of the database's answers it takes, one after another, to enter these in a new issue.
+fn round_trips_for(registrar: TestClient, names: [Text]) -> Int {
+  path = "{new_issue(registrar)}/holders"
+  set_peer("sql", :slow(50ms))
+  began = checkpoint().at
+  expect registrar.post(path, batch_of(names)).status() == 201
+  round_trips = (checkpoint().at - began) / 50
+  set_peer("sql", :ok)
+  wait(3s)
+  round_trips
+}
+
+test "a batch waits for the database once for each new account, and not for each holder besides" {
+  set_time_limit(2m)
+  with_server(() => {
+    (registrar, since) = (log_in("registrar"), checkpoint())
+    (names, for_any_batch) = (numbered("holder", 60), 30)
+    expect round_trips_for(registrar, names) <= for_any_batch + names.size
+    expect round_trips_for(registrar, names) <= for_any_batch
+
+    for name in names { _ = scenes.accept_invitation(name, since) }
+    expect round_trips_for(registrar, names) <= for_any_batch
+  })
+}
