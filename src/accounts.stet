@@ -76,22 +76,15 @@ pub fn wait_for_turn(edit tx: Tx) {
   tx.execute("select pg_advisory_xact_lock(hashtext('add holders'))")
 }
 
-// Returns the id of the shareholder's account, which serves for all of their issues, or none if the
-// address is a registrar's.
-pub fn find_or_add(registrar: Registrar, edit tx: Tx, email: Email) -> Text? {
-  shareholders = access.all_shareholders(registrar)
-  tx.one<Text>("select member_id from {shareholders} where email = {login_name(email)}")
-    else add(registrar, edit tx, email)
-}
-
 // Makes the account if there's none. This fails with 409 if it already has a password.
 pub fn invite(registrar: Registrar, edit tx: Tx, email: Email) {
   member = password_reset.invite(edit tx, email, members.as_staff(registrar), accounts)
   add_shareholder(registrar, edit tx, member.id, email)
 }
 
-// Makes an account with no password, and returns its id, or none if the address already has one.
-fn add(registrar: Registrar, edit tx: Tx, email: Email) -> Text? {
+// Makes a shareholder's account, which serves for all of their issues, and has no password yet.
+// Returns its id, or none if the address already has one.
+pub fn add(registrar: Registrar, edit tx: Tx, email: Email) -> Text? {
   member = members.add_account(
     edit tx,
     email,

@@ -5,13 +5,14 @@ import sql { Row }
 import server/db { Tx }
 import server/http { Created }
 import server/row
+import server/row_ids { Id }
 import server/verbs { Verbs }
-import ./access { Registrar }
+import ./access { Issues, Registrar }
 import ./accounts { Email }
 import ./invitations
 import ./issues { Issue, Name }
 import ./notices
-import ./rights { PositiveCount, max_holders }
+import ./rights { Count, PositiveCount, max_holders }
 
 pub fn add_routes(edit router: http.Router<Text>) {
   router.with(http.Options { max_body: 2_000_000 }, group => {
@@ -36,24 +37,16 @@ fn add_holders(
 ) -> Created<RegisterSize> {
   accounts.wait_for_turn(edit tx)
   issue = lock_open_issue(registrar, edit tx, id)
+  new_holdings = holdings_for(registrar, edit tx, issue, new.holders)
   holdings = access.all_holdings(registrar)
-  for at, holder in new.holders {
-    rights = issue.rights_for(holder.shares_held)
-      else fail error.bad_request("holders[{at}] would have over a trillion rights.")
-    member_id = accounts.find_or_add(registrar, edit tx, holder.email) else fail error.conflict(
-      "holders[{at}] has a present or former registrar's address, and a registrar can't be a holder.",
-      code: "taken",
-    )
-    holding_id = tx.execute_one<Int>("""
-      insert into {holdings} (member_id, issue_id, name, shares_held, rights)
-      values ({member_id}, {id}, {holder.name}, {holder.shares_held}, {rights})
-      on conflict (member_id, issue_id) do nothing returning id
-      """)
-      else fail error.conflict("holders[{at}] is already on the register.", code: "already_listed")
+  _ = tx.insert_all(holdings, new_holdings)
 
-    invitations.queue(edit tx, id, member_id)
-    notices.queue(edit tx, id, :entered(holding_id))
-  }
+  // Nobody else can add to the register meanwhile, so these are the rows that were just added.
+  added = tx.all<Int>(
+    "select id from {holdings} where issue_id = {id} order by id desc limit {new_holdings.size}"
+  )
+  for holding_id in reverse added { notices.queue(edit tx, id, :entered(holding_id)) }
+  for holding in new_holdings { invitations.queue(edit tx, id, holding.member_id) }
 
   size = row.required(tx.one<RegisterSize>("""
     select count(*) as holders, coalesce(sum(rights), 0)::bigint as rights
@@ -65,6 +58,67 @@ fn add_holders(
   }
 
   Created(size)
+}
+
+data NewHolding is Row {
+  member_id: Text,
+  issue_id: Id<Issues>,
+  name: Text,
+  shares_held: Count,
+  rights: Count,
+}
+
+// Makes any accounts that are missing, and fails at the first row that can't be entered. Each wait
+// for the database in this loop may be made 1,000 times, so only a new account has one.
+fn holdings_for(registrar: Registrar, edit tx: Tx, issue: Issue, batch: Batch) -> List<NewHolding> {
+  addresses = batch.map(holder => accounts.login_name(holder.email))
+  known = known_holders(registrar, edit tx, issue, addresses)
+  member_ids = Map.of(known, holder => (holder.email, holder.member_id))
+  var listed = Set.of(known.filter(holder => holder.is_listed).map(holder => holder.email))
+  var new_holdings = List<NewHolding>()
+  for at, holder in batch {
+    rights = issue.rights_for(holder.shares_held)
+      else fail error.bad_request("holders[{at}] would have over a trillion rights.")
+    if not listed.add(addresses[at]) {
+      fail error.conflict("holders[{at}] is already on the register.", code: "already_listed")
+    }
+
+    member_id = member_ids.get(addresses[at])
+      else accounts.add(registrar, edit tx, holder.email)
+      else fail error.conflict(
+        "holders[{at}] has a present or former registrar's address, and a registrar can't be a holder.",
+        code: "taken",
+      )
+
+    new_holdings.push(NewHolding {
+      member_id,
+      issue_id: issue.id,
+      name: holder.name,
+      shares_held: holder.shares_held,
+      rights,
+    })
+  }
+
+  new_holdings
+}
+
+data KnownHolder is Row { email: Text, member_id: Text, is_listed: Bool }
+
+// Holdings are looked up by their holder alone. If Postgres's statistics are older than the issue,
+// it might otherwise read the whole register for each.
+fn known_holders(
+  registrar: Registrar,
+  edit tx: Tx,
+  issue: Issue,
+  addresses: [Text],
+) -> List<KnownHolder> {
+  register = access.whole_register(registrar)
+  tx.all<KnownHolder>("""
+    select email, member_id, {issue.id} = any(array(
+      select holding.issue_id from {register.holdings}
+      where holding.member_id = shareholder.member_id)) is true as is_listed
+    from {register.shareholders} where email = any({addresses})
+    """)
 }
 
 // Undoes a wrong entry. Once the holder has chosen it's too late, since that would drop their
