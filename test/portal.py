@@ -25,6 +25,7 @@ mailboxes = collections.defaultdict(list)
 
 class Relay(socketserver.StreamRequestHandler):
     disable_nagle_algorithm = True
+    seconds_per_mail = 0
 
     def handle(self):
         self.wfile.write(b"220 ready\r\n")
@@ -38,6 +39,7 @@ class Relay(socketserver.StreamRequestHandler):
                     if not line:
                         return
                     lines.append(line.removeprefix(b"."))
+                time.sleep(self.seconds_per_mail)
                 mailboxes[recipient].append(b"".join(lines))
             elif line.startswith(b"QUIT"):
                 return
