@@ -15,11 +15,13 @@ Before you upgrade, stop every copy of an older build. One from before auctions 
 any more, and its confirmations would leave out the shares that were bought. One that allowed several
 registrars would still mail allocations to its own address. Neither can start again afterward. The first
 start works out the amounts due in earlier issues, which takes about 2 seconds for 100,000 holdings.
+Invitations that an older build left waiting still hold up reset codes until they're sent, and an older
+build doesn't send those that this one leaves.
 
 | Setting | |
 |-|-|
 | `DATABASE_URL` | The database. kit/bin/with-database starts one for trying it out |
-| `REGISTRAR_EMAIL`, `REGISTRAR_PASSWORD` | The one registrar, who gets the final allocations. The password only sets up a new account. Each start ends any other registrar's access, so change the address for every copy |
+| `REGISTRAR_EMAIL`, `REGISTRAR_PASSWORD` | The one registrar, who gets the final allocations. The password only sets up a new account. Each successful start ends any other registrar's access, so change the address for every copy |
 | `SMTP`, `MAIL_FROM` | The mail relay as HOST:PORT, or `log` to print each mail, and the sender's address |
 | `SMTP_LOGIN` | user:password@HOST, if the relay needs a login |
 | `HOST`, `PORT`, `HOSTS` | Where it listens (127.0.0.1:8080), and the names that it answers to. Put it behind a proxy with TLS |
@@ -57,6 +59,17 @@ minute and a half, plus 18 seconds for each 1,000 holders, and overdue issues wa
 - Nothing slower than 4 seconds has been tried, and at 15 seconds Postgres ends the transaction.
 - Only the allotment is made to cope. While answers take over 2 seconds, mail may wait and requests may fail.
 
+A batch of holders fails much sooner. It has 30 seconds, and waits for one answer for each address that
+has no account yet. **A batch of 1,000 new holders may fail once each answer takes over 28 ms.** It then
+gets 503 and enters nobody, so send smaller batches: 500 at 50 ms, or 100 at 200 ms.
+
+| Each answer's delay | None | 10 ms | 20 ms | 28 ms | 30 ms |
+|-|-|-|-|-|-|
+| Measured time for 1,000 new holders | 0.3 s | 11 s | 22 s | 29.8 s | 503 |
+
+Batches and `POST /invitations` take turns, and that wait counts toward the 30 seconds, so send a distant
+database one batch at a time.
+
 ## Routes
 Bodies are JSON. Lists take `?limit=` (up to 1,000) and `?after=`, which is the last page's `next`.
 
@@ -70,7 +83,7 @@ Bodies are JSON. Lists take `?limit=` (up to 1,000) and `?after=`, which is the 
 | `PUT /issues/:id/choice` | Holder | Replaces their choice. `exercise` and `sell` count rights, and the rest lapse. In an auction it may add `"bid": {"shares": 10, "price": 0.3}`, whose price is for one right |
 | `POST /issues` | Registrar | As above. `rights_per_held_share` is 1 unless it's given. An optional `extra_limit_percent` (0 to 10,000) limits each application to that percentage of the shares that its exercise buys. An optional `min_right_price` gives the issue an auction |
 | `POST /issues/:id/extend` | Registrar | Takes a later `deadline`, and returns the terms, which from then on also have `original_deadline`. Choices stand, and no mail is sent. Once the deadline has passed, it gets 409 `closed` |
-| `POST /issues/:id/holders` | Registrar | Adds up to 1,000 holders, or none if one is refused |
+| `POST /issues/:id/holders` | Registrar | Adds up to 1,000 holders, or none if one is refused. The refusal then names its row, as `holders[1]` |
 | `GET /issues/:id/holders` | Registrar | Every holding, as its holder sees it |
 | `DELETE /issues/:id/holders/:holder_id` | Registrar | Removes a wrong entry, unless its holder has chosen |
 | `POST /issues/:id/holders/:holder_id/strike` | Registrar | Takes a `reason`, and strikes out the holding with any choice |
@@ -129,8 +142,10 @@ given, and its message, are only tested.
 - The parts of the registrar's report cover each place on the register exactly once.
 - A holder's row in it has their choice, apart from any bid, and the shares and amounts that were read
   from their allotment. It accounts for all of their rights.
-- Every route that invites someone first calls the step that makes invitations wait for each other.
+- Every route that makes a holder's account first calls the step that has such routes wait for each other.
   That the wait works, so that two don't clash over one address, is only tested.
+- No route's transaction puts more than one invitation in the queue that has the reset codes. How soon
+  a code comes is only tested.
 
 A row's name and address, writing the CSV, how an amount is written and the words of any mail are only tested.
 
@@ -165,6 +180,12 @@ stop `truncate` or a change to the schema.
   A bid is mailed only to its holder, and isn't logged. How long a reply takes isn't compared.
 - **That there's one registrar,** after drawn runs of starts, of which some fail, and after several at
   once. Every password, token and reset code is tried, beside a copy that has the first address.
+  test/failed_starts.py mistakes each setting in turn, and a scene cuts off the database at each step.
+- **That a request that's too late gets 409 `closed`,** at whichever step the deadline overtakes it.
+- **That the register and sign-in agree on which spellings are one address.** The database also checks
+  that the register spells each address as its account's sign-in does.
+- **That no mail waits behind a large register's invitations,** that everyone on it is invited through
+  restarts and outages, and that the last invitation to arrive works.
 - **That every accepted choice counts,** including one that's being committed at the deadline, and in
   a rush on two real servers. Of a holder's overlapping choices, the one with the latest receipt stands.
 - **That an extension changes no holding, choice or bid, and sends no mail,** and that choices, the
@@ -185,4 +206,5 @@ stop `truncate` or a change to the schema.
 slow/largest_register.py is run by hand. It took 100,000 holders through an issue in under 150 MB.
 Their allotment took about 17 seconds, and a strike a tenth of a second.
 slow/slow_database.py is run by hand too. It allots 5,000 holders over a link that delays each of a
-real database's answers by 4 seconds.
+real database's answers by 4 seconds. So are slow/distant_batch.py, which measured the table above, and
+slow/busy_relay.py, in which three codes came in 0.3 seconds while 12,000 holders were being invited.
