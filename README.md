@@ -144,8 +144,8 @@ given, and its message, are only tested.
   from their allotment. It accounts for all of their rights.
 - Every route that makes a holder's account first calls the step that has such routes wait for each other.
   That the wait works, so that two don't clash over one address, is only tested.
-- No route's transaction puts more than one invitation in the queue that has the reset codes. How soon
-  a code comes is only tested.
+- A batch of holders never calls the step that queues an invitation among the reset codes, and
+  `POST /invitations` calls it at most once. How soon a code comes is only tested.
 
 A row's name and address, writing the CSV, how an amount is written and the words of any mail are only tested.
 

@@ -12,6 +12,8 @@ limits src/main.stet
   only src/appointment, src/invitations may use members.allowed_by_app
   only src/invitations may use src/access.owed_invitations, src/access.invitation_owed_to, src/access.invitation_turns
   only src/invitations may use password_reset.invite_by_hand, password_reset.send_codes, new_token.any_token_text
+  only src/invitations may use src/accounts.invite
+  only src/accounts may use password_reset.invite
   nobody may use password_reset.queue_code
   only src/strikes may use src/access.elections_to_strike
   only src/closing may use src/access.allotment_times

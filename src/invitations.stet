@@ -35,6 +35,8 @@ fn request_code(_: Anyone<NoLimit>, request: Request, to: Recipient) -> Response
 
 // This takes the place of any invitation that's waiting with its register's.
 fn request_invitation(registrar: Registrar, edit tx: Tx, to: Recipient) {
+  claim password_reset.invite.calls.size <= 1
+
   accounts.wait_for_turn(edit tx)
   tx.execute("delete from {access.invitation_owed_to(accounts.login_name(to.email))}")
   accounts.invite(registrar, edit tx, to.email)

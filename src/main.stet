@@ -33,11 +33,6 @@ import ./strikes
 claim before members.add_account(_, _, _, _) inside db.change { accounts.wait_for_turn called }
 claim before password_reset.invite(_, _, _, _) inside db.change { accounts.wait_for_turn called }
 
-// The library's queue has everyone's reset codes too, so no route may fill it with invitations.
-claim before password_reset.invite(_, _, _, _) inside db.change {
-  password_reset.invite never called
-}
-
 fn add_routes(edit router: http.Router<Text>) {
   accounts.add_routes(edit router)
   invitations.add_routes(edit router)

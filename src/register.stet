@@ -4,6 +4,7 @@ import json { Json }
 import sql { Row }
 import server/db { Tx }
 import server/http { Created }
+import server/password_reset
 import server/row
 import server/row_ids { Id }
 import server/verbs { Verbs }
@@ -35,6 +36,9 @@ fn add_holders(
   id: Int,
   new: NewHolders,
 ) -> Created<RegisterSize> {
+  // That would put the batch's invitations ahead of everyone's reset codes.
+  claim password_reset.invite never called
+
   accounts.wait_for_turn(edit tx)
   issue = lock_open_issue(registrar, edit tx, id)
   new_holdings = holdings_for(registrar, edit tx, issue, new.holders)
