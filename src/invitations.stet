@@ -88,20 +88,22 @@ pub fn run(sender: smtp.Address) {
 fn invite(sender: smtp.Address, member_id: Str, job_id: Str) {
   member = members_sql.get(member_id) else panic("an account is never removed")
   code = auth.new_token()
-  if db.transaction(
-    tx => take_on(edit tx, member_id, job_id) and save_code(edit tx, member, code)
-  ) {
+  has_code = db.transaction(tx => {
+    take_on(edit tx, member_id, job_id) and save_code(edit tx, member, code)
+  })
+
+  if has_code {
     send_invitation(sender, member, new_token.any_token_text(code))
   }
 }
 
 // Returns false if the invitation has been sent, or is another job's to send.
 fn take_on(edit tx: Tx, member_id: Str, job_id: Str) -> Bool {
-  tx.execute_and_count("""
+  taken = tx.execute_and_count("""
     update {access.owed_invitations()} set job_id = {job_id}
     where member_id = {member_id} and (job_id is null or job_id = {job_id})
     """)
-    > 0
+  taken > 0
 }
 
 // Ends any earlier code. Returns false if the holder has a password.
@@ -127,12 +129,8 @@ pub fn run_requested(sender: smtp.Address) {
     accounts.accounts,
     (member, code) => {
       if member.invited { return send_invitation(sender, member, code) }
-      send(
-        sender,
-        member,
-        "Reset your password",
-        "Use this code within an hour to choose a new password:\n\n{code}\n",
-      )
+      text = "Use this code within an hour to choose a new password:\n\n{code}\n"
+      send(sender, member, "Reset your password", text)
     },
     invitation_lifetime: lifetime,
     goes_to_name: true,
@@ -142,19 +140,17 @@ pub fn run_requested(sender: smtp.Address) {
 // Only a holder's newest code works, so theirs are sent one at a time, and one that has been
 // replaced meanwhile is dropped. The last to arrive is then the one that works.
 fn send_invitation(sender: smtp.Address, member: Member, code: Str) {
+  text = """
+    Use this code within 90 days to choose your password. It replaces any that we sent before:
+
+    {code}
+
+    """
+
   in_turn(member.id, () => {
-    if not password_reset.is_valid_code(code, accounts.accounts) { return }
-    send(
-      sender,
-      member,
-      "Your invitation to the rights portal",
-      """
-        Use this code within 90 days to choose your password. It replaces any that we sent before:
-
-        {code}
-
-        """,
-    )
+    if password_reset.is_valid_code(code, accounts.accounts) {
+      send(sender, member, "Your invitation to the rights portal", text)
+    }
   })
 }
 
@@ -178,20 +174,19 @@ fn in_turn(member_id: Str, work: fn() fails error.Error) {
 }
 
 fn begin_turn(member_id: Str) -> Bool {
-  db.execute("""
+  begun = db.execute("""
     insert into {access.invitation_turns()} (member_id, ends_at)
     values ({member_id}, now() + {longest_turn})
     on conflict (member_id) do update set ends_at = excluded.ends_at
     where invitation_turn.ends_at <= now()
     """)
-    > 0
+  begun > 0
 }
 
 // A failure here mustn't have the mail sent again.
 fn end_turn(member_id: Str) {
-  _ = db.execute(
-    "delete from {access.invitation_turns()} where member_id = {member_id}"
-  ) catch failure {
+  turns = access.invitation_turns()
+  _ = db.execute("delete from {turns} where member_id = {member_id}") catch failure {
     return Log.line("an invitation's turn is left to end by itself: {failure}")
   }
 }
