@@ -3,7 +3,8 @@ import server/access_test { Customer }
 import server/scenarios { anonymous, checkpoint, wait }
 import server/two_worlds
 import ./scenes {
-  auctioned, bid_for, choose, log_in, mail_to, new_holder, new_issue, pass_deadline, with_server,
+  Terms, bid_for, choose, day_later, log_in, mail_to, new_holder, new_issue, pass_deadline,
+  with_server,
 }
 
 with scenarios
@@ -31,7 +32,7 @@ test "until the deadline, neither a seller nor another bidder can tell whether a
   set_time_limit(5m)
   two_worlds.run(with_server, worlds => {
     registrar = log_in("registrar")
-    issue = new_issue(registrar, auctioned().replace(":40,", ":60,"))
+    issue = new_issue(registrar, Terms { shares_offered: 60, min_right_price: 0.2 })
     ann = new_holder(registrar, issue, "ann", 100)
     (bo, cy) = (new_holder(registrar, issue, "bo", 100), new_holder(registrar, issue, "cy", 100))
     _ = choose(ann, issue, sell: 100)
@@ -72,7 +73,7 @@ test "a bid that leaves the price as it is can't be told from another, even afte
   set_time_limit(5m)
   two_worlds.run(with_server, worlds => {
     registrar = log_in("registrar")
-    issue = new_issue(registrar, auctioned())
+    issue = new_issue(registrar, Terms { min_right_price: 0.2 })
     (ann, bo) = (new_holder(registrar, issue, "ann", 60), new_holder(registrar, issue, "bo", 60))
     cy = new_holder(registrar, issue, "cy", 80)
     _ = choose(bo, issue, bid: bid_for(20, at: "0.3"))
@@ -94,7 +95,7 @@ fn with_one_issue(scene: fn()) {
   with_server(() => {
     // An earlier issue, with no holders, gives the registrar an allocation to read.
     registrar = log_in("registrar")
-    _ = new_issue(registrar, auctioned().replace("03-01", "03-02"))
+    _ = new_issue(registrar, Terms { min_right_price: 0.2, deadline: day_later })
     pass_deadline(registrar, new_issue(registrar))
     scene()
   })
@@ -158,7 +159,7 @@ test "a choice is mailed only to its holder and the registrar, and isn't logged"
 test "a bid is mailed only to its holder, and isn't logged" {
   with_server(() => {
     registrar = log_in("registrar")
-    issue = new_issue(registrar, auctioned())
+    issue = new_issue(registrar, Terms { min_right_price: 0.2 })
     (ann, bo) = (new_holder(registrar, issue, "ann", 60), new_holder(registrar, issue, "bo", 60))
     _ = choose(new_holder(registrar, issue, "cy", 80), issue, sell: 80)
     since = checkpoint()

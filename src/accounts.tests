@@ -1,5 +1,7 @@
 import server/scenarios { anonymous, checkpoint, day, move_clock }
-import ./scenes { accept_invitation, email_of, mail_to, terms, use_code, try_password, with_server }
+import ./scenes {
+  accept_invitation, email_of, mail_to, post_issue, try_password, use_code, with_server,
+}
 
 with scenarios
 
@@ -21,7 +23,7 @@ test "an invited shareholder chooses a password, and can't act as the registrar"
     expect use_code(mail_to("ann", since), "another password").status() == 403
     expect registrar.post("/invitations", email_of("ann")).status() == 409
     expect ann.post("/invitations", email_of("bo")).status() == 403
-    expect ann.post("/issues", terms).status() == 403
+    expect post_issue(ann).status() == 403
     expect ann.post("/logout", "").status() == 204
     expect ann.post("/logout", "").status() == 401
   })

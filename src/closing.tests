@@ -4,8 +4,8 @@ import server/db
 import server/scenarios { becomes_true, checkpoint, kill, move_clock, set_peer, start, wait }
 import server/test_db
 import ./scenes {
-  auctioned, bid_for, choose, log_in, new_holder, new_issue, offering, pass_deadline, results,
-  sale_totals, terms, try_sql, with_server,
+  Terms, bid_for, choose, day_later, log_in, new_holder, new_issue, pass_deadline, results,
+  sale_totals, try_sql, with_server,
 }
 
 with scenarios
@@ -21,7 +21,7 @@ test "at the deadline, the shares of lapsed rights go to the extra applicants" {
     _ = choose(bo, issue, exercise: 40, sell: 10, extra_shares: 20)
 
     // Their choices in a later issue are no part of this one.
-    later = new_issue(registrar, terms.replace("03-01", "03-02"))
+    later = new_issue(registrar, Terms { deadline: day_later })
     _ = registrar.post("{later}/holders", scenes.holders_json([("cy", 100)]))
     expect choose(cy, later, exercise: 50, extra_shares: 5).status() == 200
     expect registrar.get("{issue}/allocation").status() == 409
@@ -79,7 +79,7 @@ test "of the choices that race the deadline, just those that were accepted count
   with_server(() => {
     registrar = log_in("registrar")
     deadline = Moment.from_ms(checkpoint().at) + 1h
-    issue = new_issue(registrar, terms.replace("2027-03-01T12:00:00Z", time.format(deadline)))
+    issue = new_issue(registrar, Terms { deadline: "{deadline}" })
     holders = List.filled_by(4, i => new_holder(registrar, issue, "holder{i}", 10))
     move_clock(deadline - 1s - Moment.from_ms(checkpoint().at))
     statuses = tasks.map_index(4, i => {
@@ -146,7 +146,7 @@ test "a choice that's still being committed at the deadline counts" {
 test "a deadline far in the future holds up no other issue" {
   with_server(() => {
     registrar = log_in("registrar")
-    distant = new_issue(registrar, terms.replace("2027", "9999"))
+    distant = new_issue(registrar, Terms { deadline: "9999-03-01T12:00:00Z" })
     pass_deadline(registrar, new_issue(registrar))
     expect registrar.get("{distant}/allocation").status() == 409
   })
@@ -187,7 +187,7 @@ fn allotted_to(holders: [Drawn], ratio: Int, unit: Int) -> List<Int> {
   rights = holders.map(drawn => (drawn.exercise + drawn.sell + drawn.lapse) * unit + 1)
   offered = max(rights.sum() / ratio, 1)
   registrar = log_in("registrar")
-  issue = new_issue(registrar, terms.replace(":5,", ":{ratio},").replace(":40,", ":{offered},"))
+  issue = new_issue(registrar, Terms { shares_offered: offered, rights_per_new_share: ratio })
   for at, drawn in holders {
     holder = new_holder(registrar, issue, "holder{at}", rights[at])
     expect choose(
@@ -260,7 +260,12 @@ test "at the deadline, an auction sells the rights, and each holder is shown wha
 test "unsold rights go to the applicants, whose limit a bid doesn't raise" {
   with_server(() => {
     registrar = log_in("registrar")
-    issue = new_issue(registrar, auctioned(scenes.limited(50, offering(60))))
+    issue = new_issue(registrar, Terms {
+      shares_offered: 60,
+      extra_limit_percent: 50,
+      min_right_price: 0.2,
+    })
+
     (ann, bo) = (new_holder(registrar, issue, "ann", 60), new_holder(registrar, issue, "bo", 40))
     (cy, di) = (new_holder(registrar, issue, "cy", 100), new_holder(registrar, issue, "di", 100))
     _ = choose(ann, issue, sell: 60)
@@ -286,7 +291,7 @@ test "unsold rights go to the applicants, whose limit a bid doesn't raise" {
 test "rights that are too few for a share aren't sold, and count toward the extra shares" {
   with_server(() => {
     registrar = log_in("registrar")
-    issue = new_issue(registrar, auctioned(offering(20)))
+    issue = new_issue(registrar, Terms { shares_offered: 20, min_right_price: 0.2 })
     _ = choose(new_holder(registrar, issue, "ann", 4), issue, sell: 4)
     bo = new_holder(registrar, issue, "bo", 96)
     _ = choose(bo, issue, exercise: 95, extra_shares: 1, bid: bid_for(1, at: "0.5"))
@@ -301,8 +306,13 @@ test "rights that are too few for a share aren't sold, and count toward the extr
 test "each cost and each bill is rounded up, and sellers get all of the cost" {
   with_server(() => {
     registrar = log_in("registrar")
-    issue =
-      new_issue(registrar, auctioned(offering(5, ratio: 1, price: "0.333333"), minimum: "0.1"))
+    issue = new_issue(registrar, Terms {
+      shares_offered: 5,
+      rights_per_new_share: 1,
+      price: 0.333333,
+      min_right_price: 0.1,
+    })
+
     for name in ["ann", "bo", "cy"] {
       _ = choose(new_holder(registrar, issue, name, 1), issue, sell: 1)
     }
@@ -326,7 +336,7 @@ test "each cost and each bill is rounded up, and sellers get all of the cost" {
 test "a bid that's withdrawn, struck out or late buys nothing" {
   with_server(() => {
     registrar = log_in("registrar")
-    issue = new_issue(registrar, auctioned(offering(41)))
+    issue = new_issue(registrar, Terms { shares_offered: 41, min_right_price: 0.2 })
     (ann, bo) = (new_holder(registrar, issue, "ann", 100), new_holder(registrar, issue, "bo", 100))
     cy = new_holder(registrar, issue, "cy", 5)
     expect choose(ann, issue, bid: bid_for(1, at: "0.2")).status() == 200
@@ -343,11 +353,18 @@ test "a bid that's withdrawn, struck out or late buys nothing" {
 
 test "amounts are exact for a trillion shares" {
   with_server(() => {
-    (trillion, price) = (1_000_000_000_000, "999999.999999")
+    trillion = 1_000_000_000_000
     registrar = log_in("registrar")
-    issue = new_issue(registrar, auctioned(offering(trillion, ratio: 1, price)))
+    issue = new_issue(registrar, Terms {
+      shares_offered: trillion,
+      rights_per_new_share: 1,
+      price: 999_999.999999,
+      min_right_price: 0.2,
+    })
+
     _ = choose(new_holder(registrar, issue, "ann", trillion - 1), issue, sell: trillion - 1)
-    _ = choose(new_holder(registrar, issue, "bo", 1), issue, 1, bid: bid_for(trillion, price))
+    bid = bid_for(trillion, at: "999999.999999")
+    _ = choose(new_holder(registrar, issue, "bo", 1), issue, exercise: 1, bid: bid)
 
     pass_deadline(registrar, issue)
     expect results(registrar, issue) == [
@@ -362,7 +379,7 @@ test "amounts are exact for a trillion shares" {
 test "an issue with no auction sells nothing, and its holders owe for their shares" {
   with_server(() => {
     registrar = log_in("registrar")
-    issue = new_issue(registrar, offering(30))
+    issue = new_issue(registrar, Terms { shares_offered: 30 })
     ann = new_holder(registrar, issue, "ann", 103)
     _ = choose(ann, issue, exercise: 103, extra_shares: 15)
     refusal = choose(ann, issue, exercise: 103, extra_shares: 15, bid: bid_for(1, at: "0.2"))
@@ -393,8 +410,14 @@ test "the database takes the results of any auction" (
 
   with_server(() => {
     registrar = log_in("registrar")
-    offer = offering(max(rights.sum() / ratio, 1), ratio, price: "9000000000000.333333")
-    issue = new_issue(registrar, auctioned(offer))
+    terms = Terms {
+      shares_offered: max(rights.sum() / ratio, 1),
+      rights_per_new_share: ratio,
+      price: 9_000_000_000_000.333333,
+      min_right_price: 0.2,
+    }
+
+    issue = new_issue(registrar, terms)
     var for_sale = 0, wanted = 0
     for at, Trader { drawn, bid_shares, bid_price } in traders {
       is_bidder = at % 2 == 1 and bid_shares > 0
@@ -419,7 +442,7 @@ test "of the bids that race each other and the deadline, just those that were ac
   with_server(() => {
     registrar = log_in("registrar")
     deadline = Moment.from_ms(checkpoint().at) + 1h
-    issue = new_issue(registrar, auctioned().replace("2027-03-01T12:00:00Z", time.format(deadline)))
+    issue = new_issue(registrar, Terms { min_right_price: 0.2, deadline: "{deadline}" })
     _ = choose(new_holder(registrar, issue, "ann", 100), issue, sell: 100)
     holders = List.filled_by(4, i => new_holder(registrar, issue, "holder{i}", 10))
     move_clock(deadline - 1s - Moment.from_ms(checkpoint().at))

@@ -2,7 +2,9 @@ import server/scenarios {
   Behavior, TestClient, becomes_true, checkpoint, consistently, kill, move_clock, set_peer,
   set_peer_behavior, start, wait,
 }
-import ./scenes { choose, log_in, mail_to, new_holder, new_issue, pass_deadline, with_server }
+import ./scenes {
+  Terms, choose, log_in, mail_to, new_holder, new_issue, pass_deadline, with_server,
+}
 
 with scenarios
 
@@ -99,7 +101,7 @@ test "after an auction, a confirmation says what was bought or sold, and what to
 test "a confirmation says so when an auction sold nothing" {
   with_server(() => {
     registrar = log_in("registrar")
-    issue = new_issue(registrar, scenes.auctioned())
+    issue = new_issue(registrar, Terms { min_right_price: 0.2 })
     _ = choose(new_holder(registrar, issue, "ann", 40), issue, sell: 40)
     since = checkpoint()
     pass_deadline(registrar, issue)
@@ -182,7 +184,7 @@ test "a confirmation is for one issue, when its holder is in two" {
   with_server(() => {
     registrar = log_in("registrar")
     (first, second) =
-      (new_issue(registrar), new_issue(registrar, scenes.terms.replace("T12", "T15")))
+      (new_issue(registrar), new_issue(registrar, Terms { deadline: "2027-03-01T15:00:00Z" }))
     ann = new_holder(registrar, first, "ann", 40)
     _ = registrar.post("{second}/holders", scenes.holders_json([("ann", 100)]))
     _ = choose(ann, first, exercise: 40)

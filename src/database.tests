@@ -3,8 +3,8 @@ import sql
 import server/db { Schema }
 import server/scenarios { checkpoint, consistently, kill, move_clock }
 import ./scenes {
-  choose, first_deadline, holders_json, log_in, new_holder, new_issue, pass_deadline, too_late,
-  try_sql, with_server,
+  Terms, choose, day_later, first_deadline, holders_json, log_in, new_holder, new_issue,
+  pass_deadline, too_late, try_sql, with_server,
 }
 
 with scenarios
@@ -17,7 +17,7 @@ fn set_up_issues() {
   _ = choose(new_holder(registrar, issue, "bo", 50), issue, 40, sell: 10, extra_shares: 16)
   _ = registrar.post("{issue}/holders", holders_json([("cy", 45)]))
 
-  later = new_issue(registrar, scenes.terms.replace("03-01", "03-02"))
+  later = new_issue(registrar, Terms { deadline: day_later })
   expect registrar.post("{later}/holders", holders_json([("di", 1)])).status() == 201
 }
 

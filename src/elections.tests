@@ -3,8 +3,7 @@ import time
 import server/scenarios { Reply, TestClient, checkpoint, move_clock, set_peer, wait }
 import server/test_db
 import ./scenes {
-  auctioned, bid_for, choose, limited, log_in, new_holder, new_issue, too_late, try_sql,
-  with_server,
+  Terms, bid_for, choose, log_in, new_holder, new_issue, too_late, try_sql, with_server,
 }
 
 with scenarios
@@ -154,7 +153,7 @@ fn is_over_limit(reply: Reply, most: Int) -> Bool {
 test "an application is limited by what the same choice's exercise buys" {
   with_server(() => {
     registrar = log_in("registrar")
-    issue = new_issue(registrar, limited(50).replace(":40,", ":200,"))
+    issue = new_issue(registrar, Terms { shares_offered: 200, extra_limit_percent: 50 })
     ann = new_holder(registrar, issue, "ann", 500)
     _ = new_holder(registrar, issue, "bo", 495)
     cy = new_holder(registrar, issue, "cy", 5)
@@ -184,13 +183,19 @@ const trillion = 1_000_000_000_000
 test "a limit may be nothing, a hundredfold, or absent" {
   with_server(() => {
     registrar = log_in("registrar")
-    (strict, unlimited) = (new_issue(registrar, limited(0)), new_issue(registrar))
+    (strict, unlimited) =
+      (new_issue(registrar, Terms { extra_limit_percent: 0 }), new_issue(registrar))
     ann = new_holder(registrar, strict, "ann", 200)
     expect is_over_limit(choose(ann, strict, exercise: 200, extra_shares: 1), most: 0)
     cy = new_holder(registrar, unlimited, "cy", 5)
     expect choose(cy, unlimited, sell: 5, extra_shares: trillion).status() == 200
 
-    largest = limited(10_000).replace(":40,", ":{trillion},").replace(":5,", ":1,")
+    largest = Terms {
+      shares_offered: trillion,
+      rights_per_new_share: 1,
+      extra_limit_percent: 10_000,
+    }
+
     loose = new_issue(registrar, largest)
     bo = new_holder(registrar, loose, "bo", trillion)
     expect choose(bo, loose, exercise: trillion, extra_shares: trillion).status() == 200
@@ -200,7 +205,7 @@ test "a limit may be nothing, a hundredfold, or absent" {
 test "the database refuses just the choices that the route does, for being over the limit" {
   with_server(() => {
     registrar = log_in("registrar")
-    issue = new_issue(registrar, limited(150))
+    issue = new_issue(registrar, Terms { extra_limit_percent: 150 })
     ann = new_holder(registrar, issue, "ann", 40)
     expect try_sql("insert into election select member_id, issue_id, 9, 0, 2, now() from holding")
       == "chosen_within_limit"
@@ -217,7 +222,7 @@ test "the database refuses just the choices that the route does, for being over 
 test "a refusal for being over the limit is told only to the holder" {
   with_server(() => {
     registrar = log_in("registrar")
-    issue = new_issue(registrar, limited(100).replace(":40,", ":{trillion},"))
+    issue = new_issue(registrar, Terms { shares_offered: trillion, extra_limit_percent: 100 })
     ann = new_holder(registrar, issue, "ann", 987_654_321 * 5)
     since = checkpoint()
     refusal = choose(ann, issue, exercise: 987_654_321 * 5, extra_shares: trillion)
@@ -232,7 +237,7 @@ const lowest_bid: Str = `{"shares":3,"price":0.200000}`
 test "a bid is shown with its choice, and a choice without one withdraws it" {
   with_server(() => {
     registrar = log_in("registrar")
-    issue = new_issue(registrar, auctioned())
+    issue = new_issue(registrar, Terms { min_right_price: 0.2 })
     ann = new_holder(registrar, issue, "ann", 100)
     expect choose(ann, issue, bid: bid_for(3, at: "0.2")).json_at("choice.bid") == lowest_bid
     expect ann.get("{issue}/holding").json_at("choice.bid") == lowest_bid
@@ -247,7 +252,7 @@ test "a bid is shown with its choice, and a choice without one withdraws it" {
 test "a bid that's refused leaves the last one standing" {
   with_server(() => {
     registrar = log_in("registrar")
-    issue = new_issue(registrar, auctioned(limited(50)))
+    issue = new_issue(registrar, Terms { extra_limit_percent: 50, min_right_price: 0.2 })
     ann = new_holder(registrar, issue, "ann", 100)
     expect choose(ann, issue, bid: lowest_bid).status() == 200
     for (sell, extra_shares, code) in [
@@ -281,7 +286,7 @@ test "a bid that's refused leaves the last one standing" {
 test "an issue with no minimum price takes no bid" {
   with_server(() => {
     registrar = log_in("registrar")
-    issue = new_issue(registrar, limited(0))
+    issue = new_issue(registrar, Terms { extra_limit_percent: 0 })
     ann = new_holder(registrar, issue, "ann", 100)
     refusal = choose(ann, issue, sell: 1, bid: lowest_bid)
     expect refusal.status() == 409 and refusal.text_at("code") == "no_auction"
@@ -299,7 +304,7 @@ fn try_bid(bid: Str) -> Text { try_sql("update election set bid = {bid}::jsonb")
 test "the database refuses a bid that the route would" {
   with_server(() => {
     registrar = log_in("registrar")
-    issue = new_issue(registrar, auctioned())
+    issue = new_issue(registrar, Terms { min_right_price: 0.2 })
     _ = choose(new_holder(registrar, issue, "ann", 100), issue, bid: lowest_bid)
     expect try_bid(bid_for(3, at: "0.199999")) == "changed_bid_meets_minimum"
     expect try_bid(`{"shares":3}`) == "changed_bid_meets_minimum"

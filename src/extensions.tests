@@ -5,9 +5,9 @@ import server/scenarios {
   set_peer, wait,
 }
 import ./scenes {
-  choose, day_later, extend, first_deadline, log_in, new_holder, new_issue, offering, pass_deadline,
-  with_server, auctioned, bid_for, holders_json, mail_about, mail_to, notice, results,
-  before_commit_of, move_clock_to,
+  Terms, before_commit_of, bid_for, choose, day_later, extend, first_deadline, holders_json, log_in,
+  mail_about, mail_to, move_clock_to, new_holder, new_issue, notice, pass_deadline, results,
+  with_server,
 }
 
 with scenarios
@@ -21,7 +21,12 @@ fn is_conflict(reply: Reply, code: Str) -> Bool {
 test "an extension shows both deadlines, changes nothing else, and mails nobody" {
   with_server(() => {
     registrar = log_in("registrar")
-    issue = new_issue(registrar, auctioned(scenes.limited(100, offering(30))))
+    issue = new_issue(registrar, Terms {
+      shares_offered: 30,
+      extra_limit_percent: 100,
+      min_right_price: 0.2,
+    })
+
     (ann, bo) = (new_holder(registrar, issue, "ann", 103), new_holder(registrar, issue, "bo", 47))
     receipt = choose(ann, issue, exercise: 103, extra_shares: 15)
     expect choose(bo, issue, bid: bid_for(1, at: "0.2")).status() == 200
@@ -134,7 +139,7 @@ fn pass_new_deadline(issue: Str) -> TestClient {
 test "choices, the allotment and its mail go by the new deadline, even after a restart" {
   with_server(() => {
     registrar = log_in("registrar")
-    issue = new_issue(registrar, offering(30))
+    issue = new_issue(registrar, Terms { shares_offered: 30 })
     (ann, bo) = (new_holder(registrar, issue, "ann", 103), new_holder(registrar, issue, "bo", 47))
     _ = choose(ann, issue, exercise: 103, extra_shares: 15)
     expect extend(registrar, issue, day_later).status() == 200
@@ -182,7 +187,7 @@ test "the register stays open until the new deadline, and other issues close as 
 test "a bid can be raised after the first deadline, and sets the price" {
   with_server(() => {
     registrar = log_in("registrar")
-    issue = new_issue(registrar, auctioned())
+    issue = new_issue(registrar, Terms { min_right_price: 0.2 })
     _ = choose(new_holder(registrar, issue, "ann", 100), issue, sell: 100)
     bo = new_holder(registrar, issue, "bo", 100)
     _ = choose(bo, issue, exercise: 100, bid: bid_for(20, at: "0.2"))

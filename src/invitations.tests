@@ -4,8 +4,8 @@ import server/scenarios {
 }
 import server/test_db
 import ./scenes {
-  email_of, holders_json, invitation, log_in, mails_about, new_holder, new_issue, use_code,
-  with_server,
+  Terms, day_later, email_of, holders_json, invitation, log_in, mails_about, new_holder, new_issue,
+  use_code, with_server,
 }
 
 with scenarios
@@ -18,7 +18,7 @@ const reset: Str = "Reset your password"
 // 12,000.
 fn enter_large_register(registrar: TestClient) {
   set_peer("smtp", :slow(4s))
-  issue = new_issue(registrar, scenes.terms.replace("03-01", "03-15"))
+  issue = new_issue(registrar, Terms { deadline: "2027-03-15T12:00:00Z" })
   names = List.filled_by(large, n => "holder{n}")
   expect registrar.post("{issue}/holders", holders_json(names.map(name => (name[..], 1)))).status()
     == 201
@@ -29,7 +29,8 @@ test "holders sign in and choose in an issue that closes soon, while a large reg
     registrar = log_in("registrar")
     _ = new_holder(registrar, new_issue(registrar), "ann", 10)
     enter_large_register(registrar)
-    (issue, since) = (new_issue(registrar, scenes.offering(20, ratio: 1)), checkpoint())
+    (issue, since) =
+      (new_issue(registrar, Terms { shares_offered: 20, rights_per_new_share: 1 }), checkpoint())
     _ = registrar.post("{issue}/holders", holders_json([("ann", 10), ("cy", 10)]))
     _ = anonymous().post("/forgot-password", email_of("ann"))
     _ = registrar.post("/invitations", email_of(last_holder))
@@ -76,8 +77,7 @@ test "no kind of mail waits for a large register's" {
   meanwhile = each(Meanwhile.all)
   with_server(() => {
     registrar = log_in("registrar")
-    (closing, sooner) =
-      (new_issue(registrar), new_issue(registrar, scenes.terms.replace("03-01", "03-02")))
+    (closing, sooner) = (new_issue(registrar), new_issue(registrar, Terms { deadline: day_later }))
     _ = new_holder(registrar, closing, "ann", 10)
     _ = new_holder(registrar, sooner, "bo", 10)
     scenes.move_clock_to(scenes.first_deadline, -5s)

@@ -2,8 +2,7 @@ import tasks
 import server/scenarios { Reply, TestClient, anonymous, checkpoint, set_peer, wait }
 import server/test_db
 import ./scenes {
-  auctioned, choose, first_deadline, limited, log_in, move_clock_to, new_issue, terms, try_sql,
-  with_server,
+  Terms, choose, log_in, move_clock_to, new_issue, post_issue, try_sql, with_server,
 }
 
 with scenarios
@@ -11,7 +10,7 @@ with scenarios
 test "the registrar sets up an issue, whose terms but the deadline are then final" {
   with_server(() => {
     registrar = log_in("registrar")
-    expect anonymous().post("/issues", terms).status() == 401
+    expect post_issue(anonymous()).status() == 401
     issue = new_issue(registrar)
     expect registrar.get(issue).text_at("company") == "Acme plc"
     expect registrar.get(issue).int_at("rights_per_held_share") == 1
@@ -28,27 +27,34 @@ test "the registrar sets up an issue, whose terms but the deadline are then fina
   })
 }
 
+// The usual terms, with any JSON in one field, even what `Terms` can't hold.
+fn terms_with(field: Str, value: Str) -> Text {
+  var terms = json.decode<json.Tree>(json.encode(Terms {}))
+  _ = terms.put(field, json.decode<json.Tree>(value))
+  terms.json()
+}
+
 test "terms that make no sense are refused" {
   with_server(() => {
     registrar = log_in("registrar")
-    for (good, bad) in [
-      (`:40`, `:0`),
-      (`:40`, `:1000000000001`),
-      (`:5`, `:0`),
-      (`:5`, `:1.5`),
-      (`2.5`, `0`),
-      (`"price"`, `"extra_limit_percent":-1,"price"`),
-      (`"price"`, `"extra_limit_percent":10001,"price"`),
-      (`"price"`, `"extra_limit_percent":2.5,"price"`),
-      (`"price"`, `"min_right_price":0,"price"`),
-      (`"price"`, `"min_right_price":-0.2,"price"`),
-      (`"price"`, `"min_right_price":0.0000001,"price"`),
-      (`GBP`, `gbp`),
-      (`Acme plc`, ` `),
-      (`Acme plc`, `Acme\nplc`),
-      (`T12:00`, `T08:00`),
+    for (field, value) in [
+      ("shares_offered", `0`),
+      ("shares_offered", `1000000000001`),
+      ("rights_per_new_share", `0`),
+      ("rights_per_new_share", `1.5`),
+      ("price", `0`),
+      ("extra_limit_percent", `-1`),
+      ("extra_limit_percent", `10001`),
+      ("extra_limit_percent", `2.5`),
+      ("min_right_price", `0`),
+      ("min_right_price", `-0.2`),
+      ("min_right_price", `0.0000001`),
+      ("currency", `"gbp"`),
+      ("company", `" "`),
+      ("company", `"Acme\nplc"`),
+      ("deadline", `"2027-03-01T08:00:00Z"`),
     ] {
-      expect registrar.post("/issues", terms.replace(good, bad)).status() == 400
+      expect registrar.post("/issues", terms_with(field, value)).status() == 400
     }
 
     expect registrar.get("/issues").int_at("items.size") == 0
@@ -58,7 +64,8 @@ test "terms that make no sense are refused" {
 test "a limit on extra shares is shown with the terms, and is as final as they are" {
   with_server(() => {
     registrar = log_in("registrar")
-    expect registrar.post("/issues", limited(50)).int_at("extra_limit_percent") == 50
+    expect post_issue(registrar, Terms { extra_limit_percent: 50 }).int_at("extra_limit_percent")
+      == 50
     ann = scenes.new_holder(registrar, "/issues/1", "ann", 10)
     expect ann.get("/issues/1").int_at("extra_limit_percent") == 50
     expect ann.get("/issues").int_at("items.0.extra_limit_percent") == 50
@@ -72,7 +79,8 @@ test "a limit on extra shares is shown with the terms, and is as final as they a
 test "the minimum price of a right is shown with the terms, and is as final as they are" {
   with_server(() => {
     registrar = log_in("registrar")
-    expect registrar.post("/issues", auctioned()).json_at("min_right_price") == "0.200000"
+    expect post_issue(registrar, Terms { min_right_price: 0.2 }).json_at("min_right_price")
+      == "0.200000"
     ann = scenes.new_holder(registrar, "/issues/1", "ann", 10)
     expect ann.get("/issues/1").json_at("min_right_price") == "0.200000"
     expect ann.get("/issues").json_at("items.0.min_right_price") == "0.200000"
@@ -103,7 +111,7 @@ fn sign_in_both() -> (TestClient, TestClient) {
 // It closes in a minute. Ann has chosen, and Bo hasn't.
 fn open_issue(registrar: TestClient, ann: TestClient) -> OpenIssue {
   deadline = Moment.from_ms(checkpoint().at) + 1m
-  path = new_issue(registrar, terms.replace("2027-03-01T12:00:00Z", "{deadline}"))
+  path = new_issue(registrar, Terms { deadline: "{deadline}" })
   _ = registrar.post("{path}/holders", scenes.holders_json([("ann", 10), ("bo", 10)]))
   expect choose(ann, path, exercise: 5).status() == 200
   listed = registrar.get("{path}/holders")

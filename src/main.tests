@@ -2,7 +2,7 @@
 import server/access_test { Customer }
 import server/scenarios { becomes_true, checkpoint, move_clock, wait }
 import server/test_db
-import ./scenes { choose, log_in, new_holder, new_issue, with_server }
+import ./scenes { Terms, choose, log_in, new_holder, new_issue, with_server }
 
 with scenarios
 
@@ -49,7 +49,7 @@ test "whatever fails, a choice that was accepted is kept" {
 // Each shareholder has issues of their own, so that the other may see nothing of them.
 fn set_up_shareholder(name: Str) -> Customer {
   registrar = log_in("registrar")
-  terms = scenes.auctioned().replace("Acme", name)
+  terms = Terms { company: "{name} plc", min_right_price: 0.2 }
   (issue, second) = (new_issue(registrar, terms), new_issue(registrar, terms))
   holder = new_holder(registrar, issue, name, 50)
   _ = registrar.post("{second}/holders", scenes.holders_json([(name, 10)]))

@@ -3,8 +3,8 @@ import server/scenarios {
 }
 import server/test_db
 import ./scenes {
-  choose, holders_json, invitation, log_in, mail_about, mail_to, mails_about, new_holder, new_issue,
-  notice, pass_deadline, with_server,
+  Terms, choose, holders_json, invitation, log_in, mail_about, mail_to, mails_about, new_holder,
+  new_issue, notice, pass_deadline, with_server,
 }
 
 with scenarios
@@ -13,7 +13,8 @@ test "each new holding brings one notice of its terms, besides any invitation" {
   with_server(() => {
     registrar = log_in("registrar")
     _ = new_holder(registrar, new_issue(registrar), "ann", 10)
-    (path, since) = ("{new_issue(registrar, scenes.limited(50))}/holders", checkpoint())
+    (path, since) =
+      ("{new_issue(registrar, Terms { extra_limit_percent: 50 })}/holders", checkpoint())
     expect registrar.post(path, holders_json([("ann", 1), ("di", 1), ("di", 1)])).status() == 409
     expect registrar.post(path, holders_json([("ann", 103), ("di", 4)])).status() == 201
 
@@ -43,9 +44,7 @@ test "each new holding brings one notice of its terms, besides any invitation" {
 test "a notice counts rights and not held shares, and gives the deadline in UTC" {
   with_server(() => {
     (registrar, since) = (log_in("registrar"), checkpoint())
-    terms = scenes.terms
-      .replace(`"price"`, `"rights_per_held_share":3,"price"`)
-      .replace("12:00:00Z", "14:00:00+02:00")
+    terms = Terms { rights_per_held_share: 3, deadline: "2027-03-01T14:00:00+02:00" }
     _ = new_holder(registrar, new_issue(registrar, terms), "ann", 10)
     mail = mail_about(notice, "ann", since)
     expect mail.contains("Your rights: 30") and mail.contains("rights buy: 6")
@@ -56,7 +55,7 @@ test "a notice counts rights and not held shares, and gives the deadline in UTC"
 test "a notice of an auction gives the minimum price of a right" {
   with_server(() => {
     (registrar, since) = (log_in("registrar"), checkpoint())
-    _ = new_holder(registrar, new_issue(registrar, scenes.auctioned()), "ann", 100)
+    _ = new_holder(registrar, new_issue(registrar, Terms { min_right_price: 0.2 }), "ann", 100)
     expect mail_about(notice, "ann", since).contains("a minimum of 0.2 GBP for a right")
   })
 }
@@ -103,7 +102,7 @@ test "a notice is retried until the deadline, is then dropped, and holds up no a
   with_server(() => {
     (registrar, since) = (log_in("registrar"), checkpoint())
     (soon, later) =
-      (new_issue(registrar), new_issue(registrar, scenes.terms.replace("03-01", "04-01")))
+      (new_issue(registrar), new_issue(registrar, Terms { deadline: "2027-04-01T12:00:00Z" }))
     set_peer("smtp", outage)
     _ = registrar.post("{soon}/holders", holders_json([("ann", 10)]))
     _ = registrar.post("{later}/holders", holders_json([("bo", 10)]))

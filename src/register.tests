@@ -6,14 +6,14 @@ import server/scenarios {
   Reply, TestClient, becomes_true, checkpoint, consistently, day, move_clock, set_peer, wait,
 }
 import server/test_db
-import ./scenes { choose, holders_json, log_in, new_holder, new_issue, terms, try_sql, with_server }
+import ./scenes { Terms, choose, holders_json, log_in, new_holder, new_issue, try_sql, with_server }
 
 with scenarios
 
 test "rights are in proportion to shares, and a holder sees only their own" {
   with_server(() => {
     registrar = log_in("registrar")
-    issue = new_issue(registrar, terms.replace(`"price"`, `"rights_per_held_share":2,"price"`))
+    issue = new_issue(registrar, Terms { rights_per_held_share: 2 })
     other_issue = new_issue(registrar)
     (ann, bo) = (new_holder(registrar, issue, "ann", 60), new_holder(registrar, issue, "bo", 7))
     expect ann.get("{issue}/holding").int_at("rights") == 120
@@ -60,10 +60,7 @@ test "a batch that's refused adds nobody, and mails nobody" {
 test "too many rights to count are refused" {
   with_server(() => {
     registrar = log_in("registrar")
-    issue = new_issue(
-      registrar,
-      terms.replace(`"price"`, `"rights_per_held_share":1000000000000,"price"`),
-    )
+    issue = new_issue(registrar, Terms { rights_per_held_share: 1_000_000_000_000 })
     for shares_held in [2, 1_000_000_000_000] {
       expect registrar.post("{issue}/holders", holders_json([("ann", shares_held)])).status() == 400
     }
@@ -144,7 +141,7 @@ test "nobody is added or removed after the deadline" {
 test "a register takes 100,000 holders, and no more" {
   with_server(() => {
     registrar = log_in("registrar")
-    path = "{new_issue(registrar, terms.replace(":40,", ":1000000,"))}/holders"
+    path = "{new_issue(registrar, Terms { shares_offered: 1_000_000 })}/holders"
 
     // These have no accounts, which would take minutes to make.
     expect try_sql("""
@@ -163,7 +160,7 @@ test "a register takes 100,000 holders, and no more" {
   })
 }
 
-const next_year: Str = `{"company":"Acme plc","shares_offered":40,"rights_per_new_share":5,"price":2.5,"currency":"GBP","deadline":"2028-03-01T12:00:00Z"}`
+const next_year: Terms = Terms { deadline: "2028-03-01T12:00:00Z" }
 
 test "a holder who let their first invitation expire can still take up a later issue" {
   with_server(() => {
@@ -314,7 +311,7 @@ const lookalikes: [Str] = [
 fn check_register_agrees_with_sign_in(names: [Text]) {
   with_server(() => {
     registrar = log_in("registrar")
-    issue = new_issue(registrar, scenes.offering(10_000))
+    issue = new_issue(registrar, Terms { shares_offered: 10_000 })
     for name in names {
       has_account = with db.Pool = db.new_pool(), db.Db = test_db.of_scene() {
         members_sql.by_name("{name}@example.com") is not none
@@ -395,7 +392,7 @@ test "a full batch is entered, all or none, while the database is 10 ms away" {
   set_time_limit(5m)
   with_server(() => {
     (registrar, since) = (log_in("registrar"), checkpoint())
-    path = "{new_issue(registrar, scenes.offering(2000, ratio: 1))}/holders"
+    path = "{new_issue(registrar, Terms { shares_offered: 2000, rights_per_new_share: 1 })}/holders"
     set_peer("sql", :slow(10ms))
     entered = registrar.post(path, batch_of(numbered("holder", 1000)))
     expect entered.status() == 201 and entered.body.trim() == `{"holders":1000,"rights":1000}`

@@ -12,8 +12,10 @@ test "every holder falls in some part" {
 
 test "a holder's row has their allotment, and their name can't run as a formula" {
   issue = json.decode<Issue>(
-    scenes.terms.replace(`"price"`, `"id":1,"rights_per_held_share":1,"is_allotted":true,"price"`)
+    `{"id":1,"company":"Acme plc","shares_offered":40,"rights_per_held_share":1,"rights_per_new_share":5,`
+      + `"price":2.5,"currency":"GBP","deadline":"2027-03-01T12:00:00Z","is_allotted":true}`
   )
+
   position = Position {
     id: 9,
     name: "=Ann, Jr",

@@ -1,6 +1,6 @@
 // Steps that the scenes share. A scene runs the real server beside an empty database, on a
 // simulated network and clock.
-import json
+import json { Json }
 import sql
 import time
 import server/db { Schema }
@@ -11,6 +11,7 @@ import server/scenarios {
 import server/test_db
 import ./database
 import ./main
+import ./money { Money }
 
 pub fn with_server(scene: fn()) { with_data(database.Migrations.steps, [], scene) }
 
@@ -69,30 +70,31 @@ pub fn accept_invitation(name: Str, since: Checkpoint) -> TestClient {
   log_in(name)
 }
 
-// A scene starts just after 09:00, so this leaves three hours. Five rights buy one of 40 shares.
-pub const terms: Str = `{"company":"Acme plc","shares_offered":40,"rights_per_new_share":5,"price":2.5,"currency":"GBP","deadline":"2027-03-01T12:00:00Z"}`
+// A scene starts just after 09:00, so this leaves three hours. It's written as in replies and mail.
+pub const first_deadline: Str = "2027-03-01T12:00:00.000Z"
+pub const day_later: Str = "2027-03-02T12:00:00.000Z"
 
-pub fn limited(percent: Int, body: Str = terms) -> Text {
-  body.replace(`"price"`, "\"extra_limit_percent\":{percent},\"price\"")
+// What `POST /issues` takes. A test names just the terms that matter to it.
+pub data Terms is Json {
+  company: Text = "Acme plc",
+  shares_offered: Int = 40,
+  rights_per_held_share: Int? = none,
+  rights_per_new_share: Int = 5,
+  price: Money = 2.5,
+  currency: Text = "GBP",
+  extra_limit_percent: Int? = none,
+  min_right_price: Money? = none,  // This gives the issue an auction.
+  deadline: Text = first_deadline,
 }
 
-pub fn offering(shares: Int, ratio: Int = 5, price: Str = "2.5") -> Text {
-  terms.replace(":5,", ":{ratio},").replace(":40,", ":{shares},").replace(":2.5,", ":{price},")
-}
-
-// The same terms, with an auction of the rights that are for sale.
-pub fn auctioned(body: Str = terms, minimum: Str = "0.2") -> Text {
-  body.replace(`"price"`, "\"min_right_price\":{minimum},\"price\"")
+pub fn post_issue(caller: TestClient, terms: Terms = Terms {}) -> Reply {
+  caller.post("/issues", json.encode(terms))
 }
 
 // Returns the new issue's path.
-pub fn new_issue(registrar: TestClient, body: Str = terms) -> Text {
-  "/issues/{registrar.post("/issues", body).int_at("id")}"
+pub fn new_issue(registrar: TestClient, terms: Terms = Terms {}) -> Text {
+  "/issues/{post_issue(registrar, terms).int_at("id")}"
 }
-
-// The deadline in `terms`, and one a day after it, as replies and mail write them.
-pub const first_deadline: Str = "2027-03-01T12:00:00.000Z"
-pub const day_later: Str = "2027-03-02T12:00:00.000Z"
 
 pub fn move_clock_to(moment: Str, offset: Duration = 0s) {
   target = time.parse(moment) else panic("it's a time")
@@ -142,7 +144,7 @@ pub fn bid_for(shares: Int, at: Str) -> Text { "\{\"shares\":{shares},\"price\":
 // An auction of 30 shares' rights, in which Cy's bid is filled, Di and Ed share the rest, and Fay
 // wins nothing. Ann and Bo sell. Returns the issue's path.
 pub fn busy_auction(registrar: TestClient) -> Text {
-  issue = new_issue(registrar, auctioned(offering(100)))
+  issue = new_issue(registrar, Terms { shares_offered: 100, min_right_price: 0.2 })
   for (name, rights) in [("ann", 100), ("bo", 53)] {
     expect choose(new_holder(registrar, issue, name, rights), issue, sell: rights).status() == 200
   }

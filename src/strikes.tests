@@ -1,19 +1,16 @@
 import tasks
-import time
 import server/scenarios { checkpoint, consistently, kill, move_clock, set_peer, wait }
 import ./scenes {
-  choose, holders_json, log_in, mail_to, new_holder, new_issue, pass_deadline, strike_by_id, terms,
+  Terms, choose, holders_json, log_in, mail_to, new_holder, new_issue, pass_deadline, strike_by_id,
   too_late, try_sql, with_server,
 }
 
 with scenarios
 
-const small_offer: Text = terms.replace(":40,", ":20,")
-
 test "a stranger's entry is struck out, which makes room for the real holder" {
   with_server(() => {
     registrar = log_in("registrar")
-    issue = new_issue(registrar, small_offer)
+    issue = new_issue(registrar, Terms { shares_offered: 20 })
     ann = new_holder(registrar, issue, "ann", 100)
     chosen_at = choose(ann, issue, sell: 100).text_at("chosen_at")
     expect registrar.delete("{issue}/holders/1").text_at("code") == "already_chosen"
@@ -46,7 +43,7 @@ test "a stranger's entry is struck out, which makes room for the real holder" {
 test "an address that's entered again starts with no choice, and keeps its other issues" {
   with_server(() => {
     registrar = log_in("registrar")
-    (issue, other) = (new_issue(registrar, small_offer), new_issue(registrar))
+    (issue, other) = (new_issue(registrar, Terms { shares_offered: 20 }), new_issue(registrar))
     bo = new_holder(registrar, issue, "bo", 100)
     _ = registrar.post("{other}/holders", holders_json([("bo", 10)]))
     expect choose(bo, issue, exercise: 100).status() == 200
@@ -173,7 +170,7 @@ test "of the strikes that race the deadline, each choice either counts or is on 
   with_server(() => {
     registrar = log_in("registrar")
     deadline = Moment.from_ms(checkpoint().at) + 1h
-    issue = new_issue(registrar, terms.replace("2027-03-01T12:00:00Z", time.format(deadline)))
+    issue = new_issue(registrar, Terms { deadline: "{deadline}" })
     for i in 0..4 {
       _ = choose(new_holder(registrar, issue, "holder{i}", 5), issue, exercise: 5)
     }
@@ -236,7 +233,7 @@ test "the database only lets a choice go in time, with its holding, and onto the
 test "a strike has the holder's bid on record" {
   with_server(() => {
     registrar = log_in("registrar")
-    issue = new_issue(registrar, scenes.auctioned())
+    issue = new_issue(registrar, Terms { min_right_price: 0.2 })
     _ = choose(new_holder(registrar, issue, "cy", 5), issue, bid: scenes.bid_for(20, at: "9"))
     expect try_striking() == "bid_is_kept_or_struck"
     expect scenes.strike(registrar, issue).status() == 204
