@@ -9,7 +9,8 @@ import server/scenarios {
 import server/test_db
 import ./database
 import ./scenes {
-  choose, log_in, mail_to, new_holder, new_issue, pass_deadline, try_password, try_sql, with_server,
+  choose, enter, log_in, mail_to, new_holder, new_issue, pass_deadline, try_password, try_sql,
+  with_server,
 }
 
 with scenarios
@@ -95,8 +96,7 @@ test "a former registrar's address can't be given a way back in as a holder" {
   with_server(() => {
     stop(start_copy("new"))
     present = log_in("new")
-    batch = scenes.holders_json([("registrar", 1)])
-    expect present.post("{new_issue(present)}/holders", batch).status() == 409
+    expect enter(present, new_issue(present), [("registrar", 1)]).status() == 409
     expect present.post("/invitations", scenes.email_of("registrar")).status() == 409
   })
 }

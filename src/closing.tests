@@ -4,7 +4,7 @@ import server/db
 import server/scenarios { becomes_true, checkpoint, kill, move_clock, set_peer, start, wait }
 import server/test_db
 import ./scenes {
-  Terms, bid_for, choose, day_later, log_in, new_holder, new_issue, pass_deadline, results,
+  Terms, bid_for, choose, day_later, enter, log_in, new_holder, new_issue, pass_deadline, results,
   sale_totals, try_sql, with_server,
 }
 
@@ -22,7 +22,7 @@ test "at the deadline, the shares of lapsed rights go to the extra applicants" {
 
     // Their choices in a later issue are no part of this one.
     later = new_issue(registrar, Terms { deadline: day_later })
-    _ = registrar.post("{later}/holders", scenes.holders_json([("cy", 100)]))
+    _ = enter(registrar, later, [("cy", 100)])
     expect choose(cy, later, exercise: 50, extra_shares: 5).status() == 200
     expect registrar.get("{issue}/allocation").status() == 409
     expect ann.get("{issue}/holding").json_at("extra_shares_allotted") == "null"

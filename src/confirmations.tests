@@ -3,7 +3,7 @@ import server/scenarios {
   set_peer_behavior, start, wait,
 }
 import ./scenes {
-  Terms, choose, log_in, mail_to, new_holder, new_issue, pass_deadline, with_server,
+  Terms, choose, enter, log_in, mail_to, new_holder, new_issue, pass_deadline, with_server,
 }
 
 with scenarios
@@ -12,7 +12,7 @@ test "each holder is mailed their own allotment once, even if they never signed 
   with_server(() => {
     (registrar, at_start) = (log_in("registrar"), checkpoint())
     issue = new_issue(registrar)
-    _ = registrar.post("{issue}/holders", scenes.holders_json([("bo", 50)]))
+    _ = enter(registrar, issue, [("bo", 50)])
     _ = scenes.mail_about(scenes.invitation, "bo", at_start)
     ann = new_holder(registrar, issue, "ann", 40)
     _ = choose(ann, issue, exercise: 23, sell: 7, extra_shares: 15)
@@ -186,7 +186,7 @@ test "a confirmation is for one issue, when its holder is in two" {
     (first, second) =
       (new_issue(registrar), new_issue(registrar, Terms { deadline: "2027-03-01T15:00:00Z" }))
     ann = new_holder(registrar, first, "ann", 40)
-    _ = registrar.post("{second}/holders", scenes.holders_json([("ann", 100)]))
+    _ = enter(registrar, second, [("ann", 100)])
     _ = choose(ann, first, exercise: 40)
     _ = choose(ann, second, exercise: 100)
 

@@ -3,8 +3,8 @@ import sql
 import server/db { Schema }
 import server/scenarios { checkpoint, consistently, kill, move_clock }
 import ./scenes {
-  Terms, choose, day_later, first_deadline, holders_json, log_in, new_holder, new_issue,
-  pass_deadline, too_late, try_sql, with_server,
+  Terms, choose, day_later, enter, first_deadline, log_in, new_holder, new_issue, pass_deadline,
+  too_late, try_sql, with_server,
 }
 
 with scenarios
@@ -15,10 +15,10 @@ fn set_up_issues() {
   issue = new_issue(registrar)
   _ = choose(new_holder(registrar, issue, "ann", 103), issue, exercise: 103, extra_shares: 4)
   _ = choose(new_holder(registrar, issue, "bo", 50), issue, 40, sell: 10, extra_shares: 16)
-  _ = registrar.post("{issue}/holders", holders_json([("cy", 45)]))
+  _ = enter(registrar, issue, [("cy", 45)])
 
   later = new_issue(registrar, Terms { deadline: day_later })
-  expect registrar.post("{later}/holders", holders_json([("di", 1)])).status() == 201
+  expect enter(registrar, later, [("di", 1)]).status() == 201
 }
 
 // What the allotment of issue 1 saves. The defaults are the right answer, and the lists go by the
@@ -144,7 +144,7 @@ test "an allocation is refused unless it follows from the choices" {
 test "a choice can't be moved into a closed issue, or to another holder" {
   with_server(() => {
     set_up_issues()
-    _ = log_in("registrar").post("/issues/2/holders", holders_json([("cy", 50), ("ann", 103)]))
+    _ = enter(log_in("registrar"), "/issues/2", [("cy", 50), ("ann", 103)])
     kill()
     move_clock(3h)
     expect try_sql("""

@@ -5,7 +5,7 @@ import server/scenarios {
   set_peer, wait,
 }
 import ./scenes {
-  Terms, before_commit_of, bid_for, choose, day_later, extend, first_deadline, holders_json, log_in,
+  Terms, before_commit_of, bid_for, choose, day_later, enter, extend, first_deadline, log_in,
   mail_about, mail_to, move_clock_to, new_holder, new_issue, notice, pass_deadline, results,
   with_server,
 }
@@ -166,7 +166,7 @@ test "the register stays open until the new deadline, and other issues close as 
   with_server(() => {
     registrar = log_in("registrar")
     (issue, other) = (new_issue(registrar), new_issue(registrar))
-    _ = registrar.post("{issue}/holders", holders_json([("ann", 10), ("bo", 10)]))
+    _ = enter(registrar, issue, [("ann", 10), ("bo", 10)])
     expect extend(registrar, issue, day_later).status() == 200
     expect not registrar.get(other).contains("original_deadline")
     move_clock_to(first_deadline)
@@ -174,12 +174,12 @@ test "the register stays open until the new deadline, and other issues close as 
 
     move_clock(1h)
     since = checkpoint()
-    expect registrar.post("{issue}/holders", holders_json([("cy", 10)])).status() == 201
+    expect enter(registrar, issue, [("cy", 10)]).status() == 201
     expect mail_about(notice, "cy", since).contains("Deadline: {day_later}")
     expect registrar.delete("{issue}/holders/1").status() == 204
     expect scenes.strike(registrar, issue).status() == 204
 
-    late = pass_new_deadline(issue).post("{issue}/holders", holders_json([("di", 10)]))
+    late = enter(pass_new_deadline(issue), issue, [("di", 10)])
     expect is_conflict(late, "closed")
   })
 }
@@ -208,7 +208,7 @@ test "a notice that was waiting outlasts the first deadline, and gives the new o
     (registrar, since) = (log_in("registrar"), checkpoint())
     issue = new_issue(registrar)
     set_peer("smtp", :down)
-    _ = registrar.post("{issue}/holders", holders_json([("ann", 10)]))
+    _ = enter(registrar, issue, [("ann", 10)])
     wait(5s)
     expect extend(registrar, issue, day_later).status() == 200
     set_peer("smtp", :ok)
@@ -308,7 +308,7 @@ test "a notice that's being written as its issue is extended isn't dropped at th
     (registrar, since) = (log_in("registrar"), checkpoint())
     issue = new_issue(registrar)
     move_clock_to(first_deadline, -2s)
-    _ = registrar.post("{issue}/holders", holders_json([("ann", 10)]))
+    _ = enter(registrar, issue, [("ann", 10)])
 
     // The lock holds up the notice's try, which sees the first deadline, until that has passed.
     before_commit_of(["lock table holding"] + checked_extension(), () => wait(2200ms))

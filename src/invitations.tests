@@ -4,8 +4,8 @@ import server/scenarios {
 }
 import server/test_db
 import ./scenes {
-  Terms, day_later, email_of, holders_json, invitation, log_in, mails_about, new_holder, new_issue,
-  use_code, with_server,
+  Terms, day_later, email_of, enter, invitation, log_in, mails_about, new_holder, new_issue,
+  numbered, use_code, with_server,
 }
 
 with scenarios
@@ -19,9 +19,7 @@ const reset: Str = "Reset your password"
 fn enter_large_register(registrar: TestClient) {
   set_peer("smtp", :slow(4s))
   issue = new_issue(registrar, Terms { deadline: "2027-03-15T12:00:00Z" })
-  names = List.filled_by(large, n => "holder{n}")
-  expect registrar.post("{issue}/holders", holders_json(names.map(name => (name[..], 1)))).status()
-    == 201
+  expect enter(registrar, issue, numbered("holder", large)).status() == 201
 }
 
 test "holders sign in and choose in an issue that closes soon, while a large register is being invited" {
@@ -31,7 +29,7 @@ test "holders sign in and choose in an issue that closes soon, while a large reg
     enter_large_register(registrar)
     (issue, since) =
       (new_issue(registrar, Terms { shares_offered: 20, rights_per_new_share: 1 }), checkpoint())
-    _ = registrar.post("{issue}/holders", holders_json([("ann", 10), ("cy", 10)]))
+    _ = enter(registrar, issue, [("ann", 10), ("cy", 10)])
     _ = anonymous().post("/forgot-password", email_of("ann"))
     _ = registrar.post("/invitations", email_of(last_holder))
     wait(15s)
@@ -87,7 +85,7 @@ test "no kind of mail waits for a large register's" {
 
     // Three of these are on the large register too.
     _ = scenes.strike(registrar, sooner)
-    _ = registrar.post("{sooner}/holders", holders_json([("cy", 1), ("holder117", 1)]))
+    _ = enter(registrar, sooner, [("cy", 1), ("holder117", 1)])
     for name in ["ann", "holder118"] { _ = anonymous().post("/forgot-password", email_of(name)) }
     for name in ["di", "holder119"] { _ = registrar.post("/invitations", email_of(name)) }
     wait(15s)
@@ -139,7 +137,7 @@ type Occasion = entry | request | forgotten_password
 
 fn cause_invitation(occasion: Occasion, registrar: TestClient) {
   reply = match occasion {
-    :entry => registrar.post("{new_issue(registrar)}/holders", holders_json([("ann", 1)]))
+    :entry => enter(registrar, new_issue(registrar), [("ann", 1)])
     :request => registrar.post("/invitations", email_of("ann"))
     :forgotten_password => anonymous().post("/forgot-password", email_of("ann"))
   }
@@ -172,9 +170,9 @@ test "whatever fails, a holder who was entered gets an invitation that works" {
   set_time_limit(5m)
   with_server(() => {
     (registrar, since) = (log_in("registrar"), checkpoint())
-    path = "{new_issue(registrar)}/holders"
+    issue = new_issue(registrar)
     was_accepted = simulate(() => {
-      reply = registrar.post(path, holders_json([("ann", 1)]))
+      reply = enter(registrar, issue, [("ann", 1)])
       wait(1s)
       reply.end is :status(201)
     })

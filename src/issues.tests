@@ -2,7 +2,7 @@ import tasks
 import server/scenarios { Reply, TestClient, anonymous, checkpoint, set_peer, wait }
 import server/test_db
 import ./scenes {
-  Terms, choose, log_in, move_clock_to, new_issue, post_issue, try_sql, with_server,
+  Terms, choose, enter, log_in, move_clock_to, new_issue, post_issue, try_sql, with_server,
 }
 
 with scenarios
@@ -112,7 +112,7 @@ fn sign_in_both() -> (TestClient, TestClient) {
 fn open_issue(registrar: TestClient, ann: TestClient) -> OpenIssue {
   deadline = Moment.from_ms(checkpoint().at) + 1m
   path = new_issue(registrar, Terms { deadline: "{deadline}" })
-  _ = registrar.post("{path}/holders", scenes.holders_json([("ann", 10), ("bo", 10)]))
+  _ = enter(registrar, path, [("ann", 10), ("bo", 10)])
   expect choose(ann, path, exercise: 5).status() == 200
   listed = registrar.get("{path}/holders")
   holder_ids = [listed.int_at("items.0.id"), listed.int_at("items.1.id")]
@@ -123,7 +123,7 @@ fn OpenIssue.send(self, change: Change) -> Reply {
   match change {
     :choice => choose(@ann, @path, exercise: 10)
     :extension => scenes.extend(@registrar, @path, scenes.day_later)
-    :batch => @registrar.post("{@path}/holders", scenes.holders_json([("cy", 10)]))
+    :batch => enter(@registrar, @path, [("cy", 10)])
     :removal => @registrar.delete("{@path}/holders/{@holder_ids[1]}")
     :strike => scenes.strike_by_id(@registrar, @path, @holder_ids[0])
   }

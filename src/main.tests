@@ -2,7 +2,7 @@
 import server/access_test { Customer }
 import server/scenarios { becomes_true, checkpoint, move_clock, wait }
 import server/test_db
-import ./scenes { Terms, choose, log_in, new_holder, new_issue, with_server }
+import ./scenes { Terms, choose, enter, log_in, new_holder, new_issue, with_server }
 
 with scenarios
 
@@ -52,17 +52,17 @@ fn set_up_shareholder(name: Str) -> Customer {
   terms = Terms { company: "{name} plc", min_right_price: 0.2 }
   (issue, second) = (new_issue(registrar, terms), new_issue(registrar, terms))
   holder = new_holder(registrar, issue, name, 50)
-  _ = registrar.post("{second}/holders", scenes.holders_json([(name, 10)]))
+  _ = enter(registrar, second, [(name, 10)])
   _ = choose(holder, issue, exercise: 25, sell: 5, extra_shares: 1)
   _ = choose(holder, second, exercise: 5, bid: scenes.bid_for(2, at: "0.3"))
   _ = holder.get("/issues?after={holder.get("/issues?limit=1").text_at("next")}")
   people = [holder, log_in(name)]
 
-  wrong = "{new_issue(registrar, terms)}/holders"
-  _ = registrar.post(wrong, scenes.holders_json([(name, 10)]))
-  _ = registrar.delete("{wrong}/{registrar.get(wrong).int_at("items.0.id")}")
-  _ = registrar.post(wrong, scenes.holders_json([(name, 10)]))
-  _ = scenes.strike(registrar, wrong.trim_suffix("/holders"), "Not {name}'s")
+  wrong = new_issue(registrar, terms)
+  _ = enter(registrar, wrong, [(name, 10)])
+  _ = registrar.delete("{wrong}/holders/{registrar.get("{wrong}/holders").int_at("items.0.id")}")
+  _ = enter(registrar, wrong, [(name, 10)])
+  _ = scenes.strike(registrar, wrong, "Not {name}'s")
   Customer {
     people,
     staff: [registrar],

@@ -3,8 +3,8 @@ import server/scenarios {
 }
 import server/test_db
 import ./scenes {
-  Terms, choose, holders_json, invitation, log_in, mail_about, mail_to, mails_about, new_holder,
-  new_issue, notice, pass_deadline, with_server,
+  Terms, choose, enter, invitation, log_in, mail_about, mail_to, mails_about, new_holder, new_issue,
+  notice, pass_deadline, with_server,
 }
 
 with scenarios
@@ -13,10 +13,9 @@ test "each new holding brings one notice of its terms, besides any invitation" {
   with_server(() => {
     registrar = log_in("registrar")
     _ = new_holder(registrar, new_issue(registrar), "ann", 10)
-    (path, since) =
-      ("{new_issue(registrar, Terms { extra_limit_percent: 50 })}/holders", checkpoint())
-    expect registrar.post(path, holders_json([("ann", 1), ("di", 1), ("di", 1)])).status() == 409
-    expect registrar.post(path, holders_json([("ann", 103), ("di", 4)])).status() == 201
+    (issue, since) = (new_issue(registrar, Terms { extra_limit_percent: 50 }), checkpoint())
+    expect enter(registrar, issue, [("ann", 1), ("di", 1), ("di", 1)]).status() == 409
+    expect enter(registrar, issue, [("ann", 103), ("di", 4)]).status() == 201
 
     expect mail_to("ann", since).header("subject") == "Your rights in the Acme plc rights issue"
     expect mail_to("ann", since).body.trim().lines().join("\n") == """
@@ -65,10 +64,10 @@ test "after an outage, notices go out only for the holdings that are still there
     (registrar, since) = (log_in("registrar"), checkpoint())
     issue = new_issue(registrar)
     set_peer("smtp", :down)
-    _ = registrar.post("{issue}/holders", holders_json([("ann", 10), ("bo", 10), ("cy", 100)]))
+    _ = enter(registrar, issue, [("ann", 10), ("bo", 10), ("cy", 100)])
     expect registrar.delete("{issue}/holders/2").status() == 204
     expect scenes.strike_by_id(registrar, issue, 3).status() == 204
-    _ = registrar.post("{issue}/holders", holders_json([("cy", 50)]))
+    _ = enter(registrar, issue, [("cy", 50)])
     wait(5s)
     kill()
     start([])
@@ -88,7 +87,7 @@ test "a holder who is struck out and entered again gets a second notice" {
     issue = new_issue(registrar)
     _ = choose(new_holder(registrar, issue, "bo", 100), issue, exercise: 100)
     _ = scenes.strike(registrar, issue)
-    _ = registrar.post("{issue}/holders", holders_json([("bo", 50)]))
+    _ = enter(registrar, issue, [("bo", 50)])
     wait(5s)
     [first, second] = mails_about(notice, "bo", since) else panic("there are two")
     expect first.contains("Your rights: 100") and second.contains("Your rights: 50")
@@ -104,8 +103,8 @@ test "a notice is retried until the deadline, is then dropped, and holds up no a
     (soon, later) =
       (new_issue(registrar), new_issue(registrar, Terms { deadline: "2027-04-01T12:00:00Z" }))
     set_peer("smtp", outage)
-    _ = registrar.post("{soon}/holders", holders_json([("ann", 10)]))
-    _ = registrar.post("{later}/holders", holders_json([("bo", 10)]))
+    _ = enter(registrar, soon, [("ann", 10)])
+    _ = enter(registrar, later, [("bo", 10)])
     wait(5s)
     pass_deadline(registrar, soon)
     move_clock(24h * 7)
@@ -127,9 +126,9 @@ test "whatever fails, a holder who was entered gets a notice, and nobody else do
   set_time_limit(5m)
   with_server(() => {
     (registrar, since) = (log_in("registrar"), checkpoint())
-    path = "{new_issue(registrar)}/holders"
+    issue = new_issue(registrar)
     simulate(() => {
-      _ = registrar.post(path, holders_json([("ann", 10)]))
+      _ = enter(registrar, issue, [("ann", 10)])
       wait(1s)
     })
 

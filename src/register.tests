@@ -6,7 +6,9 @@ import server/scenarios {
   Reply, TestClient, becomes_true, checkpoint, consistently, day, move_clock, set_peer, wait,
 }
 import server/test_db
-import ./scenes { Terms, choose, holders_json, log_in, new_holder, new_issue, try_sql, with_server }
+import ./scenes {
+  Terms, choose, enter, log_in, new_holder, new_issue, numbered, try_sql, with_server,
+}
 
 with scenarios
 
@@ -23,7 +25,7 @@ test "rights are in proportion to shares, and a holder sees only their own" {
     expect ann.get("/issues").int_at("items.size") == 1
     expect ann.get(other_issue).status() == 404 and ann.get("{other_issue}/holding").status() == 404
     expect ann.get("{issue}/holders").status() == 403
-    expect ann.post("{issue}/holders", holders_json([("cy", 1)])).status() == 403
+    expect enter(ann, issue, [("cy", 1)]).status() == 403
     expect try_sql("update holding set rights = 1") == "holding_is_final"
   })
 }
@@ -33,8 +35,8 @@ test "one account serves for every issue, however its address is spelled" {
     registrar = log_in("registrar")
     (first, second) = (new_issue(registrar), new_issue(registrar))
     ann = new_holder(registrar, first, "ann", 10)
-    expect registrar.post("{first}/holders", holders_json([("ANN", 20)])).status() == 409
-    expect registrar.post("{second}/holders", holders_json([("ANN", 20)])).status() == 201
+    expect enter(registrar, first, [("ANN", 20)]).status() == 409
+    expect enter(registrar, second, [("ANN", 20)]).status() == 201
     expect ann.get("{second}/holding").int_at("rights") == 20
   })
 }
@@ -42,17 +44,17 @@ test "one account serves for every issue, however its address is spelled" {
 test "a batch that's refused adds nobody, and mails nobody" {
   with_server(() => {
     (registrar, since) = (log_in("registrar"), checkpoint())
-    path = "{new_issue(registrar)}/holders"
-    expect registrar.post(path, holders_json([("ann", 200), ("bo", 5)])).status() == 409
-    expect registrar.post(path, holders_json([("ann", 1), ("ann", 1)])).status() == 409
-    expect registrar.post(path, holders_json([("ann", 1), ("registrar", 1)])).status() == 409
-    expect registrar.post(path, holders_json([("ann", 1), ("b o", 1)])).status() == 400
-    expect registrar.post(path, holders_json([("ann", 1), ("bo", 0)])).status() == 400
-    expect registrar.get(path).int_at("items.size") == 0
+    issue = new_issue(registrar)
+    expect enter(registrar, issue, [("ann", 200), ("bo", 5)]).status() == 409
+    expect enter(registrar, issue, [("ann", 1), ("ann", 1)]).status() == 409
+    expect enter(registrar, issue, [("ann", 1), ("registrar", 1)]).status() == 409
+    expect enter(registrar, issue, [("ann", 1), ("b o", 1)]).status() == 400
+    expect enter(registrar, issue, [("ann", 1), ("bo", 0)]).status() == 400
+    expect registrar.get("{issue}/holders").int_at("items.size") == 0
     expect consistently(5s, () => since.outgoing_calls("MAIL").is_empty())
 
     // 204 rights still buy only the 40 shares that are offered.
-    expect registrar.post(path, holders_json([("ann", 200), ("bo", 4)])).int_at("rights") == 204
+    expect enter(registrar, issue, [("ann", 200), ("bo", 4)]).int_at("rights") == 204
     _ = scenes.mail_about(scenes.invitation, "bo", since)
   })
 }
@@ -62,7 +64,7 @@ test "too many rights to count are refused" {
     registrar = log_in("registrar")
     issue = new_issue(registrar, Terms { rights_per_held_share: 1_000_000_000_000 })
     for shares_held in [2, 1_000_000_000_000] {
-      expect registrar.post("{issue}/holders", holders_json([("ann", shares_held)])).status() == 400
+      expect enter(registrar, issue, [("ann", shares_held)]).status() == 400
     }
   })
 }
@@ -70,9 +72,8 @@ test "too many rights to count are refused" {
 test "two batches at once can't exceed the offer together" {
   with_server(() => {
     registrar = log_in("registrar")
-    path = "{new_issue(registrar)}/holders"
-    statuses =
-      tasks.map_index(2, i => registrar.post(path, holders_json([("holder{i}", 150)])).status())
+    issue = new_issue(registrar)
+    statuses = tasks.map_index(2, i => enter(registrar, issue, [("holder{i}", 150)]).status())
     expect statuses.sorted() == [201, 409]
   })
 }
@@ -81,10 +82,7 @@ test "two registers can list the same new shareholder at once" {
   with_server(() => {
     registrar = log_in("registrar")
     paths = [new_issue(registrar), new_issue(registrar)]
-    statuses = tasks.map_index(
-      2,
-      i => registrar.post("{paths[i]}/holders", holders_json([("ann", 1)])).status(),
-    )
+    statuses = tasks.map_index(2, i => enter(registrar, paths[i], [("ann", 1)]).status())
     expect statuses == [201, 201]
   })
 }
@@ -100,7 +98,7 @@ test "a wrong entry can be removed and made again, until its holder has chosen" 
     expect registrar.delete("{issue}/{entry}").status() == 204
     expect choose(ann, issue, exercise: 5).status() == 404
 
-    expect registrar.post("{issue}/holders", holders_json([("ann", 20)])).status() == 201
+    expect enter(registrar, issue, [("ann", 20)]).status() == 201
     expect choose(ann, issue, exercise: 20).status() == 200
     refusal = registrar.delete("{issue}/holders/{ann.get("{issue}/holding").int_at("id")}")
     expect refusal.text_at("code") == "already_chosen"
@@ -131,17 +129,17 @@ test "nobody is added or removed after the deadline" {
   with_server(() => {
     registrar = log_in("registrar")
     issue = new_issue(registrar)
-    expect registrar.post("{issue}/holders", holders_json([("bo", 1)])).status() == 201
+    expect enter(registrar, issue, [("bo", 1)]).status() == 201
     move_clock(3h)
     expect registrar.delete("{issue}/holders/1").status() == 409
-    expect registrar.post("{issue}/holders", holders_json([("ann", 1)])).status() == 409
+    expect enter(registrar, issue, [("ann", 1)]).status() == 409
   })
 }
 
 test "a register takes 100,000 holders, and no more" {
   with_server(() => {
     registrar = log_in("registrar")
-    path = "{new_issue(registrar, Terms { shares_offered: 1_000_000 })}/holders"
+    issue = new_issue(registrar, Terms { shares_offered: 1_000_000 })
 
     // These have no accounts, which would take minutes to make.
     expect try_sql("""
@@ -154,9 +152,8 @@ test "a register takes 100,000 holders, and no more" {
       """)
       == "saved"
 
-    expect registrar.post(path, holders_json([("ann", 1), ("bo", 1)])).text_at("code")
-      == "register_full"
-    expect registrar.post(path, holders_json([("ann", 1)])).int_at("holders") == 100_000
+    expect enter(registrar, issue, [("ann", 1), ("bo", 1)]).text_at("code") == "register_full"
+    expect enter(registrar, issue, [("ann", 1)]).int_at("holders") == 100_000
   })
 }
 
@@ -165,7 +162,7 @@ const next_year: Terms = Terms { deadline: "2028-03-01T12:00:00Z" }
 test "a holder who let their first invitation expire can still take up a later issue" {
   with_server(() => {
     (registrar, at_start) = (log_in("registrar"), checkpoint())
-    _ = registrar.post("{new_issue(registrar)}/holders", holders_json([("ann", 10)]))
+    _ = enter(registrar, new_issue(registrar), [("ann", 10)])
     _ = scenes.mail_about(scenes.invitation, "ann", at_start)
     scenes.pass_deadline(registrar, "/issues/1")
     wait(5s)
@@ -187,7 +184,7 @@ fn live_through(past: Past) {
   match past {
     :unknown => {}
     :invited => expect registrar.post("/invitations", scenes.email_of("ann")).status() == 204
-    else => expect registrar.post("{issue}/holders", holders_json([("ann", 10)])).status() == 201
+    else => expect enter(registrar, issue, [("ann", 10)]).status() == 201
   }
 
   if past == :removed { expect registrar.delete("{issue}/holders/1").status() == 204 }
@@ -204,7 +201,7 @@ test "whoever is put on a register can sign in for the next 90 days, whatever ca
     move_clock(day * days_since)
     (registrar, since) = (log_in("registrar"), checkpoint())
     issue = new_issue(registrar, next_year)
-    expect registrar.post("{issue}/holders", holders_json([("ann", 10)])).status() == 201
+    expect enter(registrar, issue, [("ann", 10)]).status() == 201
     wait(5s)
     expect scenes.mails_about(scenes.notice, "ann", since).size == 1
     expect since.outgoing_calls("MAIL").size == if past == :has_password { 1 } else { 2 }
@@ -218,18 +215,14 @@ test "whoever is put on a register can sign in for the next 90 days, whatever ca
 test "a batch is added while one of its new holders is being invited" {
   with_server(() => {
     registrar = log_in("registrar")
-    path = "{new_issue(registrar)}/holders"
+    issue = new_issue(registrar)
     statuses = tasks.all(
       () => registrar.post("/invitations", scenes.email_of("ann")).status(),
-      () => registrar.post(path, holders_json([("ann", 1)])).status(),
+      () => enter(registrar, issue, [("ann", 1)]).status(),
     )
 
     expect statuses == (204, 201)
   })
-}
-
-fn enter(registrar: TestClient, issue: Str, names: [Str]) -> Reply {
-  registrar.post("{issue}/holders", holders_json(names.map(name => (name, 5))))
 }
 
 fn refuses_row(reply: Reply, at: Int, code: Str) -> Bool {
@@ -244,14 +237,14 @@ test "an accent is the same whether it's one character or two" {
     registrar = log_in("registrar")
     jose = new_holder(registrar, new_issue(registrar), first, 10)
     (issue, since) = (new_issue(registrar), checkpoint())
-    expect enter(registrar, issue, ["bo", second]).status() == 201
+    expect enter(registrar, issue, [("bo", 5), (second, 5)]).status() == 201
     expect jose.get("{issue}/holding").int_at("rights") == 5
 
     // Bo gets an invitation and a notice, and José only a notice.
     wait(5s)
     expect scenes.mails_about(scenes.notice, first, since).size == 1
     expect since.outgoing_calls("MAIL").size == 3
-    expect refuses_row(enter(registrar, issue, [first]), 0, "already_listed")
+    expect refuses_row(enter(registrar, issue, [(first, 5)]), 0, "already_listed")
   })
 }
 
@@ -259,7 +252,7 @@ test "an address with a Kelvin sign doesn't keep out the one with a k" {
   with_server(() => {
     registrar = log_in("registrar")
     issue = new_issue(registrar)
-    expect enter(registrar, issue, ["\u{212a}im"]).status() == 201
+    expect enter(registrar, issue, [("\u{212a}im", 5)]).status() == 201
     expect registrar.delete("{issue}/holders/1").status() == 204
     expect new_holder(registrar, issue, "kim", 7).get("{issue}/holding").int_at("rights") == 7
   })
@@ -272,7 +265,7 @@ test "a batch with a present or a former registrar's address is told which row t
     (registrar, since) = (log_in("new"), checkpoint())
     issue = new_issue(registrar)
     for name in ["new", "NEW", "registrar"] {
-      reply = enter(registrar, issue, ["ed", name, "flo"])
+      reply = enter(registrar, issue, [("ed", 5), (name, 5), ("flo", 5)])
       expect refuses_row(reply, 1, "taken") and reply.contains("a registrar can't be a holder")
     }
 
@@ -317,7 +310,7 @@ fn check_register_agrees_with_sign_in(names: [Text]) {
         members_sql.by_name("{name}@example.com") is not none
       }
 
-      reply = enter(registrar, issue, [name])
+      reply = enter(registrar, issue, [(name, 5)])
       expect if has_account {
         refuses_row(reply, 0, "already_listed")
       } else {
@@ -376,27 +369,23 @@ test "the accounts of an older build are found as sign-in finds them" {
   scenes.with_data(database.Migrations.steps[..steps_before_respelling], [older], () => {
     registrar = log_in("registrar")
     issue = new_issue(registrar)
-    expect enter(registrar, issue, ["jos\u{e9}", "jo\u{17f}\u{e9}", "\u{212a}im", "kim"]).status()
-      == 201
+    names = ["jos\u{e9}", "jo\u{17f}\u{e9}", "\u{212a}im", "kim"]
+    expect enter(registrar, issue, names.map(name => (Text(name), 5))).status() == 201
     expect test_db.rows("select member_id from holding order by id limit 3")
       == [[some("jose")], [some("long s")], [some("kelvin")]]
-    expect refuses_row(enter(registrar, issue, ["jose\u{301}"]), 0, "already_listed")
+    expect refuses_row(enter(registrar, issue, [("jose\u{301}", 5)]), 0, "already_listed")
   })
 }
-
-fn numbered(prefix: Str, count: Size) -> List<Text> { List.filled_by(count, n => "{prefix}{n}") }
-
-fn batch_of(names: [Text]) -> Text { holders_json(names.map(name => (name[..], 1))) }
 
 test "a full batch is entered, all or none, while the database is 10 ms away" {
   set_time_limit(5m)
   with_server(() => {
     (registrar, since) = (log_in("registrar"), checkpoint())
-    path = "{new_issue(registrar, Terms { shares_offered: 2000, rights_per_new_share: 1 })}/holders"
+    issue = new_issue(registrar, Terms { shares_offered: 2000, rights_per_new_share: 1 })
     set_peer("sql", :slow(10ms))
-    entered = registrar.post(path, batch_of(numbered("holder", 1000)))
+    entered = enter(registrar, issue, numbered("holder", 1000))
     expect entered.status() == 201 and entered.body.trim() == `{"holders":1000,"rights":1000}`
-    refusal = registrar.post(path, batch_of(numbered("other", 999) + ["holder0"]))
+    refusal = enter(registrar, issue, numbered("other", 999) + [("holder0", 1)])
     expect refuses_row(refusal, 999, "already_listed")
 
     set_peer("sql", :ok)
@@ -413,11 +402,11 @@ test "a full batch is entered, all or none, while the database is 10 ms away" {
 }
 
 // How many of the database's answers it takes, one after another, to enter these in a new issue.
-fn round_trips_for(registrar: TestClient, names: [Text]) -> Int {
-  path = "{new_issue(registrar)}/holders"
+fn round_trips_for(registrar: TestClient, holders: [(Text, Int)]) -> Int {
+  issue = new_issue(registrar)
   set_peer("sql", :slow(50ms))
   began = checkpoint().at
-  expect registrar.post(path, batch_of(names)).status() == 201
+  expect enter(registrar, issue, holders).status() == 201
   round_trips = (checkpoint().at - began) / 50
   set_peer("sql", :ok)
   wait(3s)
@@ -428,11 +417,11 @@ test "a batch waits for the database once for each new account, and not for each
   set_time_limit(2m)
   with_server(() => {
     (registrar, since) = (log_in("registrar"), checkpoint())
-    (names, for_any_batch) = (numbered("holder", 60), 30)
-    expect round_trips_for(registrar, names) <= for_any_batch + names.size
-    expect round_trips_for(registrar, names) <= for_any_batch
+    (holders, for_any_batch) = (numbered("holder", 60), 30)
+    expect round_trips_for(registrar, holders) <= for_any_batch + holders.size
+    expect round_trips_for(registrar, holders) <= for_any_batch
 
-    for name in names { _ = scenes.accept_invitation(name, since) }
-    expect round_trips_for(registrar, names) <= for_any_batch
+    for (name, _) in holders { _ = scenes.accept_invitation(name, since) }
+    expect round_trips_for(registrar, holders) <= for_any_batch
   })
 }

@@ -105,22 +105,28 @@ pub fn extend(caller: TestClient, issue: Str, deadline: Str) -> Reply {
   caller.post("{issue}/extend", json.object().put("deadline", deadline).finish())
 }
 
-pub fn holders_json(holders: [(Str, Int)]) -> Text {
-  items = holders.map(((name, shares_held)) => {
+// Sends a batch of holders, each of which is a name and a number of shares held.
+pub fn enter(caller: TestClient, issue: Str, holders: [(Text, Int)]) -> Reply {
+  rows = holders.map(((name, shares_held)) => {
     json.object()
       .put("name", name)
       .put("email", "{name}@example.com")
       .put("shares_held", shares_held)
-      .finish()
+      .finish_raw()
   })
 
-  "\{\"holders\":[{items.join(",")}]}"
+  caller.post("{issue}/holders", json.object().json_list("holders", rows).finish())
+}
+
+// A batch for `enter`, in which everyone holds one share.
+pub fn numbered(prefix: Str, count: Size) -> List<(Text, Int)> {
+  List.filled_by(count, n => ("{prefix}{n}", 1))
 }
 
 // Puts a new shareholder on the issue's register, and signs them in.
 pub fn new_holder(registrar: TestClient, issue: Str, name: Str, shares_held: Int) -> TestClient {
   since = checkpoint()
-  expect registrar.post("{issue}/holders", holders_json([(name, shares_held)])).status() == 201
+  expect enter(registrar, issue, [(name, shares_held)]).status() == 201
   _ = mail_about(notice, name, since)
   accept_invitation(name, since)
 }

@@ -1,7 +1,7 @@
 import tasks
 import server/scenarios { checkpoint, consistently, kill, move_clock, set_peer, wait }
 import ./scenes {
-  Terms, choose, holders_json, log_in, mail_to, new_holder, new_issue, pass_deadline, strike_by_id,
+  Terms, choose, enter, log_in, mail_to, new_holder, new_issue, pass_deadline, strike_by_id,
   too_late, try_sql, with_server,
 }
 
@@ -45,12 +45,12 @@ test "an address that's entered again starts with no choice, and keeps its other
     registrar = log_in("registrar")
     (issue, other) = (new_issue(registrar, Terms { shares_offered: 20 }), new_issue(registrar))
     bo = new_holder(registrar, issue, "bo", 100)
-    _ = registrar.post("{other}/holders", holders_json([("bo", 10)]))
+    _ = enter(registrar, other, [("bo", 10)])
     expect choose(bo, issue, exercise: 100).status() == 200
     expect choose(bo, other, exercise: 10).status() == 200
     expect scenes.strike(registrar, issue).status() == 204
 
-    expect registrar.post("{issue}/holders", holders_json([("bo", 50)])).status() == 201
+    expect enter(registrar, issue, [("bo", 50)]).status() == 201
     holding = bo.get("{issue}/holding")
     expect holding.int_at("rights") == 50 and holding.json_at("chosen_at") == "null"
     expect holding.int_at("outcome.rights_lapsed") == 50
@@ -64,7 +64,7 @@ test "a struck choice that's resent under its key isn't told that it stands" {
     registrar = log_in("registrar")
     (issue, other) = (new_issue(registrar), new_issue(registrar))
     bo = new_holder(registrar, issue, "bo", 100)
-    _ = registrar.post("{other}/holders", holders_json([("bo", 10)]))
+    _ = enter(registrar, other, [("bo", 10)])
     (here, there) = (bo.with_header("idempotency-key", "a"), bo.with_header("idempotency-key", "b"))
     expect choose(here, issue, exercise: 10).status() == 200
     receipt = choose(there, other, exercise: 10)
@@ -72,7 +72,7 @@ test "a struck choice that's resent under its key isn't told that it stands" {
 
     expect scenes.strike(registrar, issue).status() == 204
     expect choose(here, issue, exercise: 10).status() == 409
-    _ = registrar.post("{issue}/holders", holders_json([("bo", 50)]))
+    _ = enter(registrar, issue, [("bo", 50)])
     expect choose(here, issue, exercise: 10).status() == 409
     expect bo.get("{issue}/holding").json_at("chosen_at") == "null"
     expect choose(there, other, exercise: 10).body == receipt.body
@@ -107,7 +107,7 @@ test "strikes are paged, oldest first, whether or not their holders chose" {
   with_server(() => {
     registrar = log_in("registrar")
     issue = new_issue(registrar)
-    _ = registrar.post("{issue}/holders", holders_json([("ann", 1), ("bo", 2), ("cy", 3)]))
+    _ = enter(registrar, issue, [("ann", 1), ("bo", 2), ("cy", 3)])
     for holder_id in [3, 1, 2] {
       expect strike_by_id(registrar, issue, holder_id, "é".repeat(200)).status() == 204
     }
