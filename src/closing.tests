@@ -4,8 +4,8 @@ import server/db
 import server/scenarios { becomes_true, checkpoint, kill, move_clock, set_peer, start, wait }
 import server/test_db
 import ./scenes {
-  Terms, bid_for, choose, day_later, enter, log_in, new_holder, new_issue, pass_deadline, results,
-  sale_totals, try_sql, with_server,
+  Terms, bid_for, choose, day_later, enter, is_conflict, log_in, new_holder, new_issue,
+  pass_deadline, results, sale_totals, try_sql, with_server,
 }
 
 with scenarios
@@ -71,7 +71,7 @@ test "an allotted issue stays closed when the clock is set back" {
     ann = new_holder(registrar, issue, "ann", 10)
     pass_deadline(registrar, issue)
     move_clock(-1h)
-    expect choose(ann, issue, exercise: 10).text_at("code") == "closed"
+    expect is_conflict(choose(ann, issue, exercise: 10), "closed")
   })
 }
 
@@ -273,7 +273,7 @@ test "unsold rights go to the applicants, whose limit a bid doesn't raise" {
     _ = choose(di, issue, exercise: 100, extra_shares: 10)
     bid = bid_for(7, at: "0.25")
     _ = choose(cy, issue, exercise: 100, extra_shares: 10, bid: bid)
-    expect choose(cy, issue, 100, extra_shares: 11, bid: bid).text_at("code") == "extra_over_limit"
+    expect is_conflict(choose(cy, issue, 100, extra_shares: 11, bid: bid), "extra_over_limit")
 
     pass_deadline(registrar, issue)
     expect results(registrar, issue) == [
@@ -345,8 +345,7 @@ test "a bid that's withdrawn, struck out or late buys nothing" {
     expect scenes.strike_by_id(registrar, issue, 3).status() == 204
 
     pass_deadline(registrar, issue)
-    late = choose(ann, issue, bid: bid_for(1, at: "0.2"))
-    expect late.status() == 409 and late.text_at("code") == "closed"
+    expect is_conflict(choose(ann, issue, bid: bid_for(1, at: "0.2")), "closed")
     expect sale_totals(registrar, issue) == `null 0 0 "0.00" "0.00"`
   })
 }
@@ -383,7 +382,7 @@ test "an issue with no auction sells nothing, and its holders owe for their shar
     ann = new_holder(registrar, issue, "ann", 103)
     _ = choose(ann, issue, exercise: 103, extra_shares: 15)
     refusal = choose(ann, issue, exercise: 103, extra_shares: 15, bid: bid_for(1, at: "0.2"))
-    expect refusal.text_at("code") == "no_auction"
+    expect is_conflict(refusal, "no_auction")
     _ = choose(new_holder(registrar, issue, "bo", 47), issue, sell: 20)
 
     pass_deadline(registrar, issue)

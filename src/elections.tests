@@ -3,7 +3,8 @@ import time
 import server/scenarios { Reply, TestClient, checkpoint, move_clock, set_peer, wait }
 import server/test_db
 import ./scenes {
-  Terms, bid_for, choose, log_in, new_holder, new_issue, too_late, try_sql, with_server,
+  Terms, bid_for, choose, is_conflict, log_in, new_holder, new_issue, too_late, try_sql,
+  with_server,
 }
 
 with scenarios
@@ -144,12 +145,6 @@ test "a choice that's resent under its key gets its receipt, and doesn't undo a 
   })
 }
 
-fn is_over_limit(reply: Reply, most: Int) -> Bool {
-  reply.status() == 409
-    and reply.text_at("code") == "extra_over_limit"
-    and reply.text_at("error").ends_with(" {most}.")
-}
-
 test "an application is limited by what the same choice's exercise buys" {
   with_server(() => {
     registrar = log_in("registrar")
@@ -158,20 +153,24 @@ test "an application is limited by what the same choice's exercise buys" {
     _ = new_holder(registrar, issue, "bo", 495)
     cy = new_holder(registrar, issue, "cy", 5)
 
-    expect is_over_limit(choose(ann, issue, exercise: 500, extra_shares: 51), most: 50)
+    one_over = choose(ann, issue, exercise: 500, extra_shares: 51)
+    expect is_conflict(one_over, "extra_over_limit", saying: "is 50.")
     expect choose(ann, issue, exercise: 500, extra_shares: 50).status() == 200
-    expect is_over_limit(choose(ann, issue, exercise: 499, extra_shares: 50), most: 49)
+    exercising_less = choose(ann, issue, exercise: 499, extra_shares: 50)
+    expect is_conflict(exercising_less, "extra_over_limit", saying: "is 49.")
     expect ann.get("{issue}/holding").json_at("choice")
       == `{"exercise":500,"sell":0,"extra_shares":50}`
 
-    expect is_over_limit(choose(cy, issue, exercise: 5, extra_shares: 1), most: 0)
-    expect is_over_limit(choose(cy, issue, sell: 5, extra_shares: trillion), most: 0)
-    expect choose(cy, issue, exercise: 6, extra_shares: 1).text_at("code") == "too_few_rights"
+    with_one_share = choose(cy, issue, exercise: 5, extra_shares: 1)
+    expect is_conflict(with_one_share, "extra_over_limit", saying: "is 0.")
+    with_no_share = choose(cy, issue, sell: 5, extra_shares: trillion)
+    expect is_conflict(with_no_share, "extra_over_limit", saying: "is 0.")
+    expect is_conflict(choose(cy, issue, exercise: 6, extra_shares: 1), "too_few_rights")
     expect choose(cy, issue, sell: 5).status() == 200
 
     since = checkpoint()
     scenes.pass_deadline(registrar, issue)
-    expect choose(cy, issue, sell: 5, extra_shares: 1).text_at("code") == "closed"
+    expect is_conflict(choose(cy, issue, sell: 5, extra_shares: 1), "closed")
     expect registrar.get("{issue}/allocation").int_at("extra_shares_available") == 99
     expect ann.get("{issue}/holding").int_at("extra_shares_allotted") == 50
     expect scenes.mail_to("ann", since).contains("allotted 150 new shares")
@@ -186,7 +185,8 @@ test "a limit may be nothing, a hundredfold, or absent" {
     (strict, unlimited) =
       (new_issue(registrar, Terms { extra_limit_percent: 0 }), new_issue(registrar))
     ann = new_holder(registrar, strict, "ann", 200)
-    expect is_over_limit(choose(ann, strict, exercise: 200, extra_shares: 1), most: 0)
+    refusal = choose(ann, strict, exercise: 200, extra_shares: 1)
+    expect is_conflict(refusal, "extra_over_limit", saying: "is 0.")
     cy = new_holder(registrar, unlimited, "cy", 5)
     expect choose(cy, unlimited, sell: 5, extra_shares: trillion).status() == 200
 
@@ -211,7 +211,8 @@ test "the database refuses just the choices that the route does, for being over 
       == "chosen_within_limit"
     for (exercise, most) in [(0, 0), (4, 0), (5, 1), (9, 1), (10, 3), (39, 10), (40, 12)] {
       expect choose(ann, issue, exercise, extra_shares: most).status() == 200
-      expect is_over_limit(choose(ann, issue, exercise, extra_shares: most + 1), most)
+      refusal = choose(ann, issue, exercise, extra_shares: most + 1)
+      expect is_conflict(refusal, "extra_over_limit", saying: "is {most}.")
       expect try_sql("update election set extra_shares = extra_shares + 1")
         == "changed_within_limit"
     }
@@ -226,7 +227,7 @@ test "a refusal for being over the limit is told only to the holder" {
     ann = new_holder(registrar, issue, "ann", 987_654_321 * 5)
     since = checkpoint()
     refusal = choose(ann, issue, exercise: 987_654_321 * 5, extra_shares: trillion)
-    expect is_over_limit(refusal, most: 987_654_321)
+    expect is_conflict(refusal, "extra_over_limit", saying: "is 987654321.")
     wait(2m)
     expect since.places_reached("987654321").is_empty()
   })
@@ -262,7 +263,7 @@ test "a bid that's refused leaves the last one standing" {
       (101, 1, "too_few_rights"),
     ] {
       refusal = choose(ann, issue, 0, sell, extra_shares, bid_for(trillion, at: "0.199999"))
-      expect refusal.status() == 409 and refusal.text_at("code") == code
+      expect is_conflict(refusal, code)
       expect ann.get("{issue}/holding").json_at("choice.bid") == lowest_bid
     }
 
@@ -278,7 +279,7 @@ test "a bid that's refused leaves the last one standing" {
     }
 
     move_clock(3h)
-    expect choose(ann, issue, sell: 1, bid: bid_for(1, at: "0.1")).text_at("code") == "closed"
+    expect is_conflict(choose(ann, issue, sell: 1, bid: bid_for(1, at: "0.1")), "closed")
     expect ann.get("{issue}/holding").json_at("choice.bid") == lowest_bid
   })
 }
@@ -289,9 +290,8 @@ test "an issue with no minimum price takes no bid" {
     issue = new_issue(registrar, Terms { extra_limit_percent: 0 })
     ann = new_holder(registrar, issue, "ann", 100)
     refusal = choose(ann, issue, sell: 1, bid: lowest_bid)
-    expect refusal.status() == 409 and refusal.text_at("code") == "no_auction"
-    expect choose(ann, issue, extra_shares: 1, bid: lowest_bid).text_at("code")
-      == "extra_over_limit"
+    expect is_conflict(refusal, "no_auction")
+    expect is_conflict(choose(ann, issue, extra_shares: 1, bid: lowest_bid), "extra_over_limit")
     expect try_sql("""
       insert into election select member_id, issue_id, 0, 0, 0, now(), {lowest_bid}::jsonb from holding
       """)

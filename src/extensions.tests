@@ -5,18 +5,14 @@ import server/scenarios {
   set_peer, wait,
 }
 import ./scenes {
-  Terms, before_commit_of, bid_for, choose, day_later, enter, extend, first_deadline, log_in,
-  mail_about, mail_to, move_clock_to, new_holder, new_issue, notice, pass_deadline, results,
+  Terms, before_commit_of, bid_for, choose, day_later, enter, extend, first_deadline, is_conflict,
+  log_in, mail_about, mail_to, move_clock_to, new_holder, new_issue, notice, pass_deadline, results,
   with_server,
 }
 
 with scenarios
 
 const two_days_later: Str = "2027-03-03T12:00:00.000Z"
-
-fn is_conflict(reply: Reply, code: Str) -> Bool {
-  reply.status() == 409 and reply.text_at("code") == code
-}
 
 test "an extension shows both deadlines, changes nothing else, and mails nobody" {
   with_server(() => {

@@ -2,7 +2,8 @@ import tasks
 import server/scenarios { Reply, TestClient, anonymous, checkpoint, set_peer, wait }
 import server/test_db
 import ./scenes {
-  Terms, choose, enter, log_in, move_clock_to, new_issue, post_issue, try_sql, with_server,
+  Terms, choose, enter, is_conflict, log_in, move_clock_to, new_issue, post_issue, try_sql,
+  with_server,
 }
 
 with scenarios
@@ -162,7 +163,7 @@ test "a request that the database keeps waiting past the deadline gets `closed`,
       },
     )
 
-    expect reply.status() == 409 and reply.text_at("code") == "closed"
+    expect is_conflict(reply, "closed")
     expect saved_by_changes() == before
   })
 }
@@ -184,7 +185,7 @@ test "at whichever step the deadline overtakes a request, it's either saved or g
         return
       }
 
-      expect reply.status() == 409 and reply.text_at("code") == "closed"
+      expect is_conflict(reply, "closed")
       expect saved_by_changes() == before
     }
 

@@ -7,7 +7,7 @@ import server/scenarios {
 }
 import server/test_db
 import ./scenes {
-  Terms, choose, enter, log_in, new_holder, new_issue, numbered, try_sql, with_server,
+  Terms, choose, enter, is_conflict, log_in, new_holder, new_issue, numbered, try_sql, with_server,
 }
 
 with scenarios
@@ -101,7 +101,7 @@ test "a wrong entry can be removed and made again, until its holder has chosen" 
     expect enter(registrar, issue, [("ann", 20)]).status() == 201
     expect choose(ann, issue, exercise: 20).status() == 200
     refusal = registrar.delete("{issue}/holders/{ann.get("{issue}/holding").int_at("id")}")
-    expect refusal.text_at("code") == "already_chosen"
+    expect is_conflict(refusal, "already_chosen")
   })
 }
 
@@ -152,7 +152,7 @@ test "a register takes 100,000 holders, and no more" {
       """)
       == "saved"
 
-    expect enter(registrar, issue, [("ann", 1), ("bo", 1)]).text_at("code") == "register_full"
+    expect is_conflict(enter(registrar, issue, [("ann", 1), ("bo", 1)]), "register_full")
     expect enter(registrar, issue, [("ann", 1)]).int_at("holders") == 100_000
   })
 }
@@ -225,12 +225,6 @@ test "a batch is added while one of its new holders is being invited" {
   })
 }
 
-fn refuses_row(reply: Reply, at: Int, code: Str) -> Bool {
-  reply.status() == 409
-    and reply.text_at("code") == code
-    and reply.text_at("error").contains("holders[{at}]")
-}
-
 test "an accent is the same whether it's one character or two" {
   (first, second) = each(("jos\u{e9}", "jose\u{301}"), ("jose\u{301}", "jos\u{e9}"))
   with_server(() => {
@@ -244,7 +238,11 @@ test "an accent is the same whether it's one character or two" {
     wait(5s)
     expect scenes.mails_about(scenes.notice, first, since).size == 1
     expect since.outgoing_calls("MAIL").size == 3
-    expect refuses_row(enter(registrar, issue, [(first, 5)]), 0, "already_listed")
+    expect is_conflict(
+      enter(registrar, issue, [(first, 5)]),
+      "already_listed",
+      saying: "holders[0]",
+    )
   })
 }
 
@@ -266,7 +264,8 @@ test "a batch with a present or a former registrar's address is told which row t
     issue = new_issue(registrar)
     for name in ["new", "NEW", "registrar"] {
       reply = enter(registrar, issue, [("ed", 5), (name, 5), ("flo", 5)])
-      expect refuses_row(reply, 1, "taken") and reply.contains("a registrar can't be a holder")
+      expect is_conflict(reply, "taken", saying: "holders[1]")
+        and reply.contains("a registrar can't be a holder")
     }
 
     expect registrar.get("{issue}/holders").int_at("items.size") == 0
@@ -312,7 +311,7 @@ fn check_register_agrees_with_sign_in(names: [Text]) {
 
       reply = enter(registrar, issue, [(name, 5)])
       expect if has_account {
-        refuses_row(reply, 0, "already_listed")
+        is_conflict(reply, "already_listed", saying: "holders[0]")
       } else {
         reply.status() == 201
       }
@@ -373,7 +372,11 @@ test "the accounts of an older build are found as sign-in finds them" {
     expect enter(registrar, issue, names.map(name => (Text(name), 5))).status() == 201
     expect test_db.rows("select member_id from holding order by id limit 3")
       == [[some("jose")], [some("long s")], [some("kelvin")]]
-    expect refuses_row(enter(registrar, issue, [("jose\u{301}", 5)]), 0, "already_listed")
+    expect is_conflict(
+      enter(registrar, issue, [("jose\u{301}", 5)]),
+      "already_listed",
+      saying: "holders[0]",
+    )
   })
 }
 
@@ -386,7 +389,7 @@ test "a full batch is entered, all or none, while the database is 10 ms away" {
     entered = enter(registrar, issue, numbered("holder", 1000))
     expect entered.status() == 201 and entered.body.trim() == `{"holders":1000,"rights":1000}`
     refusal = enter(registrar, issue, numbered("other", 999) + [("holder0", 1)])
-    expect refuses_row(refusal, 999, "already_listed")
+    expect is_conflict(refusal, "already_listed", saying: "holders[999]")
 
     set_peer("sql", :ok)
     expect becomes_true(1m, () => test_db.rows("select id from st_jobs limit 1").is_empty())

@@ -28,6 +28,13 @@ pub fn with_data(migrations: [db.Step], rows: [Sql], scene: fn()) {
   test_db.run(main.main, migrations, settings: settings, inserts: rows, scene)
 }
 
+// Whether it's a 409 with this code, whose message has these words.
+pub fn is_conflict(reply: Reply, code: Str, saying: Str = "") -> Bool {
+  reply.status() == 409
+    and reply.text_at("code") == code
+    and reply.text_at("error").contains(saying)
+}
+
 pub fn try_password(name: Str, password: Str) -> Reply {
   body = json.object().put("email", "{name}@example.com").put("password", password).finish()
   anonymous().post("/login", body)

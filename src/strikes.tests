@@ -1,8 +1,8 @@
 import tasks
 import server/scenarios { checkpoint, consistently, kill, move_clock, set_peer, wait }
 import ./scenes {
-  Terms, choose, enter, log_in, mail_to, new_holder, new_issue, pass_deadline, strike_by_id,
-  too_late, try_sql, with_server,
+  Terms, choose, enter, is_conflict, log_in, mail_to, new_holder, new_issue, pass_deadline,
+  strike_by_id, too_late, try_sql, with_server,
 }
 
 with scenarios
@@ -13,7 +13,7 @@ test "a stranger's entry is struck out, which makes room for the real holder" {
     issue = new_issue(registrar, Terms { shares_offered: 20 })
     ann = new_holder(registrar, issue, "ann", 100)
     chosen_at = choose(ann, issue, sell: 100).text_at("chosen_at")
-    expect registrar.delete("{issue}/holders/1").text_at("code") == "already_chosen"
+    expect is_conflict(registrar.delete("{issue}/holders/1"), "already_chosen")
     before_strike = checkpoint()
     expect strike_by_id(registrar, issue, 1).status() == 204
     expect strike_by_id(registrar, issue, 1).status() == 404
@@ -96,8 +96,7 @@ test "a strike that's refused changes nothing" {
 
     expect registrar.get("/issues/3/struck").status() == 404
     pass_deadline(registrar, issue)
-    late = strike_by_id(registrar, issue, 1)
-    expect late.status() == 409 and late.text_at("code") == "closed"
+    expect is_conflict(strike_by_id(registrar, issue, 1), "closed")
     expect registrar.get("{issue}/struck").int_at("items.size") == 0
     expect registrar.get("{issue}/allocation").int_at("shares_from_rights") == 20
   })
