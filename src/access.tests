@@ -3,7 +3,7 @@ import server/access_test { Customer }
 import server/scenarios { anonymous, checkpoint, wait }
 import server/two_worlds
 import ./scenes {
-  Terms, bid_for, choose, day_later, log_in, mail_to, new_holder, new_issue, pass_deadline,
+  Terms, bid_for, choose, day_later, enter, log_in, mail_to, new_holder, new_issue, pass_deadline,
   with_server,
 }
 
@@ -91,6 +91,41 @@ test "a bid that leaves the price as it is can't be told from another, even afte
   })
 }
 
+const registrar_routes: List<Text> = [
+  "POST /issues",
+  "/invitations",
+  "/issues/:id/extend",
+  "/issues/:id/holders/*",
+  "/issues/:id/struck",
+  "/issues/:id/allocation",
+]
+
+// Each shareholder has issues of their own, so that the other may see nothing of them.
+fn set_up_shareholder(name: Str) -> Customer {
+  registrar = log_in("registrar")
+  terms = Terms { company: "{name} plc", min_right_price: 0.2 }
+  (issue, second) = (new_issue(registrar, terms), new_issue(registrar, terms))
+  holder = new_holder(registrar, issue, name, 50)
+  _ = enter(registrar, second, [(name, 10)])
+  _ = choose(holder, issue, exercise: 25, sell: 5, extra_shares: 1)
+  _ = choose(holder, second, exercise: 5, bid: scenes.bid_for(2, at: "0.3"))
+  _ = holder.get("/issues?after={holder.get("/issues?limit=1").text_at("next")}")
+  people = [holder, log_in(name)]
+
+  wrong = new_issue(registrar, terms)
+  _ = enter(registrar, wrong, [(name, 10)])
+  _ = registrar.delete("{wrong}/holders/{registrar.get("{wrong}/holders").int_at("items.0.id")}")
+  _ = enter(registrar, wrong, [(name, 10)])
+  _ = scenes.strike(registrar, wrong, "Not {name}'s")
+  Customer { people, staff: [registrar], staff_only: registrar_routes }
+}
+
+// This finds each route by itself, including any that are added later.
+test "each route keeps shareholders apart" {
+  set_time_limit(5m)
+  access_test.run(with_server, set_up_shareholder)
+}
+
 fn with_one_issue(scene: fn()) {
   with_server(() => {
     // An earlier issue, with no holders, gives the registrar an allocation to read.
@@ -107,18 +142,7 @@ fn join_the_only_issue(name: Str) -> Customer {
   _ = choose(holder, "/issues/1", exercise: 25, sell: 5, extra_shares: 1)
   _ = choose(holder, "/issues/1", exercise: 25, extra_shares: 1, bid: bid_for(2, at: "0.3"))
   _ = registrar.get("/issues/2/allocation")
-  Customer {
-    people: [holder, log_in(name)],
-    staff: [registrar],
-    staff_only: [
-      "POST /issues",
-      "/invitations",
-      "/issues/:id/extend",
-      "/issues/:id/holders/*",
-      "/issues/:id/struck",
-      "/issues/:id/allocation",
-    ],
-  }
+  Customer { people: [holder, log_in(name)], staff: [registrar], staff_only: registrar_routes }
 }
 
 test "each route keeps two holders of one issue apart" {

@@ -4,8 +4,8 @@ import server/db
 import server/scenarios { becomes_true, checkpoint, kill, move_clock, set_peer, start, wait }
 import server/test_db
 import ./scenes {
-  Terms, bid_for, choose, day_later, enter, is_conflict, log_in, new_holder, new_issue,
-  pass_deadline, results, sale_totals, try_sql, with_server,
+  Terms, bid_for, choose, day_later, enter, first_deadline, is_conflict, log_in, move_clock_to,
+  new_holder, new_issue, pass_deadline, race_deadline, results, sale_totals, try_sql, with_server,
 }
 
 with scenarios
@@ -78,14 +78,10 @@ test "an allotted issue stays closed when the clock is set back" {
 test "of the choices that race the deadline, just those that were accepted count" {
   with_server(() => {
     registrar = log_in("registrar")
-    deadline = Moment.from_ms(checkpoint().at) + 1h
-    issue = new_issue(registrar, Terms { deadline: "{deadline}" })
+    issue = new_issue(registrar)
     holders = List.filled_by(4, i => new_holder(registrar, issue, "holder{i}", 10))
-    move_clock(deadline - 1s - Moment.from_ms(checkpoint().at))
-    statuses = tasks.map_index(4, i => {
-      wait([0ms, 990ms, 999ms, 1500ms][i])
-      choose(holders[i], issue, exercise: 5).status()
-    })
+    delays = [0ms, 990ms, 999ms, 1500ms]
+    statuses = race_deadline(delays, i => choose(holders[i], issue, exercise: 5))
 
     expect statuses[0] == 200 and statuses[3] == 409
     pass_deadline(registrar, issue)
@@ -123,7 +119,7 @@ test "a choice that's still being committed at the deadline counts" {
     ann = new_holder(registrar, issue, "ann", 10)
     deadline = time.parse(registrar.get(issue).text_at("deadline")) else panic("it's a time")
     since = checkpoint()
-    move_clock(deadline - 500ms - Moment.from_ms(checkpoint().at))
+    move_clock_to(first_deadline, -500ms)
     (_, receipt) = tasks.all(
       () => stall_choices(() => wait(2800ms)),
       () => {
@@ -440,15 +436,11 @@ test "the database takes the results of any auction" (
 test "of the bids that race each other and the deadline, just those that were accepted buy" {
   with_server(() => {
     registrar = log_in("registrar")
-    deadline = Moment.from_ms(checkpoint().at) + 1h
-    issue = new_issue(registrar, Terms { min_right_price: 0.2, deadline: "{deadline}" })
+    issue = new_issue(registrar, Terms { min_right_price: 0.2 })
     _ = choose(new_holder(registrar, issue, "ann", 100), issue, sell: 100)
     holders = List.filled_by(4, i => new_holder(registrar, issue, "holder{i}", 10))
-    move_clock(deadline - 1s - Moment.from_ms(checkpoint().at))
-    statuses = tasks.map_index(4, i => {
-      wait([0ms, 0ms, 999ms, 1500ms][i])
-      choose(holders[i], issue, bid: bid_for(1, at: "1")).status()
-    })
+    delays = [0ms, 0ms, 999ms, 1500ms]
+    statuses = race_deadline(delays, i => choose(holders[i], issue, bid: bid_for(1, at: "1")))
 
     expect statuses[..2] == [200, 200] and statuses[3] == 409
     pass_deadline(registrar, issue)

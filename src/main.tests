@@ -1,8 +1,7 @@
 // Tests of the whole server: under faults, and with each route tried by the wrong shareholder.
-import server/access_test { Customer }
 import server/scenarios { becomes_true, checkpoint, move_clock, wait }
 import server/test_db
-import ./scenes { Terms, choose, enter, log_in, new_holder, new_issue, with_server }
+import ./scenes { choose, log_in, new_holder, new_issue, with_server }
 
 with scenarios
 
@@ -44,43 +43,6 @@ test "whatever fails, a choice that was accepted is kept" {
     exercised = ann.get("{issue}/holding").int_at("choice.exercise")
     expect exercised == 25 or (exercised == 0 and not was_accepted)
   })
-}
-
-// Each shareholder has issues of their own, so that the other may see nothing of them.
-fn set_up_shareholder(name: Str) -> Customer {
-  registrar = log_in("registrar")
-  terms = Terms { company: "{name} plc", min_right_price: 0.2 }
-  (issue, second) = (new_issue(registrar, terms), new_issue(registrar, terms))
-  holder = new_holder(registrar, issue, name, 50)
-  _ = enter(registrar, second, [(name, 10)])
-  _ = choose(holder, issue, exercise: 25, sell: 5, extra_shares: 1)
-  _ = choose(holder, second, exercise: 5, bid: scenes.bid_for(2, at: "0.3"))
-  _ = holder.get("/issues?after={holder.get("/issues?limit=1").text_at("next")}")
-  people = [holder, log_in(name)]
-
-  wrong = new_issue(registrar, terms)
-  _ = enter(registrar, wrong, [(name, 10)])
-  _ = registrar.delete("{wrong}/holders/{registrar.get("{wrong}/holders").int_at("items.0.id")}")
-  _ = enter(registrar, wrong, [(name, 10)])
-  _ = scenes.strike(registrar, wrong, "Not {name}'s")
-  Customer {
-    people,
-    staff: [registrar],
-    staff_only: [
-      "POST /issues",
-      "/invitations",
-      "/issues/:id/extend",
-      "/issues/:id/holders/*",
-      "/issues/:id/struck",
-      "/issues/:id/allocation",
-    ],
-  }
-}
-
-// This finds each route by itself, including any that are added later.
-test "each route keeps shareholders apart" {
-  set_time_limit(5m)
-  access_test.run(with_server, set_up_shareholder)
 }
 
 // Counts the rows of every table, including the libraries'.

@@ -2,11 +2,12 @@
 // simulated network and clock.
 import json { Json }
 import sql
+import tasks
 import time
 import server/db { Schema }
 import server/scenarios {
   Checkpoint, OutgoingCall, Reply, TestClient, anonymous, as_user, becomes_true, checkpoint,
-  last_as_reply, mail_relay_address, move_clock,
+  last_as_reply, mail_relay_address, move_clock, wait,
 }
 import server/test_db
 import ./database
@@ -185,6 +186,16 @@ pub fn strike_by_id(
   reason: Str = "Wrong address",
 ) -> Reply {
   caller.post("{issue}/holders/{holder_id}/strike", json.object().put("reason", reason).finish())
+}
+
+// From a second before `first_deadline`, sends a request after each delay. `send` is given the
+// delay's position. Returns the replies' statuses.
+pub fn race_deadline(delays: [Duration], send: concurrent fn(Int) -> Reply) -> List<Int> {
+  move_clock_to(first_deadline, -1s)
+  tasks.map_index(delays.size, at => {
+    wait(delays[at])
+    send(at).status()
+  })
 }
 
 pub fn pass_deadline(registrar: TestClient, issue: Str) {

@@ -2,7 +2,7 @@ import tasks
 import server/scenarios { checkpoint, consistently, kill, move_clock, set_peer, wait }
 import ./scenes {
   Terms, choose, enter, is_conflict, log_in, mail_to, new_holder, new_issue, pass_deadline,
-  strike_by_id, too_late, try_sql, with_server,
+  race_deadline, strike_by_id, too_late, try_sql, with_server,
 }
 
 with scenarios
@@ -168,17 +168,13 @@ test "at whichever step a strike overtakes a choice, it records the last that wa
 test "of the strikes that race the deadline, each choice either counts or is on record" {
   with_server(() => {
     registrar = log_in("registrar")
-    deadline = Moment.from_ms(checkpoint().at) + 1h
-    issue = new_issue(registrar, Terms { deadline: "{deadline}" })
+    issue = new_issue(registrar)
     for i in 0..4 {
       _ = choose(new_holder(registrar, issue, "holder{i}", 5), issue, exercise: 5)
     }
 
-    move_clock(deadline - 1s - Moment.from_ms(checkpoint().at))
-    statuses = tasks.map_index(4, i => {
-      wait([0ms, 990ms, 999ms, 1500ms][i])
-      strike_by_id(registrar, issue, i + 1).status()
-    })
+    delays = [0ms, 990ms, 999ms, 1500ms]
+    statuses = race_deadline(delays, i => strike_by_id(registrar, issue, i + 1))
 
     expect statuses[0] == 204 and statuses[3] == 409
     pass_deadline(registrar, issue)

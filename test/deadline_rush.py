@@ -4,8 +4,8 @@ which the registrar extends meanwhile. The allocation has to have each one's las
 import time
 from concurrent.futures import ThreadPoolExecutor
 
-from portal import (PASSWORD, add_issue, call, check_rules, extend, log_in, mail_about, mailboxes, mails_about,
-                    reported_rows, running, succeed)
+from portal import (add_issue, call, check_rules, extend, log_in, mail_about, mailboxes, mails_about,
+                    reported_rows, running, succeed, use_code)
 
 addresses = [f"holder{i}@example.com" for i in range(12)]
 register = {"holders": [{"name": "Zoë", "email": address, "shares_held": 1_000_000} for address in addresses]}
@@ -15,8 +15,7 @@ with running(replicas=2):
     registrar = log_in("registrar@example.com")
     succeed("POST", add_issue(registrar, 2_000_000, 7, time.time() + 3600) + "/holders", register, registrar)
     for address in addresses:
-        code = mail_about("Your invitation", address).get_content().split()[-1]
-        succeed("POST", "/password", {"code": code, "password": PASSWORD})
+        assert use_code(mail_about("Your invitation", address)) == 204
     tokens = [log_in(address) for address in addresses]
 
     first_deadline = time.time() + 8
