@@ -29,25 +29,6 @@ test "an invited shareholder chooses a password, and can't act as the registrar"
   })
 }
 
-test "an invitation lasts 90 days, and can be sent again" {
-  with_server(() => {
-    since = checkpoint()
-    for name in ["ann", "bo"] {
-      _ = scenes.log_in("registrar").post("/invitations", email_of(name))
-      _ = mail_to(name, since)
-    }
-
-    move_clock(day * 89)
-    _ = accept_invitation("ann", since)
-    move_clock(day * 2)
-    expect use_code(mail_to("bo", since), "the password of bo").status() == 403
-
-    later = checkpoint()
-    expect scenes.log_in("registrar").post("/invitations", email_of("bo")).status() == 204
-    _ = accept_invitation("bo", later)
-  })
-}
-
 test "a forgotten password is replaced by mail, which ends the old sessions" {
   with_server(() => {
     (registrar, since) = (scenes.log_in("registrar"), checkpoint())

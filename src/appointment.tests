@@ -168,7 +168,8 @@ table Address      | spelling: Str {
 data Start { address: Address, mishap: Mishap? }
 type Starts = List<Start> where 1 <= it.size <= 4
 
-// The ticket's rule, with none of the server's code. A term lasts until someone else is appointed.
+// A model of who the registrar is, with none of the server's code: it's the address of the latest
+// successful start. A term lasts until someone else is appointed.
 data Office { spelling: Text = "registrar", term: Int = 0, accounts: List<Text> = ["registrar"] }
 
 fn Office.name(self) -> Text { @spelling.lower_ascii() }

@@ -44,7 +44,7 @@ test "the most rights can be sold, at the highest price" {
   expect texts(sale.sale_proceeds[..99_999]).all(text => text == "9223372036854775807000000.00")
 }
 
-// A slow model, from the ticket's words. Each unit goes to whoever is furthest below their exact
+// A slow model of sharing in proportion. Each unit goes to whoever is furthest below their exact
 // share, or to the earlier of two that tie.
 fn share_one_at_a_time(units: Int, weights: [Int]) -> List<Int> {
   var given = List.filled(weights.size, 0)

@@ -1,21 +1,95 @@
 import server/scenarios {
-  Checkpoint, TestClient, anonymous, becomes_true, checkpoint, consistently, kill, move_clock,
+  Checkpoint, TestClient, anonymous, becomes_true, checkpoint, consistently, day, kill, move_clock,
   set_peer, start, wait,
 }
 import server/test_db
 import ./scenes {
-  Terms, day_later, email_of, enter, invitation, log_in, mails_about, new_holder, new_issue,
-  numbered, use_code, with_server,
+  Terms, accept_invitation, choose, day_later, email_of, enter, invitation, log_in, mail_to,
+  mails_about, new_holder, new_issue, numbered, use_code, with_server,
 }
 
 with scenarios
+
+test "an invitation lasts 90 days, and can be sent again" {
+  with_server(() => {
+    since = checkpoint()
+    for name in ["ann", "bo"] {
+      _ = scenes.log_in("registrar").post("/invitations", email_of(name))
+      _ = mail_to(name, since)
+    }
+
+    move_clock(day * 89)
+    _ = accept_invitation("ann", since)
+    move_clock(day * 2)
+    expect use_code(mail_to("bo", since), "the password of bo").status() == 403
+
+    later = checkpoint()
+    expect scenes.log_in("registrar").post("/invitations", email_of("bo")).status() == 204
+    _ = accept_invitation("bo", later)
+  })
+}
+
+const next_year: Terms = Terms { deadline: "2028-03-01T12:00:00Z" }
+
+test "a holder who let their first invitation expire can still take up a later issue" {
+  with_server(() => {
+    (registrar, at_start) = (log_in("registrar"), checkpoint())
+    _ = enter(registrar, new_issue(registrar), [("ann", 10)])
+    _ = scenes.mail_about(scenes.invitation, "ann", at_start)
+    scenes.pass_deadline(registrar, "/issues/1")
+    wait(5s)
+    move_clock(day * 300)
+
+    later = log_in("registrar")
+    issue = new_issue(later, next_year)
+    expect choose(new_holder(later, issue, "ann", 10), issue, exercise: 10).status() == 200
+  })
+}
+
+// What became of an address before it's put on a register.
+type Past = unknown | invited | listed | removed | mail_rejected | has_password
+
+fn live_through(past: Past) {
+  (registrar, since) = (log_in("registrar"), checkpoint())
+  issue = new_issue(registrar, next_year)
+  if past == :mail_rejected { set_peer("smtp", :status(550)) }
+  match past {
+    :unknown => {}
+    :invited => expect registrar.post("/invitations", scenes.email_of("ann")).status() == 204
+    else => expect enter(registrar, issue, [("ann", 10)]).status() == 201
+  }
+
+  if past == :removed { expect registrar.delete("{issue}/holders/1").status() == 204 }
+  if past == :has_password { _ = scenes.accept_invitation("ann", since) }
+  wait(5s)
+  if past == :mail_rejected { set_peer("smtp", :ok) }
+}
+
+test "whoever is put on a register can sign in for the next 90 days, whatever came before" {
+  set_time_limit(2m)
+  (past, days_since) = (each(Past.all), each(30, 200))
+  with_server(() => {
+    live_through(past)
+    move_clock(day * days_since)
+    (registrar, since) = (log_in("registrar"), checkpoint())
+    issue = new_issue(registrar, next_year)
+    expect enter(registrar, issue, [("ann", 10)]).status() == 201
+    wait(5s)
+    expect scenes.mails_about(scenes.notice, "ann", since).size == 1
+    expect since.outgoing_calls("MAIL").size == if past == :has_password { 1 } else { 2 }
+
+    move_clock(day * 89)
+    ann = if past == :has_password { log_in("ann") } else { scenes.accept_invitation("ann", since) }
+    expect choose(ann, issue, exercise: 10).status() == 200
+  })
+}
 
 const large = 120
 const last_holder: Str = "holder119"
 const reset: Str = "Reset your password"
 
-// Enters a register whose invitations will take a minute. slow/busy_relay.py has the ticket's
-// 12,000.
+// Enters a register whose invitations will take a minute. slow/busy_relay.py does the same
+// with 12,000 holders.
 fn enter_large_register(registrar: TestClient) {
   set_peer("smtp", :slow(4s))
   issue = new_issue(registrar, Terms { deadline: "2027-03-15T12:00:00Z" })

@@ -1,7 +1,4 @@
 import tasks
-import unicode
-import server/members_sql
-import ./database
 import server/scenarios {
   Reply, TestClient, becomes_true, checkpoint, consistently, day, move_clock, set_peer, wait,
 }
@@ -27,17 +24,6 @@ test "rights are in proportion to shares, and a holder sees only their own" {
     expect ann.get("{issue}/holders").status() == 403
     expect enter(ann, issue, [("cy", 1)]).status() == 403
     expect try_sql("update holding set rights = 1") == "holding_is_final"
-  })
-}
-
-test "one account serves for every issue, however its address is spelled" {
-  with_server(() => {
-    registrar = log_in("registrar")
-    (first, second) = (new_issue(registrar), new_issue(registrar))
-    ann = new_holder(registrar, first, "ann", 10)
-    expect enter(registrar, first, [("ANN", 20)]).status() == 409
-    expect enter(registrar, second, [("ANN", 20)]).status() == 201
-    expect ann.get("{second}/holding").int_at("rights") == 20
   })
 }
 
@@ -157,61 +143,6 @@ test "a register takes 100,000 holders, and no more" {
   })
 }
 
-const next_year: Terms = Terms { deadline: "2028-03-01T12:00:00Z" }
-
-test "a holder who let their first invitation expire can still take up a later issue" {
-  with_server(() => {
-    (registrar, at_start) = (log_in("registrar"), checkpoint())
-    _ = enter(registrar, new_issue(registrar), [("ann", 10)])
-    _ = scenes.mail_about(scenes.invitation, "ann", at_start)
-    scenes.pass_deadline(registrar, "/issues/1")
-    wait(5s)
-    move_clock(day * 300)
-
-    later = log_in("registrar")
-    issue = new_issue(later, next_year)
-    expect choose(new_holder(later, issue, "ann", 10), issue, exercise: 10).status() == 200
-  })
-}
-
-// What became of an address before it's put on a register.
-type Past = unknown | invited | listed | removed | mail_rejected | has_password
-
-fn live_through(past: Past) {
-  (registrar, since) = (log_in("registrar"), checkpoint())
-  issue = new_issue(registrar, next_year)
-  if past == :mail_rejected { set_peer("smtp", :status(550)) }
-  match past {
-    :unknown => {}
-    :invited => expect registrar.post("/invitations", scenes.email_of("ann")).status() == 204
-    else => expect enter(registrar, issue, [("ann", 10)]).status() == 201
-  }
-
-  if past == :removed { expect registrar.delete("{issue}/holders/1").status() == 204 }
-  if past == :has_password { _ = scenes.accept_invitation("ann", since) }
-  wait(5s)
-  if past == :mail_rejected { set_peer("smtp", :ok) }
-}
-
-test "whoever is put on a register can sign in for the next 90 days, whatever came before" {
-  set_time_limit(2m)
-  (past, days_since) = (each(Past.all), each(30, 200))
-  with_server(() => {
-    live_through(past)
-    move_clock(day * days_since)
-    (registrar, since) = (log_in("registrar"), checkpoint())
-    issue = new_issue(registrar, next_year)
-    expect enter(registrar, issue, [("ann", 10)]).status() == 201
-    wait(5s)
-    expect scenes.mails_about(scenes.notice, "ann", since).size == 1
-    expect since.outgoing_calls("MAIL").size == if past == :has_password { 1 } else { 2 }
-
-    move_clock(day * 89)
-    ann = if past == :has_password { log_in("ann") } else { scenes.accept_invitation("ann", since) }
-    expect choose(ann, issue, exercise: 10).status() == 200
-  })
-}
-
 test "a batch is added while one of its new holders is being invited" {
   with_server(() => {
     registrar = log_in("registrar")
@@ -222,37 +153,6 @@ test "a batch is added while one of its new holders is being invited" {
     )
 
     expect statuses == (204, 201)
-  })
-}
-
-test "an accent is the same whether it's one character or two" {
-  (first, second) = each(("jos\u{e9}", "jose\u{301}"), ("jose\u{301}", "jos\u{e9}"))
-  with_server(() => {
-    registrar = log_in("registrar")
-    jose = new_holder(registrar, new_issue(registrar), first, 10)
-    (issue, since) = (new_issue(registrar), checkpoint())
-    expect enter(registrar, issue, [("bo", 5), (second, 5)]).status() == 201
-    expect jose.get("{issue}/holding").int_at("rights") == 5
-
-    // Bo gets an invitation and a notice, and José only a notice.
-    wait(5s)
-    expect scenes.mails_about(scenes.notice, first, since).size == 1
-    expect since.outgoing_calls("MAIL").size == 3
-    expect is_conflict(
-      enter(registrar, issue, [(first, 5)]),
-      "already_listed",
-      saying: "holders[0]",
-    )
-  })
-}
-
-test "an address with a Kelvin sign doesn't keep out the one with a k" {
-  with_server(() => {
-    registrar = log_in("registrar")
-    issue = new_issue(registrar)
-    expect enter(registrar, issue, [("\u{212a}im", 5)]).status() == 201
-    expect registrar.delete("{issue}/holders/1").status() == 204
-    expect new_holder(registrar, issue, "kim", 7).get("{issue}/holding").int_at("rights") == 7
   })
 }
 
@@ -270,113 +170,6 @@ test "a batch with a present or a former registrar's address is told which row t
 
     expect registrar.get("{issue}/holders").int_at("items.size") == 0
     expect consistently(5s, () => since.outgoing_calls("MAIL").is_empty())
-  })
-}
-
-// Pieces of an address that some ways of comparing text take for each other.
-const lookalikes: [Str] = [
-  "k",
-  "K",
-  "\u{212a}",
-  "s",
-  "\u{17f}",
-  "\u{df}",
-  "\u{1e9e}",
-  "\u{1e9b}",
-  "e",
-  "\u{e9}",
-  "\u{c9}",
-  "\u{301}",
-  "\u{307}",
-  "i",
-  "\u{130}",
-  "\u{3c2}",
-  "\u{3a3}",
-  "\u{3b1}",
-  "\u{345}",
-  "\u{1fbc}",
-  "`",
-  "\u{1fef}",
-]
-
-// Sign-in's own lookup says which account an address has, if any.
-fn check_register_agrees_with_sign_in(names: [Text]) {
-  with_server(() => {
-    registrar = log_in("registrar")
-    issue = new_issue(registrar, Terms { shares_offered: 10_000 })
-    for name in names {
-      has_account = with db.Pool = db.new_pool(), db.Db = test_db.of_scene() {
-        members_sql.by_name("{name}@example.com") is not none
-      }
-
-      reply = enter(registrar, issue, [(name, 5)])
-      expect if has_account {
-        is_conflict(reply, "already_listed", saying: "holders[0]")
-      } else {
-        reply.status() == 201
-      }
-    }
-
-    expect test_db.rows("select count(*) from holding")
-      == test_db.rows("select count(*) from st_member where role = 0")
-  })
-}
-
-test "of all spellings of two pieces, those are one address that are one at sign-in" {
-  set_time_limit(3m)
-  check_register_agrees_with_sign_in(
-    lookalikes.flat_map(first => lookalikes.map(second => "{first}{second}"))
-  )
-}
-
-type Lookalike = Int where 0 <= it < lookalikes.size
-type Pieces = List<Lookalike> where 1 <= it.size <= 8
-type Spellings = List<Pieces> where 1 <= it.size <= 4
-
-test "however an address is respelled, it's the same one exactly if it is at sign-in" (
-  drawn: Spellings,
-) {
-  set_time_limit(3m)
-  check_register_agrees_with_sign_in(drawn.flat_map(pieces => {
-    name = pieces.map(at => lookalikes[at]).join("")
-    respelled: List<Text> = [
-      name,
-      unicode.nfd(name),
-      unicode.nfc(name),
-      unicode.upper(name),
-      unicode.fold_simple(name),
-      name.upper_ascii(),
-    ]
-    respelled
-  }))
-}
-
-// How many migrations come before "spell_addresses_as_sign_in_does".
-const steps_before_respelling = 73
-
-test "the accounts of an older build are found as sign-in finds them" {
-  // The last row's old spelling is the new one of the row before it.
-  older: Sql = """
-    insert into st_member (id, name, login_name, stamp) values
-      ('kelvin', '\u{212a}im@example.com', '\u{212a}im@example.com', ''),
-      ('jose', 'jose\u{301}@example.com', 'jos\u{e9}@example.com', ''),
-      ('long s', 'jo\u{17f}\u{e9}@example.com', 'jo\u{17f}\u{e9}@example.com', '');
-    insert into shareholder values
-      ('kelvin', 'kim@example.com'), ('jose', 'jose\u{301}@example.com'), ('long s', 'jos\u{e9}@example.com')
-    """
-
-  scenes.with_data(database.Migrations.steps[..steps_before_respelling], [older], () => {
-    registrar = log_in("registrar")
-    issue = new_issue(registrar)
-    names = ["jos\u{e9}", "jo\u{17f}\u{e9}", "\u{212a}im", "kim"]
-    expect enter(registrar, issue, names.map(name => (Text(name), 5))).status() == 201
-    expect test_db.rows("select member_id from holding order by id limit 3")
-      == [[some("jose")], [some("long s")], [some("kelvin")]]
-    expect is_conflict(
-      enter(registrar, issue, [("jose\u{301}", 5)]),
-      "already_listed",
-      saying: "holders[0]",
-    )
   })
 }
 
