@@ -1,6 +1,7 @@
 import server/scenarios { anonymous, checkpoint, day, move_clock }
 import ./scenes {
-  accept_invitation, email_of, mail_to, post_issue, try_password, use_code, with_server,
+  Terms, accept_invitation, email_of, mail_to, new_holder, new_issue, post_issue, try_password,
+  use_code, with_server,
 }
 
 with scenarios
@@ -38,5 +39,28 @@ test "a forgotten password is replaced by mail, which ends the old sessions" {
     expect since.outgoing_calls("MAIL").size == 1
     expect registrar.get("/issues").status() == 401
     expect try_password("registrar", "a new password").status() == 200
+  })
+}
+
+test "a reset code lasts an hour, and a session a day" {
+  with_server(() => {
+    registrar = scenes.log_in("registrar")
+    issue = new_issue(registrar, Terms { rights_per_new_share: 1 })
+    for name in ["ann", "bo"] { _ = new_holder(registrar, issue, name, 10) }
+    move_clock(11m)  // Codes are sent at least ten minutes apart.
+    since = checkpoint()
+    for name in ["ann", "bo"] { _ = anonymous().post("/forgot-password", email_of(name)) }
+    (anns_mail, bos_mail) = (mail_to("ann", since), mail_to("bo", since))
+
+    move_clock(59m)
+    expect use_code(anns_mail, "a new password").status() == 204
+    move_clock(2m)
+    expect use_code(bos_mail, "a new password").status() == 403
+
+    bo = scenes.log_in("bo")
+    move_clock(23h)
+    expect bo.get("/issues").status() == 200
+    move_clock(2h)
+    expect bo.get("/issues").status() == 401
   })
 }

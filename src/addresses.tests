@@ -6,7 +6,9 @@ import server/members_sql
 import server/scenarios { checkpoint, wait }
 import server/test_db
 import ./database
-import ./scenes { Terms, enter, is_conflict, log_in, new_holder, new_issue, with_server }
+import ./scenes {
+  Terms, enter, is_conflict, log_in, mails_about, new_holder, new_issue, notice, with_server,
+}
 
 with scenarios
 
@@ -18,6 +20,24 @@ test "one account serves for every issue, however its address is spelled" {
     expect enter(registrar, first, [("ANN", 20)]).status() == 409
     expect enter(registrar, second, [("ANN", 20)]).status() == 201
     expect ann.get("{second}/holding").int_at("rights") == 20
+  })
+}
+
+test "each register shows sign-in's spelling, and mail goes to the one that was first given" {
+  with_server(() => {
+    (registrar, since) = (log_in("registrar"), checkpoint())
+    terms = Terms { rights_per_new_share: 1 }
+    (first, second) = (new_issue(registrar, terms), new_issue(registrar, terms))
+    _ = new_holder(registrar, first, "Flo.Lee", 10)
+    expect enter(registrar, second, [("FLO.LEE", 10)]).status() == 201
+    for issue in [first, second] {
+      expect registrar.get("{issue}/holders").text_at("items.0.email") == "flo.lee@example.com"
+    }
+
+    wait(5s)
+    notices = mails_about(notice, "Flo.Lee", since)
+    expect notices.size == 2
+    expect notices.all(mail => mail.header("to").contains("Flo.Lee@example.com"))
   })
 }
 

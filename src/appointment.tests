@@ -9,8 +9,8 @@ import server/scenarios {
 import server/test_db
 import ./database
 import ./scenes {
-  choose, enter, log_in, mail_to, new_holder, new_issue, pass_deadline, try_password, try_sql,
-  with_server,
+  Terms, choose, enter, log_in, mail_to, new_holder, new_issue, pass_deadline, strike_by_id,
+  try_password, try_sql, with_server,
 }
 
 with scenarios
@@ -74,6 +74,22 @@ test "a start with a shareholder's address fails, and changes no one's access" {
     pass_deadline(registrar, issue)
     _ = mail_to("registrar", since)
     expect consistently(10s, () => since.outgoing_calls("MAIL ANN@example.com").is_empty())
+  })
+}
+
+test "an address stays a shareholder's once its holding is gone, even with no password" {
+  with_server(() => {
+    registrar = log_in("registrar")
+    issue = new_issue(registrar, Terms { rights_per_new_share: 1 })
+    expect enter(registrar, issue, [("gus", 1), ("hal", 1)]).status() == 201
+    expect registrar.delete("{issue}/holders/1").status() == 204
+    expect strike_by_id(registrar, issue, 2).status() == 204
+    for name in ["gus", "hal"] {
+      refused = start_copy(name)
+      expect refused.exit_code() == some(2)
+      expect refused.stderr().contains("it's a shareholder's address")
+      expect registrar.get("{issue}/holders").status() == 200
+    }
   })
 }
 

@@ -3,7 +3,7 @@ import server/scenarios {
   set_peer_behavior, start, wait,
 }
 import ./scenes {
-  Terms, choose, enter, log_in, mail_to, new_holder, new_issue, pass_deadline, with_server,
+  Terms, bid_for, choose, enter, log_in, mail_to, new_holder, new_issue, pass_deadline, with_server,
 }
 
 with scenarios
@@ -95,6 +95,30 @@ test "after an auction, a confirmation says what was bought or sold, and what to
     }
 
     expect mail_to("cy", since).contains("Your bid: 10 shares, at up to 0.4 GBP")
+  })
+}
+
+test "a seller whose proceeds just pay for their share has nothing to pay or receive" {
+  with_server(() => {
+    registrar = log_in("registrar")
+    issue = new_issue(registrar, Terms { shares_offered: 3, min_right_price: 0.2 })
+    (ann, bo) = (new_holder(registrar, issue, "ann", 10), new_holder(registrar, issue, "bo", 5))
+    _ = choose(ann, issue, exercise: 5, sell: 5)
+    _ = choose(bo, issue, bid: bid_for(1, at: "0.5"))
+    since = checkpoint()
+    pass_deadline(registrar, issue)
+
+    holding = ann.get("{issue}/holding")
+    expect holding.json_at("sale_proceeds") == `"2.50"`
+      and holding.json_at("amount_due") == `"0.00"`
+    for (name, line) in [
+      ("ann", "You have been allotted 1 new share, at 2.5 GBP each."),
+      ("ann", "Your amount due is 0.00 GBP, so you have nothing to pay or receive."),
+      ("bo", "You must pay 5.00 GBP."),
+      ("bo", "Your bid: 1 share, at up to 0.5 GBP for a right"),
+    ] {
+      expect mail_to(name, since).body.lines().has(line)
+    }
   })
 }
 

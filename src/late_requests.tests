@@ -3,7 +3,10 @@ import sql
 import tasks
 import server/scenarios { Reply, TestClient, checkpoint, set_peer, wait }
 import server/test_db
-import ./scenes { Terms, choose, enter, is_conflict, log_in, move_clock_to, new_issue, with_server }
+import ./scenes {
+  Terms, choose, enter, is_conflict, log_in, move_clock_to, new_issue, pass_deadline, strike_by_id,
+  with_server,
+}
 
 with scenarios
 
@@ -105,5 +108,18 @@ test "at whichever step the deadline overtakes a request, it's either saved or g
     }
 
     panic("it was never in time")
+  })
+}
+
+test "a strike or a removal of an unknown holding gets 404 until the deadline, and then `closed`" {
+  with_server(() => {
+    registrar = log_in("registrar")
+    issue = new_issue(registrar, Terms { rights_per_new_share: 1 })
+    expect strike_by_id(registrar, issue, 1).status() == 404
+    expect registrar.delete("{issue}/holders/1").status() == 404
+
+    pass_deadline(registrar, issue)
+    expect is_conflict(strike_by_id(registrar, issue, 1), "closed")
+    expect is_conflict(registrar.delete("{issue}/holders/1"), "closed")
   })
 }

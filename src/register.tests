@@ -55,6 +55,26 @@ test "too many rights to count are refused" {
   })
 }
 
+test "the first row at fault decides a batch's refusal" {
+  with_server(() => {
+    registrar = log_in("registrar")
+    terms = Terms {
+      shares_offered: 1_000_000_000_000,
+      rights_per_held_share: 2,
+      rights_per_new_share: 1,
+    }
+
+    issue = new_issue(registrar, terms)
+    repeat_first = enter(registrar, issue, [("ann", 1), ("ann", 1), ("bo", 500_000_000_001)])
+    expect is_conflict(repeat_first, "already_listed", saying: "holders[1]")
+    excess_first = enter(registrar, issue, [("ann", 1), ("bo", 500_000_000_001), ("ann", 1)])
+    expect excess_first.status() == 400 and excess_first.text_at("error").contains("holders[1]")
+
+    entered = enter(registrar, issue, [("bo", 500_000_000_000)])
+    expect entered.status() == 201 and entered.body.trim() == `{"holders":1,"rights":1000000000000}`
+  })
+}
+
 test "two batches at once can't exceed the offer together" {
   with_server(() => {
     registrar = log_in("registrar")
