@@ -13,6 +13,7 @@ import ./issues { Issue }
 import ./mailer
 import ./money { Amount, Price }
 import ./rights { Bid }
+import ./wording
 
 data Confirmation { issue_id: Int, member_id: Text }
 Confirmation is Json { is_saved = true }
@@ -81,7 +82,7 @@ fn letter(issue: Issue, position: Position) -> Text {
     Dear {position.name},
 
     The {issue.company} rights issue closed at {issue.deadline}.
-    You have been allotted {allotted.total().with_noun("new share", "new shares")}, at {issue.price_text(issue.price)} each.
+    You have been allotted {allotted.total().with_noun("new share", "new shares")}, at {wording.price(issue, issue.price)} each.
     {bill(issue, allotted.amount_due)}
 
     Your rights: {position.rights}
@@ -100,30 +101,30 @@ fn letter(issue: Issue, position: Position) -> Text {
 
 fn bill(issue: Issue, due: Amount) -> Text {
   if due.hundredths > 0 {
-    "You must pay {issue.amount_text(due)}."
+    "You must pay {wording.amount(issue, due)}."
   } else if due.hundredths < 0 {
-    "You will receive {issue.amount_text(Amount { hundredths: -due.hundredths })}."
+    "You will receive {wording.amount(issue, Amount { hundredths: -due.hundredths })}."
   } else {
-    "Your amount due is {issue.amount_text(due)}, so you have nothing to pay or receive."
+    "Your amount due is {wording.amount(issue, due)}, so you have nothing to pay or receive."
   }
 }
 
 fn auction_results(issue: Issue, position: Position, right_price: Price?) -> Text {
   allotted = position.allotted()
   bid: Text = if position.choice.bid?.value is some(Bid { shares, price }) {
-    "{shares.with_noun("share", "shares")}, at up to {issue.price_text(price)} for a right"
+    "{shares.with_noun("share", "shares")}, at up to {wording.price(issue, price)} for a right"
   } else {
     "none"
   }
 
   """
-    Price of a right: {issue.right_price_text(right_price)}
+    Price of a right: {wording.right_price(issue, right_price)}
     Your bid: {bid}
     Shares bought: {allotted.shares_bought}
-    Cost of their rights: {issue.amount_text(allotted.rights_cost)}
+    Cost of their rights: {wording.amount(issue, allotted.rights_cost)}
 
     Rights sold: {allotted.rights_sold}
     Rights unsold: {position.choice.sell - allotted.rights_sold}
-    Sale proceeds: {issue.amount_text(allotted.sale_proceeds)}
+    Sale proceeds: {wording.amount(issue, allotted.sale_proceeds)}
     """
 }

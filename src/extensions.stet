@@ -7,6 +7,7 @@ import server/http
 import server/row
 import server/verbs { Verbs }
 import ./access { Registrar }
+import ./deadlines
 import ./issues { Issue }
 
 pub fn add_routes(edit router: http.Router<Text>) {
@@ -45,8 +46,8 @@ fn extend_issue(registrar: Registrar, edit tx: Tx, id: Int, new: Extension) -> I
 
   // If the new deadline has only passed during that wait, the request is late, and not mistaken.
   began_at = row.required(tx.one<Moment>("select now()"))
-  issues.check_new_deadline(new.deadline, began_at)
-  later = extended(issue, new.deadline, issues.time_now(edit tx))
+  deadlines.check_in_future(new.deadline, began_at)
+  later = extended(issue, new.deadline, deadlines.time_now(edit tx))
   row.required(tx.execute_one<Issue>("""
     update {all_issues}
     set deadline = {later.deadline}, allot_at = {later.deadline},

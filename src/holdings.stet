@@ -8,8 +8,9 @@ import server/http
 import server/verbs { Verbs }
 import ./access { Holder, Register, Registrar }
 import ./allotment { Totals }
-import ./issues { Issue, Paging }
+import ./issues { Issue }
 import ./money { Amount }
+import ./paging { Paging }
 import ./rights { Choice, Count, Outcome }
 
 pub fn add_routes(edit router: http.Router<Text>) {

@@ -2,6 +2,7 @@
 // that must always hold, and README.md says what checks each of them.
 
 import cores
+import error
 import settings
 import system
 import server/account
@@ -18,6 +19,7 @@ import ./appointment
 import ./closing
 import ./confirmations
 import ./database
+import ./deadlines
 import ./elections
 import ./extensions
 import ./holdings
@@ -47,6 +49,13 @@ fn add_routes(edit router: http.Router<Text>) {
   router.health("/healthz", appointment.wait_for_start)
 }
 
+// A request that misses the deadline as it's being saved is refused by a rule of the database's,
+// after its handler has returned. A rule can't have a code, so it gets one here.
+fn error_reply(request: http.Request, failure: error.Error) -> http.Response {
+  if deadlines.is_too_late(failure) { return http.json_errors(request, deadlines.closed()) }
+  http.json_errors(request, failure)
+}
+
 fn main() {
   system.private_file_modes()
   session.bearer_only()
@@ -73,7 +82,7 @@ fn main() {
         port,
         http_config,
         accounts.identify,
-        issues.error_reply,
+        error_reply,
         (edit router: http.Router<Text>) => {
           add_routes(edit router)
           router.on_ready(bound => appointment.finish_start(registrar, bound))

@@ -9,9 +9,11 @@ import server/jobs_sql
 import server/row
 import ./access
 import ./accounts
+import ./deadlines
 import ./issues { Issue }
 import ./mailer
 import ./rights { Choice, Count }
+import ./wording
 
 pub type Notice = entered(holding_id: Int) | struck(strike_id: Int)
 Notice is Json { is_saved = true }
@@ -59,7 +61,7 @@ fn entry_letter(edit tx: Tx, holding_id: Int) -> Letter? {
   if issue.is_allotted { return none }
 
   // An extension that was made just in time may not show yet, so only the allotment settles it.
-  if not issue.is_open(issues.time_now(edit tx)) { fail jobs.again_in(30s) }
+  if not issue.is_open(deadlines.time_now(edit tx)) { fail jobs.again_in(30s) }
 
   in_full = Choice { exercise: holding.rights }.outcome(holding.rights, issue.rights_per_new_share)
   var options: Text = if issue.extra_limit_percent is some(percent) {
@@ -73,7 +75,7 @@ fn entry_letter(edit tx: Tx, holding_id: Int) -> Letter? {
       "\nRights that are marked for sale are auctioned among the holders at the deadline."
     )
     options.add(
-      " If you sell none, you may bid, at a minimum of {issue.price_text(minimum)} for a right."
+      " If you sell none, you may bid, at a minimum of {wording.price(issue, minimum)} for a right."
     )
   }
 
@@ -90,7 +92,7 @@ fn entry_letter(edit tx: Tx, holding_id: Int) -> Letter? {
       Your rights: {holding.rights}
       Rights needed for one new share: {issue.rights_per_new_share}
       Shares that your rights buy: {in_full.shares_from_rights}
-      Price of each share: {issue.price_text(issue.price)}
+      Price of each share: {wording.price(issue, issue.price)}
       Deadline: {issue.deadline} (UTC)
 
       If you do nothing before the deadline, your rights lapse.

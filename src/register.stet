@@ -10,8 +10,10 @@ import server/row_ids { Id }
 import server/verbs { Verbs }
 import ./access { Issues, Registrar }
 import ./accounts { Email }
+import ./deadlines
 import ./invitations
-import ./issues { Issue, Name }
+import ./issues { Issue }
+import ./names { Name }
 import ./notices
 import ./rights { Count, PositiveCount, max_holders }
 
@@ -142,7 +144,7 @@ fn remove_holder(registrar: Registrar, edit tx: Tx, id: Int, holder_id: Int) {
 // Changes to one register take turns.
 pub fn lock_open_issue(registrar: Registrar, edit tx: Tx, id: Int) -> Issue {
   issue = error.found(tx.find_for_update<Issue>(access.all_issues(registrar), id))
-  issue.check_open(issues.time_now(edit tx))
+  issue.check_open(deadlines.time_now(edit tx))
   issue
 }
 

@@ -13,6 +13,7 @@ import ./holdings { Position }
 import ./issues { Issue }
 import ./mailer
 import ./money { Amount }
+import ./wording
 
 // A long register is sent in several mails, so that none is too large for a relay.
 const holders_per_part = 5000
@@ -111,7 +112,7 @@ fn summary(issue: Issue, totals: Totals) -> Text {
   """
     The {issue.company} rights issue closed at {issue.deadline}. These totals are for the whole issue.
 
-    Shares offered: {issue.shares_offered}, at {issue.price_text(issue.price)} each
+    Shares offered: {issue.shares_offered}, at {wording.price(issue, issue.price)} each
     Shares allotted: {totals.shares_from_rights + totals.shares_bought + totals.extra_shares_allotted}
     Shares from exercised rights: {totals.shares_from_rights}
     Shares bought: {totals.shares_bought}
@@ -122,10 +123,10 @@ fn summary(issue: Issue, totals: Totals) -> Text {
 
     {for_sale}
     Rights sold: {totals.rights_sold}
-    Price of a right: {issue.right_price_text(totals.right_price)}
-    Sale proceeds: {issue.amount_text(totals.sale_proceeds)}
+    Price of a right: {wording.right_price(issue, totals.right_price)}
+    Sale proceeds: {wording.amount(issue, totals.sale_proceeds)}
 
-    Amount due: {issue.amount_text(totals.amount_due)}
+    Amount due: {wording.amount(issue, totals.amount_due)}
     """
 }
 

@@ -9,8 +9,10 @@ import server/row
 import server/verbs { Verbs }
 import ./access { Registrar }
 import ./holdings { Position }
-import ./issues { Issue, Name, Paging }
+import ./issues { Issue }
+import ./names { Name }
 import ./notices
+import ./paging { Paging }
 import ./register
 import ./rights { Choice, Count }
 
