@@ -9,12 +9,12 @@ import tasks
 import server/account
 import server/config
 import server/db { Tx }
-import server/http
 import server/members { Member }
 import server/members_sql
 import server/row
 import ./access
 import ./accounts { Email, registrar_role }
+import ./startup { Startup }
 
 pub fn address_from_settings() -> Email {
   settings.parsed("REGISTRAR_EMAIL", text => Email.of(text), "an email address")
@@ -97,31 +97,4 @@ fn hand_over(edit tx: Tx, member_id: Str, email: Email) {
 pub fn present_address() -> smtp.Address {
   email = row.required(db.one<Text>("select email from {access.registrars()}"))
   smtp.Address.parse_international(email) else panic("an address is checked before it's appointed")
-}
-
-pub locked port Startup = Progress { finish, is_finished }
-default Startup = Progress {}
-
-pub type Progress { has_finished: Bool = false }
-
-const finished = tasks.Notify.new()
-
-pub fn Progress.finish(edit self) {
-  @has_finished = true
-  finished.wake_all()
-}
-
-pub fn Progress.is_finished(self) -> Bool { @has_finished }
-
-// Returns false if the wait is cut short.
-pub fn wait_for_start() -> Bool { finished.wait_until(() => Startup.is_finished()) }
-
-// A copy answers no request until its own address is the registrar's.
-pub data AfterStart {}
-
-pub AfterStart is http.Order<Text> {
-  fn answer(self, edit arrived: http.Arrived<Text>, steps: http.OrderSteps<Text>) -> http.Response {
-    if not wait_for_start() { fail error.unavailable("the server is still starting") }
-    http.UsualOrder {}.answer(edit arrived, steps)
-  }
 }

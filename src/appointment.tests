@@ -322,12 +322,3 @@ test "at whichever step a start loses the database, it waits, and then appoints 
     panic("the outage never came after the start")
   })
 }
-
-test "a copy that's starting answers nobody until its address is the registrar's" {
-  with_server(() => {
-    _ = log_in("registrar")
-    set_peer("sql", :slow(200ms))
-    start(["REGISTRAR_EMAIL=new@example.com"])
-    expect try_password("new", "the password of registrar").status() == 200
-  })
-}

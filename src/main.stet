@@ -29,6 +29,7 @@ import ./mailer
 import ./notices
 import ./register
 import ./reports
+import ./startup
 import ./strikes
 
 // No route invites anyone, or makes their account, out of turn.
@@ -46,7 +47,7 @@ fn add_routes(edit router: http.Router<Text>) {
   elections.add_routes(edit router)
   router.background(closing.run)
   router.background(closing.catch_up)
-  router.health("/healthz", appointment.wait_for_start)
+  router.health("/healthz", startup.wait_for_start)
 }
 
 // A request that misses the deadline as it's being saved is refused by a rule of the database's,
@@ -92,7 +93,7 @@ fn main() {
           router.background(() => confirmations.run(sender))
           router.background(() => reports.run(sender))
         },
-        order: appointment.AfterStart {},
+        order: startup.AfterStart {},
       )
     }
   })
