@@ -155,10 +155,6 @@ pub data Register {
   allotments: sql.Rows<Allotments>,
 }
 
-pub fn Register.of_member(self, member_id: Str) -> Register {
-  Register { ..copy self, holdings: @holdings.where("member_id = {member_id}") }
-}
-
 pub fn whole_register(registrar: Registrar) -> Register {
   Register {
     shareholders: all_shareholders(registrar).read_only(),

@@ -31,10 +31,37 @@ pub data Offer { shares: Count, ratio: Ratio, price: Price, has_auction: Bool }
 // Each list has a number for each entry, in the same order.
 pub data Allocation {
   shares_from_rights: List<Count>,
-  extra_shares: List<Count>,
+  extra_shares_allotted: List<Count>,
   sale: Sale,
   amounts_due: List<Amount>,
   totals: Totals,
+}
+
+// One holder's part of an allocation.
+pub data Allotment is Row {
+  shares_from_rights: Count,
+  extra_shares_allotted: Count,
+  shares_bought: Count,
+  rights_sold: Count,
+  rights_cost: Amount,
+  sale_proceeds: Amount,
+  amount_due: Amount,
+}
+
+pub fn Allotment.shares(self) -> Int {
+  @shares_from_rights + @shares_bought + @extra_shares_allotted
+}
+
+pub fn Allocation.allotment(self, at: Int) -> Allotment {
+  Allotment {
+    shares_from_rights: @shares_from_rights[at],
+    extra_shares_allotted: @extra_shares_allotted[at],
+    shares_bought: @sale.shares_bought[at],
+    rights_sold: @sale.rights_sold[at],
+    rights_cost: @sale.rights_cost[at],
+    sale_proceeds: @sale.sale_proceeds[at],
+    amount_due: @amounts_due[at],
+  }
 }
 
 // The register's rights buy more shares than are offered.
@@ -59,7 +86,8 @@ pub fn allot(offer: Offer, entries: [Entry]) -> Allocation {
 
   claim fails == (entries.sum(entry => entry.rights) / offer.ratio > offer.shares)
   claim if succeeds {
-    result.shares_from_rights.size == entries.size and result.extra_shares.size == entries.size
+    result.shares_from_rights.size == entries.size
+      and result.extra_shares_allotted.size == entries.size
   }
 
   // The offer is never exceeded. Without an auction, that's even if outside buyers go on to
@@ -67,7 +95,7 @@ pub fn allot(offer: Offer, entries: [Entry]) -> Allocation {
   claim if succeeds {
     result.shares_from_rights.sum()
         + result.sale.shares_bought.sum()
-        + result.extra_shares.sum()
+        + result.extra_shares_allotted.sum()
         + kept_for_buyers
       <= offer.shares
   }
@@ -75,23 +103,25 @@ pub fn allot(offer: Offer, entries: [Entry]) -> Allocation {
   claim if succeeds {
     every at, entry in entries {
       result.shares_from_rights[at] == entry.choice.exercise / offer.ratio
-        and result.extra_shares[at] <= entry.choice.extra_shares
+        and result.extra_shares_allotted[at] <= entry.choice.extra_shares
     }
   }
 
   // No share is held back while someone wants it.
   claim if succeeds {
-    result.extra_shares.sum() == min(pool(offer, entries, result.sale), applied)
+    result.extra_shares_allotted.sum() == min(pool(offer, entries, result.sale), applied)
   }
 
   claim if succeeds and applied <= pool(offer, entries, result.sale) {
-    every at, entry in entries { result.extra_shares[at] == entry.choice.extra_shares }
+    every at, entry in entries {
+      result.extra_shares_allotted[at] == entry.choice.extra_shares
+    }
   }
 
   claim if succeeds and applied > pool(offer, entries, result.sale) {
     every at, entry in entries {
       is_within_one_share(
-        result.extra_shares[at],
+        result.extra_shares_allotted[at],
         entry.choice.extra_shares,
         pool(offer, entries, result.sale),
         applied,
@@ -104,7 +134,7 @@ pub fn allot(offer: Offer, entries: [Entry]) -> Allocation {
       and result.totals.rights_for_sale == for_sale
       and result.totals.extra_shares_available == pool(offer, entries, result.sale)
       and result.totals.extra_shares_applied_for == applied
-      and result.totals.extra_shares_allotted == result.extra_shares.sum()
+      and result.totals.extra_shares_allotted == result.extra_shares_allotted.sum()
   }
 
   // Rights only change hands in an auction, where each seller and buyer is matched by the others.
@@ -125,7 +155,9 @@ pub fn allot(offer: Offer, entries: [Entry]) -> Allocation {
         due.hundredths
           - result.sale.rights_cost[at].hundredths
           + result.sale.sale_proceeds[at].hundredths,
-        result.shares_from_rights[at] + result.sale.shares_bought[at] + result.extra_shares[at],
+        result.shares_from_rights[at]
+          + result.sale.shares_bought[at]
+          + result.extra_shares_allotted[at],
         offer.price,
       )
     }
@@ -171,9 +203,12 @@ pub fn allot(offer: Offer, entries: [Entry]) -> Allocation {
   proof rounding_down_adds_no_share(shares_from_rights.sum() + bought, unused, kept, ratio)
 
   applications = entries.map(entry => entry.choice.extra_shares)
-  extra_shares = pro_rata.share_out(unused / ratio, applications)
+  extra_shares_allotted = pro_rata.share_out(unused / ratio, applications)
   share_costs = List.filled_by(entries.size, at => {
-    cost_of(shares_from_rights[at] + sale.shares_bought[at] + extra_shares[at], offer.price)
+    cost_of(
+      shares_from_rights[at] + sale.shares_bought[at] + extra_shares_allotted[at],
+      offer.price,
+    )
   })
 
   amounts_due = net_of_trades(share_costs, sale)
@@ -183,7 +218,7 @@ pub fn allot(offer: Offer, entries: [Entry]) -> Allocation {
     rights_for_sale,
     extra_shares_available: unused / ratio,
     extra_shares_applied_for: applications.sum(),
-    extra_shares_allotted: extra_shares.sum(),
+    extra_shares_allotted: extra_shares_allotted.sum(),
     right_price: sale.right_price,
     shares_bought: sale.shares_bought.sum(),
     rights_sold: sale.rights_sold.sum(),
@@ -191,7 +226,7 @@ pub fn allot(offer: Offer, entries: [Entry]) -> Allocation {
     amount_due: money.total(share_costs),  // What's paid for rights cancels out.
   }
 
-  Allocation { shares_from_rights, extra_shares, sale, amounts_due, totals }
+  Allocation { shares_from_rights, extra_shares_allotted, sale, amounts_due, totals }
 }
 
 // Adds each holder's rights' cost, and takes off their proceeds.

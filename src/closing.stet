@@ -5,12 +5,10 @@ import sql { Row }
 import tasks
 import server/db { Tx }
 import ./access
-import ./allotment { Entry, Offer, Overissued, Totals }
+import ./allotment { Allotment, Entry, Offer, Overissued, Totals }
 import ./confirmations
 import ./issues { Issue }
-import ./money { Amount }
 import ./reports
-import ./rights { Count }
 
 // Runs until the server stops.
 pub fn run() { access.allotment_times().when_due(close_due) }
@@ -40,19 +38,7 @@ pub fn catch_up() {
 }
 
 data HolderEntry is Row { member_id: Text, entry: Entry }
-
-data Allotment is Row {
-  member_id: Text,
-  issue_id: Int,
-  shares_from_rights: Count,
-  extra_shares_allotted: Count,
-  shares_bought: Count,
-  rights_sold: Count,
-  rights_cost: Amount,
-  sale_proceeds: Amount,
-  amount_due: Amount,
-}
-
+data HolderAllotment is Row { member_id: Text, issue_id: Int, allotment: Allotment }
 data IssueTotals is Row { issue_id: Int, totals: Totals }
 
 fn close(edit tx: Tx, id: Int) {
@@ -89,16 +75,10 @@ fn close(edit tx: Tx, id: Int) {
     fail error.other("the register of issue {id} exceeds its offer")
   }
 
-  _ = tx.insert_all(tables.allotments, List.filled_by(holders.size, at => Allotment {
+  _ = tx.insert_all(tables.allotments, List.filled_by(holders.size, at => HolderAllotment {
     member_id: holders[at].member_id,
     issue_id: id,
-    shares_from_rights: allocation.shares_from_rights[at],
-    extra_shares_allotted: allocation.extra_shares[at],
-    shares_bought: allocation.sale.shares_bought[at],
-    rights_sold: allocation.sale.rights_sold[at],
-    rights_cost: allocation.sale.rights_cost[at],
-    sale_proceeds: allocation.sale.sale_proceeds[at],
-    amount_due: allocation.amounts_due[at],
+    allotment: allocation.allotment(at),
   }))
 
   tx.insert(tables.allocations, IssueTotals { issue_id: id, totals: allocation.totals })

@@ -7,7 +7,7 @@ import server/jobs_sql
 import server/row
 import ./access
 import ./accounts
-import ./allotment { Totals }
+import ./allotment { Allotment, Totals }
 import ./holdings { Position }
 import ./issues { Issue }
 import ./mailer
@@ -42,19 +42,19 @@ pub fn run(sender: smtp.Address) {
 
 fn send(sender: smtp.Address, job: jobs.Job<Confirmation>) {
   Confirmation { issue_id, member_id } = job.value
-  (issue, position, right_price) = db.snapshot(tx => {
+  (issue, final, right_price) = db.snapshot(tx => {
     tables = access.for_job()
     found = row.required(tx.find<Issue>(tables.issues, issue_id))
-    rows = holdings.positions(tables.register.of_member(member_id), found)
-    own = row.required(tx.one<Position>("select * from {rows} own"))
+    rows = holdings.final_positions(tables.register, found)
+    own = row.required(holdings.of_member(edit tx, rows, member_id))
     (found, own, right_price_of(edit tx, found))
   })
 
   address = accounts.address_of(member_id)
   subject = "Your allotment in the {issue.company} rights issue"
-  var text = letter(issue, position)
+  var text = letter(issue, final.position, final.allotment)
   if issue.has_auction() {
-    text.add("\n\n{auction_results(issue, position, right_price)}")
+    text.add("\n\n{auction_results(issue, final.position, final.allotment, right_price)}")
   }
 
   mailer.send(job.idempotency_key, sender, address, subject, text)
@@ -75,14 +75,13 @@ fn mark_sent(edit tx: Tx, sent: Confirmation) {
     """)
 }
 
-fn letter(issue: Issue, position: Position) -> Text {
+fn letter(issue: Issue, position: Position, allotted: Allotment) -> Text {
   outcome = position.outcome(issue)
-  allotted = position.allotted()
   """
     Dear {position.name},
 
     The {issue.company} rights issue closed at {issue.deadline}.
-    You have been allotted {allotted.total().with_noun("new share", "new shares")}, at {wording.price(issue, issue.price)} each.
+    You have been allotted {allotted.shares().with_noun("new share", "new shares")}, at {wording.price(issue, issue.price)} each.
     {bill(issue, allotted.amount_due)}
 
     Your rights: {position.rights}
@@ -95,7 +94,7 @@ fn letter(issue: Issue, position: Position) -> Text {
     Exercised rights left over: {outcome.rights_left_over}
 
     Extra shares applied for: {position.choice.extra_shares}
-    Extra shares allotted: {allotted.extra_shares}
+    Extra shares allotted: {allotted.extra_shares_allotted}
     """
 }
 
@@ -109,8 +108,12 @@ fn bill(issue: Issue, due: Amount) -> Text {
   }
 }
 
-fn auction_results(issue: Issue, position: Position, right_price: Price?) -> Text {
-  allotted = position.allotted()
+fn auction_results(
+  issue: Issue,
+  position: Position,
+  allotted: Allotment,
+  right_price: Price?,
+) -> Text {
   bid: Text = if position.choice.bid?.value is some(Bid { shares, price }) {
     "{shares.with_noun("share", "shares")}, at up to {wording.price(issue, price)} for a right"
   } else {

@@ -7,9 +7,9 @@ import server/jobs
 import server/jobs_sql
 import server/row
 import ./access
-import ./allotment { Totals }
+import ./allotment { Allotment, Totals }
 import ./appointment
-import ./holdings { Position }
+import ./holdings { FinalPosition, Position }
 import ./issues { Issue }
 import ./mailer
 import ./money { Amount }
@@ -88,14 +88,14 @@ fn send(sender: smtp.Address, job: jobs.Job<Part>) {
   mailer.send(job.idempotency_key, sender, registrar, subject, summary(issue, totals), [file])
 }
 
-fn read_part(edit tx: Tx, part: Part) -> (Issue, Totals, List<Position>) {
+fn read_part(edit tx: Tx, part: Part) -> (Issue, Totals, List<FinalPosition>) {
   tables = access.for_job()
   issue = row.required(tx.find<Issue>(tables.issues, part.issue_id))
   totals =
     row.required(tx.one<Totals>("select * from {tables.allocations} where issue_id = {issue.id}"))
   span = part.span()
-  positions = tx.all<Position>("""
-    select * from {holdings.positions(tables.register, issue)} listed
+  positions = tx.all<FinalPosition>("""
+    select * from {holdings.final_positions(tables.register, issue)} listed
     order by id offset {span.offset} limit {span.limit}
     """)
 
@@ -150,15 +150,15 @@ data Line is csv.Csv {
   amount_due: Amount,
 }
 
-fn line_for(issue: Issue, position: Position) -> Line {
+fn line_for(issue: Issue, position: Position, allotted: Allotment) -> Line {
   // The registrar is given the figures that were saved, and no others.
-  claim position.shares_from_rights == some(result.shares_from_rights)
-  claim position.extra_shares_allotted == some(result.extra_shares_allotted)
-  claim position.shares_bought == some(result.shares_bought)
-  claim position.rights_sold == some(result.rights_sold)
-  claim position.rights_cost == some(result.rights_cost)
-  claim position.sale_proceeds == some(result.sale_proceeds)
-  claim position.amount_due == some(result.amount_due)
+  claim result.shares_from_rights == allotted.shares_from_rights
+  claim result.extra_shares_allotted == allotted.extra_shares_allotted
+  claim result.shares_bought == allotted.shares_bought
+  claim result.rights_sold == allotted.rights_sold
+  claim result.rights_cost == allotted.rights_cost
+  claim result.sale_proceeds == allotted.sale_proceeds
+  claim result.amount_due == allotted.amount_due
   claim result.shares_allotted
     == result.shares_from_rights + result.shares_bought + result.extra_shares_allotted
 
@@ -173,7 +173,6 @@ fn line_for(issue: Issue, position: Position) -> Line {
   claim result.rights_left_over == position.choice.exercise % issue.rights_per_new_share
 
   outcome = position.outcome(issue)
-  allotted = position.allotted()
   Line {
     holder_id: position.id,
     name: position.name,
@@ -185,8 +184,8 @@ fn line_for(issue: Issue, position: Position) -> Line {
     rights_lapsed: outcome.rights_lapsed,
     shares_from_rights: allotted.shares_from_rights,
     extra_shares_applied_for: position.choice.extra_shares,
-    extra_shares_allotted: allotted.extra_shares,
-    shares_allotted: allotted.total(),
+    extra_shares_allotted: allotted.extra_shares_allotted,
+    shares_allotted: allotted.shares(),
     shares_bought: allotted.shares_bought,
     rights_sold: allotted.rights_sold,
     rights_cost: allotted.rights_cost,
@@ -195,14 +194,14 @@ fn line_for(issue: Issue, position: Position) -> Line {
   }
 }
 
-fn spreadsheet(issue: Issue, positions: [Position]) -> Text {
+fn spreadsheet(issue: Issue, positions: [FinalPosition]) -> Text {
   // Only the name and the address are words. Unlisted, an amount would be too, and get a ' in
   // front.
   columns: List<csv.ColumnFormat> = [:general, :words, :words]
   var writer = csv.Writer.for_people(',', columns + List.filled(14, csv.ColumnFormat.general))
   writer.write_header<Line>()
-  for position in positions {
-    writer.write_record(line_for(issue, position)) catch _ {
+  for final in positions {
+    writer.write_record(line_for(issue, final.position, final.allotment)) catch _ {
       panic("a line has only numbers and text, under its own header")
     }
   }

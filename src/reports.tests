@@ -24,6 +24,9 @@ test "a holder's row has their allotment, and their name can't run as a formula"
     rights: 40,
     choice: Choice { exercise: 23, sell: 7, extra_shares: 15 },
     chosen_at: none,
+  }
+
+  allotted = Allotment {
     shares_from_rights: 4,
     extra_shares_allotted: 12,
     shares_bought: 1,
@@ -31,10 +34,10 @@ test "a holder's row has their allotment, and their name can't run as a formula"
     rights_cost: Amount { hundredths: 300 },
     sale_proceeds: Amount { hundredths: 400 },
     amount_due: Amount { hundredths: -199_999_999_999_700_000_001 },
-    confirmed_at: none,
   }
 
-  expect csv.decode<Line>(spreadsheet(issue, [position]), ',') == [
+  final = FinalPosition { position, allotment: allotted, confirmed_at: none }
+  expect csv.decode<Line>(spreadsheet(issue, [final]), ',') == [
     Line {
       holder_id: 9,
       name: "'=Ann, Jr",

@@ -23,7 +23,7 @@ pub data Bid is Json { shares: PositiveCount, price: Price }
 pub data Choice is Json, Row {
   exercise: Count = 0,
   sell: Count = 0,
-  extra_shares: Count = 0,
+  extra_shares: Count = 0,  // These are applied for. Those granted are `extra_shares_allotted`.
   bid: json.AsText<Bid>? = none,
 }
 

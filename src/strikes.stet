@@ -8,7 +8,7 @@ import server/http
 import server/row
 import server/verbs { Verbs }
 import ./access { Registrar }
-import ./holdings { Position }
+import ./holdings
 import ./issues { Issue }
 import ./names { Name }
 import ./notices
@@ -26,8 +26,8 @@ data NewStrike is Json { reason: Name }
 fn strike(registrar: Registrar, edit tx: Tx, id: Int, holder_id: Int, new: NewStrike) {
   issue = register.lock_open_issue(registrar, edit tx, id)
   member_id = register.lock_holding(registrar, edit tx, id, holder_id)
-  own = holdings.positions(access.whole_register(registrar).of_member(member_id), issue)
-  last = row.required(tx.one<Position>("select * from {own} own"))
+  positions = holdings.positions(access.whole_register(registrar), issue)
+  last = row.required(holdings.of_member(edit tx, positions, member_id))
   strike_id = row.required(tx.execute_one<Int>("""
     insert into {access.all_strikes(registrar)}
       (member_id, issue_id, name, email, shares_held, exercise, sell, extra_shares, bid, chosen_at,
