@@ -5,8 +5,9 @@ import sql { Row }
 import tasks
 import server/db { Tx }
 import ./access
-import ./allotment { Allotment, Entry, Offer, Overissued, Totals }
+import ./allotment { Allocation, Allotment, Entry, Offer, Overissued, Totals }
 import ./confirmations
+import ./holdings
 import ./issues { Issue }
 import ./reports
 
@@ -37,33 +38,35 @@ pub fn catch_up() {
   }
 }
 
-data HolderEntry is Row { member_id: Text, entry: Entry }
-data HolderAllotment is Row { member_id: Text, issue_id: Int, allotment: Allotment }
-data IssueTotals is Row { issue_id: Int, totals: Totals }
-
 fn close(edit tx: Tx, id: Int) {
-  tables = access.for_job()
+  issue = lock_if_due(edit tx, id) else return
+  holders = read_entries(edit tx, issue)
+  save(edit tx, id, holders, allocate(issue, holders))
+  reports.queue(edit tx, id, holders.size)
+  for holder in holders { confirmations.queue(edit tx, id, holder.member_id) }
+}
 
-  // This waits for the choices that are being saved, so it has to come before they're read.
-  // By then the issue may have been allotted, or extended, and no longer be due.
-  issue = tx.one<Issue>("""
-    select * from {tables.issues} where id = {id} and allot_at <= clock_timestamp() for update
+// This waits for the choices that are being saved, so it has to come before they're read. By then
+// the issue may have been allotted, or extended, and no longer be due.
+fn lock_if_due(edit tx: Tx, id: Int) -> Issue? {
+  all_issues = access.for_job().issues
+  tx.one<Issue>("""
+    select * from {all_issues} where id = {id} and allot_at <= clock_timestamp() for update
     """)
-    else return
+}
 
-  // The order is the register's, which decides a tie for the last share. See `holdings.positions`
-  // for why this isn't a plain join.
-  holders = tx.all<HolderEntry>("""
-    select member_id, rights, coalesce(exercise, 0) as exercise, coalesce(sell, 0) as sell,
-      coalesce(extra_shares, 0) as extra_shares, bid
-    from {tables.register.holdings}
-    left join lateral (
-      select exercise, sell, extra_shares, bid from {tables.register.elections}
-      where election.member_id = holding.member_id and election.issue_id = holding.issue_id
-      limit 1) chosen on true
-    where issue_id = {id} order by holding.id
+data HolderEntry is Row { member_id: Text, entry: Entry }
+
+// The order is the register's, which decides a tie for the last share. All of it is held in memory,
+// so this leaves out the names and addresses.
+fn read_entries(edit tx: Tx, issue: Issue) -> List<HolderEntry> {
+  tx.all<HolderEntry>("""
+    select member_id, rights, exercise, sell, extra_shares, bid
+    from {holdings.positions(access.for_job().register, issue)} listed order by id
     """)
+}
 
+fn allocate(issue: Issue, holders: [HolderEntry]) -> Allocation {
   offer = Offer {
     shares: issue.shares_offered,
     ratio: issue.rights_per_new_share,
@@ -71,18 +74,23 @@ fn close(edit tx: Tx, id: Int) {
     has_auction: issue.has_auction(),
   }
 
-  allocation = allotment.allot(offer, holders.map(holder => holder.entry)) catch Overissued(_) {
-    fail error.other("the register of issue {id} exceeds its offer")
+  allotment.allot(offer, holders.map(holder => holder.entry)) catch Overissued(_) {
+    fail error.other("the register of issue {issue.id} exceeds its offer")
   }
+}
 
+data HolderAllotment is Row { member_id: Text, issue_id: Int, allotment: Allotment }
+data IssueTotals is Row { issue_id: Int, totals: Totals }
+
+// Clearing `allot_at` is what marks the issue as allotted.
+fn save(edit tx: Tx, issue_id: Int, holders: [HolderEntry], allocation: Allocation) {
+  tables = access.for_job()
   _ = tx.insert_all(tables.allotments, List.filled_by(holders.size, at => HolderAllotment {
     member_id: holders[at].member_id,
-    issue_id: id,
+    issue_id,
     allotment: allocation.allotment(at),
   }))
 
-  tx.insert(tables.allocations, IssueTotals { issue_id: id, totals: allocation.totals })
-  tx.must_change("update {tables.issues} set allot_at = null where id = {id}")
-  reports.queue(edit tx, id, holders.size)
-  for holder in holders { confirmations.queue(edit tx, id, holder.member_id) }
+  tx.insert(tables.allocations, IssueTotals { issue_id, totals: allocation.totals })
+  tx.must_change("update {tables.issues} set allot_at = null where id = {issue_id}")
 }

@@ -62,10 +62,8 @@ fn send(sender: smtp.Address, job: jobs.Job<Confirmation>) {
 
 fn right_price_of(edit tx: Tx, issue: Issue) -> Price? {
   if not issue.has_auction() { return none }
-  allocations = access.for_job().allocations
-  row.required(
-    tx.one<Totals>("select * from {allocations} where issue_id = {issue.id}")
-  ).right_price
+  allocations = access.for_job().allocations.read_only()
+  row.required(tx.one<Totals>(holdings.totals_of(allocations, issue))).right_price
 }
 
 fn mark_sent(edit tx: Tx, sent: Confirmation) {

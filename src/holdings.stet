@@ -6,7 +6,7 @@ import sql { Row }
 import server/db { Page, Tx }
 import server/http
 import server/verbs { Verbs }
-import ./access { Holder, Register, Registrar }
+import ./access { Allocations, Holder, Register, Registrar }
 import ./allotment { Allotment, Totals }
 import ./issues { Issue }
 import ./money { Amount }
@@ -47,15 +47,14 @@ pub data FinalPosition is Row { position: Position, allotment: Allotment, confir
 
 // Each holder's other rows are looked up by their key, and `limit 1` keeps Postgres from turning
 // that into a join. Its statistics may be older than the issue, and it would then expect one row,
-// and compare every holding with every election.
+// and compare every holding with every election. An address is only looked up if it's selected.
 pub fn positions(register: Register, issue: Issue) -> sql.Rows<Position> {
   """
-    select holding.id, member_id, name, email, shares_held, rights, coalesce(exercise, 0) as exercise,
-      coalesce(sell, 0) as sell, coalesce(extra_shares, 0) as extra_shares, bid, chosen_at
+    select holding.id, member_id, name, shares_held, rights, coalesce(exercise, 0) as exercise,
+      coalesce(sell, 0) as sell, coalesce(extra_shares, 0) as extra_shares, bid, chosen_at,
+      (select email from {register.shareholders}
+        where shareholder.member_id = holding.member_id) as email
     from {register.holdings}
-    cross join lateral (
-      select email from {register.shareholders}
-      where shareholder.member_id = holding.member_id limit 1) account
     left join lateral (
       select exercise, sell, extra_shares, bid, chosen_at from {register.elections}
       where election.member_id = holding.member_id and election.issue_id = holding.issue_id
@@ -84,6 +83,11 @@ pub inline fn of_member<R: Row + sql.Named + Owned>(
   member_id: Str,
 ) -> R? {
   tx.one<R>("select * from {rows} own where member_id = {member_id}")
+}
+
+// This finds no row until the issue is allotted.
+pub fn totals_of(allocations: sql.Rows<Allocations>, issue: Issue) -> sql.Statement<Totals> {
+  "select * from {allocations} where issue_id = {issue.id}"
 }
 
 // What a reply shows. The allotment's figures are null until there is one, but `outcome` always has
@@ -148,7 +152,7 @@ fn list_holders(registrar: Registrar, edit tx: Tx, id: Int, paging: Paging) -> P
 }
 
 fn show_allocation(registrar: Registrar, id: Int) -> Totals {
-  _ = error.found(db.find<Issue>(access.all_issues(registrar), id))
-  db.one<Totals>("select * from {access.allocations(registrar)} where issue_id = {id}")
+  issue = error.found(db.find<Issue>(access.all_issues(registrar), id))
+  db.one<Totals>(totals_of(access.allocations(registrar), issue))
     else fail error.conflict("The issue hasn't been allotted yet.", code: "not_allotted")
 }

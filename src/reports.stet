@@ -91,8 +91,7 @@ fn send(sender: smtp.Address, job: jobs.Job<Part>) {
 fn read_part(edit tx: Tx, part: Part) -> (Issue, Totals, List<FinalPosition>) {
   tables = access.for_job()
   issue = row.required(tx.find<Issue>(tables.issues, part.issue_id))
-  totals =
-    row.required(tx.one<Totals>("select * from {tables.allocations} where issue_id = {issue.id}"))
+  totals = row.required(tx.one<Totals>(holdings.totals_of(tables.allocations.read_only(), issue)))
   span = part.span()
   positions = tx.all<FinalPosition>("""
     select * from {holdings.final_positions(tables.register, issue)} listed
