@@ -10,9 +10,11 @@ limits src/main.stet
   only src/closing, src/confirmations, src/notices, src/reports may use src/access.for_job
   only src/appointment may use src/access.registrars, members_sql.any_by_name
   only src/appointment, src/invitations may use members.allowed_by_app
-  only src/invitations may use src/access.owed_invitations, src/access.invitation_owed_to, src/access.invitation_turns
+  only src/owed_invitations may use src/access.owed_invitations, src/access.invitation_owed_to
+  only src/code_mail may use src/access.invitation_turns
+  only src/invitations may use src/owed_invitations.stet, src/code_mail.stet
   only src/invitations may use password_reset.invite_by_hand, password_reset.send_codes, new_token.any_token_text
-  only src/invitations may use src/accounts.invite
+  only src/invitations may use src/accounts.queue_requested_invitation
   only src/accounts may use password_reset.invite
   nobody may use password_reset.queue_code
   only src/strikes may use src/access.elections_to_strike

@@ -43,7 +43,7 @@ OwedInvitations is tables.OfMember {
   member_column = "member_id"
 }
 
-// package.stet lets only src/invitations call this and the next.
+// package.stet lets only src/owed_invitations call this and the next.
 pub fn owed_invitations() -> sql.Writable<OwedInvitations, sql.Everyone> {
   OwedInvitations.whole().shared()
 }
@@ -62,7 +62,7 @@ InvitationTurns is tables.OfMember {
   member_column = "member_id"
 }
 
-// package.stet lets only src/invitations call this.
+// package.stet lets only src/code_mail call this.
 pub fn invitation_turns() -> sql.Writable<InvitationTurns, sql.Everyone> {
   InvitationTurns.whole().shared()
 }

@@ -70,14 +70,15 @@ fn passes_for_ascii(char: Char) -> Bool {
   char.utf8_size() > 1 and without_case("{char}").is_ascii()
 }
 
-// Transactions that may add an account take turns, or two could both make one address's account.
-// A turn lasts until the commit.
-pub fn wait_for_turn(edit tx: Tx) {
+// A transaction that may add an account takes this lock first, or two could both make one address's
+// account. It's held until the commit.
+pub fn lock_new_accounts(edit tx: Tx) {
   tx.execute("select pg_advisory_xact_lock(hashtext('add holders'))")
 }
 
-// Makes the account if there's none. This fails with 409 if it already has a password.
-pub fn invite(registrar: Registrar, edit tx: Tx, email: Email) {
+// Adds an invitation to the request queue (see invitations.stet), and makes the account if there's
+// none. This fails with 409 if it already has a password.
+pub fn queue_requested_invitation(registrar: Registrar, edit tx: Tx, email: Email) {
   member = password_reset.invite(edit tx, email, members.as_staff(registrar), accounts)
   add_shareholder(registrar, edit tx, member.id, email)
 }

@@ -3,6 +3,7 @@ import server/scenarios {
   set_peer, start, wait,
 }
 import server/test_db
+import ./code_mail
 import ./scenes {
   Terms, accept_invitation, choose, day_later, email_of, enter, invitation, log_in, mail_to,
   mails_about, new_holder, new_issue, numbered, use_code, with_server,
@@ -191,7 +192,7 @@ test "everyone on a large register is invited, and the last invitation that they
     _ = scenes.accept_invitation(last_holder, since)
     go_through(meanwhile)
     set_peer("smtp", :ok)
-    wait(longest_turn + 15s)
+    wait(code_mail.longest_turn + 15s)
 
     for n in 0..large {
       name = "holder{n}"

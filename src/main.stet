@@ -32,9 +32,12 @@ import ./reports
 import ./startup
 import ./strikes
 
-// No route invites anyone, or makes their account, out of turn.
-claim before members.add_account(_, _, _, _) inside db.change { accounts.wait_for_turn called }
-claim before password_reset.invite(_, _, _, _) inside db.change { accounts.wait_for_turn called }
+// No route invites anyone, or makes their account, without the lock on new accounts.
+claim before members.add_account(_, _, _, _) inside db.change { accounts.lock_new_accounts called }
+
+claim before password_reset.invite(_, _, _, _) inside db.change {
+  accounts.lock_new_accounts called
+}
 
 fn add_routes(edit router: http.Router<Text>) {
   accounts.add_routes(edit router)
@@ -87,8 +90,8 @@ fn main() {
         (edit router: http.Router<Text>) => {
           add_routes(edit router)
           router.on_ready(bound => appointment.finish_start(registrar, bound))
-          router.background(() => invitations.run(sender))
-          router.background(() => invitations.run_requested(sender))
+          router.background(() => invitations.run_register_queue(sender))
+          router.background(() => invitations.run_request_queue(sender))
           router.background(() => notices.run(sender))
           router.background(() => confirmations.run(sender))
           router.background(() => reports.run(sender))

@@ -41,7 +41,7 @@ fn add_holders(
   // That would put the batch's invitations ahead of everyone's reset codes.
   claim password_reset.invite never called
 
-  accounts.wait_for_turn(edit tx)
+  accounts.lock_new_accounts(edit tx)
   issue = lock_open_issue(registrar, edit tx, id)
   new_holdings = holdings_for(registrar, edit tx, issue, new.holders)
   holdings = access.all_holdings(registrar)
@@ -52,7 +52,9 @@ fn add_holders(
     "select id from {holdings} where issue_id = {id} order by id desc limit {new_holdings.size}"
   )
   for holding_id in reverse added { notices.queue(edit tx, id, :entered(holding_id)) }
-  for holding in new_holdings { invitations.queue(edit tx, id, holding.member_id) }
+  for holding in new_holdings {
+    invitations.queue_for_register(edit tx, id, holding.member_id)
+  }
 
   size = row.required(tx.one<RegisterSize>("""
     select count(*) as holders, coalesce(sum(rights), 0)::bigint as rights
