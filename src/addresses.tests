@@ -1,7 +1,7 @@
 // Which spellings of an address are one holder. The register has to agree with sign-in.
 import sql
 import unicode
-import server/db { Schema }
+import server/db
 import server/members_sql
 import server/scenarios { checkpoint, wait }
 import server/test_db
@@ -150,9 +150,6 @@ test "however an address is respelled, it's the same one exactly if it is at sig
   }))
 }
 
-// How many migrations come before "spell_addresses_as_sign_in_does".
-const steps_before_respelling = 73
-
 test "the accounts of an older build are found as sign-in finds them" {
   // The last row's old spelling is the new one of the row before it.
   older: Sql = """
@@ -164,7 +161,7 @@ test "the accounts of an older build are found as sign-in finds them" {
       ('kelvin', 'kim@example.com'), ('jose', 'jose\u{301}@example.com'), ('long s', 'jos\u{e9}@example.com')
     """
 
-  scenes.with_data(database.Migrations.steps[..steps_before_respelling], [older], () => {
+  scenes.with_data_before(database.spell_addresses_as_sign_in_does, older, () => {
     registrar = log_in("registrar")
     issue = new_issue(registrar)
     names = ["jos\u{e9}", "jo\u{17f}\u{e9}", "\u{212a}im", "kim"]

@@ -1,7 +1,6 @@
 // Who the registrar is, as copies of the server start with different settings.
 import sql
 import tasks
-import server/db { Schema }
 import server/scenarios {
   HostProcess, Reply, TestClient, anonymous, becomes_true, checkpoint, consistently, last_as_reply,
   move_clock, set_peer, start, start_command, wait,
@@ -154,9 +153,6 @@ test "a start that fails once it has made the new account changes no one's acces
   })
 }
 
-// How many migrations come before "create_registrar".
-const steps_before_registrar = 38
-
 test "the first start ends the access of every registrar that an older build added" {
   older: Sql = """
     insert into st_member (id, name, login_name, role, stamp)
@@ -164,7 +160,7 @@ test "the first start ends the access of every registrar that an older build add
       'last@example.com']) name
     """
 
-  scenes.with_data(database.Migrations.steps[..steps_before_registrar], [older], () => {
+  scenes.with_data_before(database.create_registrar, older, () => {
     expect anonymous().get("/healthz").status() == 200
     expect only_registrar() == "registrar@example.com"
   })

@@ -1,4 +1,6 @@
 // The tables, and the constraints that the database itself enforces.
+part database/account, database/dropped, database/issue
+
 import server/db
 import server/db_group
 import server/db_rules
@@ -31,41 +33,11 @@ pub Migrations is db.Schema {
     members_sql.create_table,
     session_sql.create_table,
     idempotency_sql.create_table,
-    db.step(
-      "create_issue",
-      """
-        create table issue (
-          id bigserial primary key,
-          company text not null,
-          shares_offered bigint not null check (shares_offered > 0),
-          rights_per_held_share bigint not null check (rights_per_held_share > 0),
-          rights_per_new_share bigint not null check (rights_per_new_share > 0),
-          price numeric not null check (price > 0),
-          currency text not null,
-          deadline timestamptz not null)
-        """,
-    ),
-    db_rules.on_update(
-      "terms_are_final",
-      "issue",
-      """
-        (new.company, new.shares_offered, new.rights_per_held_share, new.rights_per_new_share,
-          new.price, new.currency, new.deadline)
-        = (old.company, old.shares_offered, old.rights_per_held_share, old.rights_per_new_share,
-          old.price, old.currency, old.deadline)
-        """,
-    ),
+    create_issue,
+    terms_are_final,
     jobs_sql.create_calls_table,
     members_sql.create_reset_table,
-    // The address has its case folded, so that each spelling of it finds the same account.
-    db.step(
-      "create_shareholder",
-      """
-        create table shareholder (
-          member_id text primary key references st_member,
-          email text not null unique)
-        """,
-    ),
+    create_shareholder,
     db.step(
       "create_holding",
       """
@@ -127,7 +99,7 @@ pub Migrations is db.Schema {
       "clock_timestamp() < (select deadline from issue where id = old.issue_id)",
       message: "The deadline has passed.",
     ),
-    db_rules.on_delete("election_is_kept", "election", "false"),
+    election_is_kept,
     // `allot_at` is the deadline until the issue has been allotted, and is then null.
     db.step(
       "create_allocation",
@@ -259,18 +231,7 @@ pub Migrations is db.Schema {
           where allotment.issue_id = new.issue_id)
         """,
     ),
-    // The pool is what the unsold rights would buy, less what was bought. None of it is held back.
-    db_rules.on_insert(
-      "unused_rights_are_shared_out",
-      "allocation",
-      """
-        new.extra_shares_allotted = least(new.extra_shares_available, new.extra_shares_applied_for)
-          and new.shares_from_rights + new.extra_shares_available = div(
-            (select coalesce(sum(rights), 0) from holding where issue_id = new.issue_id)
-              - new.rights_for_sale,
-            (select rights_per_new_share from issue where id = new.issue_id))
-        """,
-    ),
+    unused_rights_are_shared_out,
     // Otherwise a choice could be made in an open issue, and then moved into a closed one.
     db_rules.on_update(
       "choice_stays_put",
@@ -290,27 +251,10 @@ pub Migrations is db.Schema {
       "(select not is_allotted from issue where id = old.issue_id)",
       message: "The deadline has passed.",
     ),
-    // Whoever has a registrar's access. Older builds allowed several, so each is listed here for
-    // the next start to remove, and such a build mustn't start again.
-    db.step(
-      "create_registrar",
-      """
-        create table registrar (
-          member_id text primary key references st_member,
-          email text not null);
-        insert into registrar select id, name from st_member where role > 0
-        """,
-    ).block_rollback(),
-    db_rules.on_insert("one_registrar", "registrar", "(select count(*) from registrar) = 1"),
-    db.step(
-      "add_extra_limit_percent",
-      "alter table issue add column extra_limit_percent bigint check (extra_limit_percent between 0 and 10000)",
-    ),
-    db_rules.on_update(
-      "extra_limit_is_final",
-      "issue",
-      "new.extra_limit_percent is not distinct from old.extra_limit_percent",
-    ),
+    create_registrar,
+    one_registrar,
+    add_extra_limit_percent,
+    extra_limit_is_final,
     // The terms are final, so an `always` would only check every choice again at the allotment.
     db_rules.on_insert("chosen_within_limit", "election", within_extra_limit),
     db_rules.on_update("changed_within_limit", "election", within_extra_limit),
@@ -360,16 +304,8 @@ pub Migrations is db.Schema {
         """,
     ),
     db_rules.drop("election_is_kept"),
-    // An older build would allot an issue without its auction, so it mustn't start again.
-    db.step(
-      "add_min_right_price",
-      "alter table issue add column min_right_price numeric check (min_right_price > 0)",
-    ).block_rollback(),
-    db_rules.on_update(
-      "min_right_price_is_final",
-      "issue",
-      "new.min_right_price is not distinct from old.min_right_price",
-    ),
+    add_min_right_price,
+    min_right_price_is_final,
     db.step(
       "add_bid",
       """
@@ -513,73 +449,14 @@ pub Migrations is db.Schema {
                   * (shares_from_rights + shares_bought + extra_shares_allotted))))
         """,
     ),
-    // `original_deadline` is null until the issue is first extended.
-    db.step("add_original_deadline", "alter table issue add column original_deadline timestamptz"),
-    db_rules.on_update("deadline_only_moves_later", "issue", "new.deadline >= old.deadline"),
-    // Otherwise an extension would reopen an issue whose choices, or allocation, were final.
-    db_rules.on_update(
-      "extended_while_open",
-      "issue",
-      """
-        new.deadline = old.deadline
-          or (clock_timestamp() < old.deadline
-            and not exists (select 1 from allocation where issue_id = old.id))
-        """,
-      message: "The deadline has passed.",
-    ),
-    db_rules.on_update(
-      "original_deadline_is_kept",
-      "issue",
-      """
-        coalesce(new.original_deadline, new.deadline) = coalesce(old.original_deadline, old.deadline)
-          and new.original_deadline is distinct from new.deadline
-        """,
-    ),
-    // Like the rule that it replaces, but it leaves the deadline to the three above.
-    db_rules.on_update(
-      "other_terms_are_final",
-      "issue",
-      """
-        (new.company, new.shares_offered, new.rights_per_held_share, new.rights_per_new_share,
-          new.price, new.currency)
-        = (old.company, old.shares_offered, old.rights_per_held_share, old.rights_per_new_share,
-          old.price, old.currency)
-        """,
-    ),
+    add_original_deadline,
+    deadline_only_moves_later,
+    extended_while_open,
+    original_deadline_is_kept,
+    other_terms_are_final,
     db_rules.drop("terms_are_final"),
-    // The register spells each address as sign-in does. One row's new spelling may be another's old
-    // one.
-    db.step(
-      "spell_addresses_as_sign_in_does",
-      """
-        alter table shareholder drop constraint shareholder_email_key;
-        update shareholder set email = login_name from st_member
-          where id = member_id and email <> login_name;
-        alter table st_member add unique (id, login_name);
-        alter table shareholder
-          add constraint shareholder_email_key unique (email),
-          add constraint email_is_login_name
-            foreign key (member_id, email) references st_member (id, login_name)
-        """,
-    ),
-    // A holder who has been entered, and has yet to be invited. `job_id` is null until a job takes
-    // that on.
-    db.step(
-      "create_owed_invitation",
-      """
-        create table owed_invitation (
-          member_id text primary key references shareholder,
-          job_id text)
-        """,
-    ),
-    // A holder has a row while an invitation to them is being sent.
-    db.step(
-      "create_invitation_turn",
-      """
-        create table invitation_turn (
-          member_id text primary key references shareholder,
-          ends_at timestamptz not null)
-        """,
-    ),
+    spell_addresses_as_sign_in_does,
+    create_owed_invitation,
+    create_invitation_turn,
   ]
 }

@@ -1,6 +1,5 @@
 // Sends the database statements that no route does, to see that it keeps the rules by itself.
 import sql
-import server/db { Schema }
 import server/scenarios { checkpoint, consistently, kill, move_clock }
 import ./scenes {
   Terms, choose, day_later, enter, first_deadline, log_in, new_holder, new_issue, pass_deadline,
@@ -266,9 +265,6 @@ test "an auction's results are refused unless they balance, and follow from the 
   })
 }
 
-// How many migrations come before "add_min_right_price".
-const steps_before_auctions = 50
-
 // Three issues as the build before auctions left them. The second's bills have to be rounded, and
 // the third has no holders.
 const allotted_earlier: Sql = """
@@ -294,7 +290,7 @@ const allotted_earlier: Sql = """
   """
 
 test "issues that an older build allotted show what's due, stay final, and aren't mailed again" {
-  scenes.with_data(Migrations.steps[..steps_before_auctions], [allotted_earlier], () => {
+  scenes.with_data_before(add_min_right_price, allotted_earlier, () => {
     (registrar, since) = (log_in("registrar"), checkpoint())
     expect scenes.results(registrar, "/issues/1")
       == [`0 0 "0.00" "0.00" 6 "65.00"`, `0 0 "0.00" "0.00" 0 "0.00"`]

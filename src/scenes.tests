@@ -16,8 +16,16 @@ import ./money { Money }
 
 pub fn with_server(scene: fn()) { with_data(database.Migrations.steps, [], scene) }
 
+// Starts the server on an older build's database, which has these rows, and has yet to run this
+// migration and those after it.
+pub fn with_data_before(migration: db.Step, rows: Sql, scene: fn()) {
+  steps = database.Migrations.steps
+  at = steps.find_where(step => step.statement() == migration.statement()) else panic("it's listed")
+  with_data(steps[..at], [rows], scene)
+}
+
 // The rows are added after these migrations, and the server runs the rest as it starts.
-pub fn with_data(migrations: [db.Step], rows: [Sql], scene: fn()) {
+fn with_data(migrations: [db.Step], rows: [Sql], scene: fn()) {
   relay = "SMTP={mail_relay_address("smtp")}"
   settings: [Str] = [
     relay,
