@@ -1,5 +1,5 @@
 // The tables, and the constraints that the database itself enforces.
-part database/account, database/dropped, database/issue
+part database/account, database/dropped, database/election, database/holding, database/issue
 
 import server/db
 import server/db_group
@@ -8,20 +8,6 @@ import server/idempotency_sql
 import server/jobs_sql
 import server/members_sql
 import server/session_sql
-
-// This is part of two migrations, so it can't be edited either.
-const within_extra_limit: Literal = """
-  (select extra_limit_percent is null
-      or new.extra_shares::numeric * 100
-        <= (new.exercise / rights_per_new_share)::numeric * extra_limit_percent
-    from issue where id = new.issue_id)
-  """
-
-// So is this. In an issue with no auction the comparison is null, which breaks a rule.
-const meets_minimum_price: Literal = """
-  new.bid is null
-    or (new.bid->'price')::numeric >= (select min_right_price from issue where id = new.issue_id)
-  """
 
 pub type Migrations {}
 
@@ -38,67 +24,14 @@ pub Migrations is db.Schema {
     jobs_sql.create_calls_table,
     members_sql.create_reset_table,
     create_shareholder,
-    db.step(
-      "create_holding",
-      """
-        create table holding (
-          id bigserial primary key,
-          member_id text not null references shareholder,
-          issue_id bigint not null references issue,
-          name text not null,
-          shares_held bigint not null check (shares_held > 0),
-          rights bigint not null check (rights > 0),
-          unique (member_id, issue_id));
-        create index holding_by_issue on holding (issue_id, id)
-        """,
-    ),
-    db_rules.always(
-      "rights_fit_offer",
-      "issue",
-      """
-        shares_offered
-          >= div((select coalesce(sum(rights), 0) from holding where issue_id = issue.id), rights_per_new_share)
-        """,
-      message: "The register's rights would buy more shares than are offered.",
-    ),
-    db_rules.on_update("holding_is_final", "holding", "false"),
+    create_holding,
+    rights_fit_offer,
+    holding_is_final,
     db_group.create_table,
-    db.step(
-      "create_election",
-      """
-        create table election (
-          member_id text not null,
-          issue_id bigint not null,
-          exercise bigint not null check (exercise >= 0),
-          sell bigint not null check (sell >= 0),
-          extra_shares bigint not null check (extra_shares >= 0),
-          chosen_at timestamptz not null,
-          primary key (member_id, issue_id),
-          foreign key (member_id, issue_id) references holding (member_id, issue_id))
-        """,
-    ),
-    db_rules.always(
-      "choice_fits_rights",
-      "election",
-      """
-        exercise + sell <= (
-          select rights from holding
-          where holding.member_id = election.member_id and holding.issue_id = election.issue_id)
-        """,
-    ),
-    // These are checked at the commit, so they also stop a request that began in time and was slow.
-    db_rules.on_insert(
-      "chosen_in_time",
-      "election",
-      "clock_timestamp() < (select deadline from issue where id = new.issue_id)",
-      message: "The deadline has passed.",
-    ),
-    db_rules.on_update(
-      "changed_in_time",
-      "election",
-      "clock_timestamp() < (select deadline from issue where id = old.issue_id)",
-      message: "The deadline has passed.",
-    ),
+    create_election,
+    choice_fits_rights,
+    chosen_in_time,
+    changed_in_time,
     election_is_kept,
     // `allot_at` is the deadline until the issue has been allotted, and is then null.
     db.step(
@@ -173,19 +106,8 @@ pub Migrations is db.Schema {
     db_rules.on_delete("allotment_is_kept", "allotment", "false"),
     db_rules.on_update("totals_are_final", "allocation", "false"),
     db_rules.on_delete("totals_are_kept", "allocation", "false"),
-    // An allotted issue stays closed, even if the clock is then set back.
-    db_rules.on_insert(
-      "listed_while_open",
-      "holding",
-      "(select clock_timestamp() < deadline and not is_allotted from issue where id = new.issue_id)",
-      message: "The deadline has passed.",
-    ),
-    db_rules.on_delete(
-      "removed_while_open",
-      "holding",
-      "(select clock_timestamp() < deadline and not is_allotted from issue where id = old.issue_id)",
-      message: "The deadline has passed.",
-    ),
+    listed_while_open,
+    removed_while_open,
     // These check the saved allocation against the saved choices, with none of the server's code.
     // They're rules on its totals, so that each reads the register just once.
     db_rules.on_insert(
@@ -232,104 +154,28 @@ pub Migrations is db.Schema {
         """,
     ),
     unused_rights_are_shared_out,
-    // Otherwise a choice could be made in an open issue, and then moved into a closed one.
-    db_rules.on_update(
-      "choice_stays_put",
-      "election",
-      "(new.member_id, new.issue_id) = (old.member_id, old.issue_id)",
-    ),
-    // `chosen_in_time` and `changed_in_time` go by the clock alone, which may be set back.
-    db_rules.on_insert(
-      "chosen_before_allotment",
-      "election",
-      "(select not is_allotted from issue where id = new.issue_id)",
-      message: "The deadline has passed.",
-    ),
-    db_rules.on_update(
-      "changed_before_allotment",
-      "election",
-      "(select not is_allotted from issue where id = old.issue_id)",
-      message: "The deadline has passed.",
-    ),
+    choice_stays_put,
+    chosen_before_allotment,
+    changed_before_allotment,
     create_registrar,
     one_registrar,
     add_extra_limit_percent,
     extra_limit_is_final,
-    // The terms are final, so an `always` would only check every choice again at the allotment.
-    db_rules.on_insert("chosen_within_limit", "election", within_extra_limit),
-    db_rules.on_update("changed_within_limit", "election", within_extra_limit),
-    // A holding that was struck out, and its choice, as they last stood.
-    db.step(
-      "create_strike",
-      """
-        create table strike (
-          id bigserial primary key,
-          member_id text not null references shareholder,
-          issue_id bigint not null references issue,
-          name text not null,
-          email text not null,
-          shares_held bigint not null,
-          exercise bigint not null,
-          sell bigint not null,
-          extra_shares bigint not null,
-          chosen_at timestamptz,
-          reason text not null,
-          struck_at timestamptz not null);
-        create index strike_by_issue on strike (issue_id, id);
-        create index strike_by_member on strike (member_id, issue_id)
-        """,
-    ),
-    db_rules.on_update("strike_is_final", "strike", "false"),
-    db_rules.on_delete("strike_is_kept", "strike", "false"),
-    db_rules.on_insert(
-      "struck_while_open",
-      "strike",
-      "(select clock_timestamp() < deadline and not is_allotted from issue where id = new.issue_id)",
-      message: "The deadline has passed.",
-    ),
-    // A choice only goes along with its holding, so `removed_while_open` keeps that to the
-    // deadline.
-    db_rules.on_delete(
-      "election_is_kept_or_struck",
-      "election",
-      """
-        not exists (
-          select 1 from holding
-          where holding.member_id = old.member_id and holding.issue_id = old.issue_id)
-        and exists (
-          select 1 from strike
-          where strike.member_id = old.member_id and strike.issue_id = old.issue_id
-            and (strike.exercise, strike.sell, strike.extra_shares, strike.chosen_at)
-              = (old.exercise, old.sell, old.extra_shares, old.chosen_at))
-        """,
-    ),
+    chosen_within_limit,
+    changed_within_limit,
+    create_strike,
+    strike_is_final,
+    strike_is_kept,
+    struck_while_open,
+    election_is_kept_or_struck,
     db_rules.drop("election_is_kept"),
     add_min_right_price,
     min_right_price_is_final,
-    db.step(
-      "add_bid",
-      """
-        alter table election
-          add column bid jsonb,
-          add constraint bid_has_shares
-            check (bid is null or coalesce((bid->'shares')::bigint, 0) between 1 and 1000000000000),
-          add constraint bidder_sells_nothing check (bid is null or sell = 0)
-        """,
-    ),
-    db_rules.on_insert("bid_meets_minimum", "election", meets_minimum_price),
-    db_rules.on_update("changed_bid_meets_minimum", "election", meets_minimum_price),
-    db.step("add_struck_bid", "alter table strike add column bid jsonb"),
-    // `election_is_kept_or_struck` covers the rest of the choice.
-    db_rules.on_delete(
-      "bid_is_kept_or_struck",
-      "election",
-      """
-        old.bid is null or exists (
-          select 1 from strike
-          where strike.member_id = old.member_id and strike.issue_id = old.issue_id
-            and (strike.bid, strike.chosen_at) = (old.bid, old.chosen_at))
-        """,
-    ),
+    add_bid,
+    bid_meets_minimum,
+    changed_bid_meets_minimum,
+    add_struck_bid,
+    bid_is_kept_or_struck,
     // Earlier issues sold nothing, so their holders owe just for their shares. The rules that make
     // an allocation final are only off inside the step's own transaction. `amount_due` has no
     // default, so that a copy of an older build that's still running can't allot without it.
