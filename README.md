@@ -1,24 +1,76 @@
 # Rights Subscription Portal
 
-An HTTP service on Postgres for rights issues. The registrar sets up an issue and enters its
-shareholders, who are mailed a notice of it, and an invitation if they have no password. Until the
-deadline, each of them can exercise rights, mark them for sale or let them lapse, and apply for extra
-shares. If the issue has an auction, they can also bid for the rights that others sell. At the
-deadline, those are sold at one price, and the shares of lapsed and unsold rights go to the applicants
-in proportion. Each holder is mailed a confirmation with what they owe or are owed, and the registrar
-is mailed the final allocation as CSV. Until the deadline, the registrar can extend it. NOTES.md has
-the finer rules.
+This portal lets a company's shareholders take part in a rights issue, in which the company raises
+money by offering them new shares at a set price. Each shareholder, or holder, gets *rights* in
+proportion to the shares that they hold, and a fixed number of rights lets them buy one new share. The
+*registrar* is the person who runs the issue for the company, and who keeps its *register*, which is
+the list of holders and their shares.
+
+The registrar sets up an issue and enters its holders. Each is mailed a notice of the issue, and an
+invitation to choose a password if they have none. Until the deadline, which the registrar can extend,
+a holder can exercise rights to buy shares, mark them for sale, or let them lapse unused. If they do
+nothing, all of their rights lapse. They can also apply for extra shares and, if the issue has an
+auction, bid for the rights that others sell.
+
+At the deadline, the portal allots the shares. Any auction sells its rights at one price, and the shares
+of lapsed and unsold rights go to the holders who applied for extra ones, in proportion. Without an
+auction, rights that are for sale are reported to the registrar, and their shares are kept for outside
+buyers. Each holder is then mailed a confirmation of their *allotment*, which is their new shares and
+what they owe or are owed. The registrar is mailed the final *allocation*, which is a CSV file of all
+the allotments. The portal takes no payments.
+
+It's an HTTP service that keeps its data in Postgres. NOTES.md has the finer rules.
 
 ## Running it
-`stet release` builds out/main. Any number of copies can share one database (Postgres 14 or later).
-Before you upgrade, stop every copy of an older build. One from before auctions can't allot an issue
-any more, and its confirmations would leave out the shares that were bought. One that allowed several
-registrars would still mail allocations to its own address. Neither can start again afterward. The first
-start works out the amounts due in earlier issues, which takes about 2 seconds for 100,000 holdings.
-Invitations that an older build left waiting still hold up reset codes until they're sent, and an older
-build doesn't send those that this one leaves.
+This example takes an issue from start to finish. It needs `stet`, Postgres 14 or later, curl 7.82 or
+later and GNU `date`, and port 8080 has to be free. Paste each block into the same bash shell, in the
+project's folder.
 
-| Setting | |
+First build the portal, and start it on a new database. It writes its mail to portal.log, and sends none.
+
+    stet build
+    export REGISTRAR_EMAIL=registrar@example.com REGISTRAR_PASSWORD='a long secret'
+    export SMTP=log MAIL_FROM=portal@example.com
+    DATABASE_URL= DATA=$(mktemp -d) kit/bin/with-database tmp/main > portal.log 2>&1 &
+    portal=$!
+    curl -s --retry 60 --retry-delay 1 --retry-connrefused -w '\n' 127.0.0.1:8080/healthz
+
+    api() { curl -s -w '\n' -X "$1" "127.0.0.1:8080$2" -H "Authorization: Bearer $token" ${3:+--json "$3"}; }
+    log_in() { token=$(curl -s 127.0.0.1:8080/login --json "$1" | cut -d'"' -f4); }
+    code_for() { grep -A3 "\"$1\": \"Your invitation" portal.log | grep -oE '[0-9a-z]{32}$'; }
+
+The registrar sets up an issue that closes in 20 seconds, and enters Ann and Bo. Ann sets her password
+with the code from her invitation, exercises all of her rights, and applies for 15 extra shares.
+
+    log_in '{"email": "registrar@example.com", "password": "a long secret"}'
+    api POST /issues '{"company": "Acme plc", "shares_offered": 30, "rights_per_new_share": 5,
+      "price": 2.5, "currency": "GBP", "deadline": "'$(date -u -d '20 sec' +%FT%TZ)'"}'
+    api POST /issues/1/holders '{"holders": [
+      {"name": "Ann", "email": "ann@example.com", "shares_held": 103},
+      {"name": "Bo", "email": "bo@example.com", "shares_held": 47}]}'
+
+    until code=$(code_for ann@example.com); do sleep 1; done
+    api POST /password '{"code": "'$code'", "password": "another long secret"}'
+    log_in '{"email": "ann@example.com", "password": "another long secret"}'
+    api PUT /issues/1/choice '{"exercise": 103, "sell": 0, "extra_shares": 15}'
+
+Now wait for the issue to be allotted, read Ann's holding, and stop the portal.
+
+    until api GET /issues/1 | grep -q '"is_allotted":true'; do sleep 1; done
+    api GET /issues/1/holding
+    kill $portal
+
+Her 103 rights buy 20 shares, with 3 rights left over. Bo did nothing, so his 47 rights and those 3 make
+10 extra shares, which all go to Ann. She owes 75.00 GBP for the 30, and the last reply includes:
+
+    "extra_shares_allotted":10, … "amount_due":"75.00", …
+    "outcome":{"shares_from_rights":20,"rights_left_over":3,"rights_lapsed":0}
+
+### Settings
+For real use, `stet release` proves and tests the portal, and builds out/main. Any number of copies can
+share one database. Each reads these environment variables.
+
+| Setting | Meaning |
 |-|-|
 | `DATABASE_URL` | The database. kit/bin/with-database starts one for trying it out |
 | `REGISTRAR_EMAIL`, `REGISTRAR_PASSWORD` | The one registrar, who gets the final allocations. The password only sets up a new account. Each successful start ends any other registrar's access, so change the address for every copy |
@@ -26,49 +78,6 @@ build doesn't send those that this one leaves.
 | `SMTP_LOGIN` | user:password@HOST, if the relay needs a login |
 | `HOST`, `PORT`, `HOSTS` | Where it listens (127.0.0.1:8080), and the names that it answers to. Put it behind a proxy with TLS |
 | `STET_BEHIND_PROXY` | Set it to `https` behind that proxy. Otherwise all callers count as one address, and a stranger can use up everyone's limits, such as 60 reset requests an hour |
-
-    export REGISTRAR_EMAIL=registrar@example.com REGISTRAR_PASSWORD='a long secret'
-    SMTP=log MAIL_FROM=portal@example.com kit/bin/with-database out/main
-
-In another shell, this sets up an issue that closes in two minutes:
-
-    api() { curl -s -X "$1" "127.0.0.1:8080$2" -H "Authorization: Bearer $token" ${3:+--json "$3"}; }
-    log_in() { token=$(curl -s 127.0.0.1:8080/login --json "$1" | cut -d'"' -f4); }
-
-    log_in '{"email": "registrar@example.com", "password": "a long secret"}'
-    api POST /issues '{"company": "Acme plc", "shares_offered": 30, "rights_per_new_share": 5,
-      "price": 2.5, "currency": "GBP", "deadline": "'$(date -u -d '2 min' +%FT%TZ)'"}'
-    api POST /issues/1/holders '{"holders": [
-      {"name": "Ann", "email": "ann@example.com", "shares_held": 103},
-      {"name": "Bo", "email": "bo@example.com", "shares_held": 47}]}'
-
-Set `code` to the code in Ann's invitation, which is in the server's log, and choose for her:
-
-    api POST /password '{"code": "'$code'", "password": "another long secret"}'
-    log_in '{"email": "ann@example.com", "password": "another long secret"}'
-    api PUT /issues/1/choice '{"exercise": 103, "sell": 0, "extra_shares": 15}'
-
-That's 20 shares, with 3 rights left over. Bo does nothing, so at the deadline Ann gets 10 extra, and
-owes 75.00.
-
-### A slow database
-An issue is still allotted while each of the database's answers takes 4 seconds. It then takes about a
-minute and a half, plus 18 seconds for each 1,000 holders, and overdue issues wait their turn.
-- An allotment that needs over 30 minutes is undone and begun again. At 4 seconds, 100,000 holders only
-  just fit, so a register of that size may have to wait until the database is quicker.
-- Nothing slower than 4 seconds has been tried, and at 15 seconds Postgres ends the transaction.
-- Only the allotment is made to cope. While answers take over 2 seconds, mail may wait and requests may fail.
-
-A batch of holders fails much sooner. It has 30 seconds, and waits for one answer for each address that
-has no account yet. **A batch of 1,000 new holders may fail once each answer takes over 28 ms.** It then
-gets 503 and enters nobody, so send smaller batches: 500 at 50 ms, or 100 at 200 ms.
-
-| Each answer's delay | None | 10 ms | 20 ms | 28 ms | 30 ms |
-|-|-|-|-|-|-|
-| Measured time for 1,000 new holders | 0.3 s | 11 s | 22 s | 29.8 s | 503 |
-
-Batches and `POST /invitations` take turns, and that wait counts toward the 30 seconds, so send a distant
-database one batch at a time.
 
 ## Routes
 Bodies are JSON. Lists take `?limit=` (up to 1,000) and `?after=`, which is the last page's `next`.
@@ -80,10 +89,10 @@ Bodies are JSON. Lists take `?limit=` (up to 1,000) and `?after=`, which is the 
 | `POST /password` | Anyone | Takes a mailed `code` and a new `password` |
 | `GET /issues`, `GET /issues/:id` | Both | The terms. A holder sees only the issues that they have rights in |
 | `GET /issues/:id/holding` | Holder | Their rights, their choice, its outcome, and later their extra shares, `shares_bought`, `rights_sold`, `rights_cost`, `sale_proceeds` and `amount_due` |
-| `PUT /issues/:id/choice` | Holder | Replaces their choice. `exercise` and `sell` count rights, and the rest lapse. In an auction it may add `"bid": {"shares": 10, "price": 0.3}`, whose price is for one right |
+| `PUT /issues/:id/choice` | Holder | Replaces their choice. `exercise` and `sell` count rights, and the rest lapse. In an auction it may add `"bid": {"shares": 10, "price": 0.3}`, which offers up to that price for each of the rights that buy those shares |
 | `POST /issues` | Registrar | As above. `rights_per_held_share` is 1 unless it's given. An optional `extra_limit_percent` (0 to 10,000) limits each application to that percentage of the shares that its exercise buys. An optional `min_right_price` gives the issue an auction |
 | `POST /issues/:id/extend` | Registrar | Takes a later `deadline`, and returns the terms, which from then on also have `original_deadline`. Choices stand, and no mail is sent. Once the deadline has passed, it gets 409 `closed` |
-| `POST /issues/:id/holders` | Registrar | Adds up to 1,000 holders, or none if one is refused. The refusal then names its row, as `holders[1]` |
+| `POST /issues/:id/holders` | Registrar | Adds up to 1,000 holders, or none if one is refused. The refusal then names its row, as `holders[1]`. The register's rights can't buy more shares than are offered |
 | `GET /issues/:id/holders` | Registrar | Every holding, as its holder sees it |
 | `DELETE /issues/:id/holders/:holder_id` | Registrar | Removes a wrong entry, unless its holder has chosen |
 | `POST /issues/:id/holders/:holder_id/strike` | Registrar | Takes a `reason`, and strikes out the holding with any choice |
@@ -91,7 +100,41 @@ Bodies are JSON. Lists take `?limit=` (up to 1,000) and `?after=`, which is the 
 | `POST /invitations` | Registrar | Takes `email`, and sends a new invitation |
 | `GET /issues/:id/allocation` | Registrar | The final totals and the `right_price`, or 409 until there are some |
 
+## Limits
+- **An extension can't be undone,** even if its year was mistyped. An issue can't be canceled either, so
+  it isn't allotted until that deadline comes.
+- **`extra_limit_percent` doesn't limit bids.** Bids at one price share the rights in proportion to their
+  size, so one outsized bid can take all the rights at its price.
+
+### A slow database
+The delays below were measured, and leave no margin, so keep well under them.
+
+An issue is still allotted while each of the database's answers takes 4 seconds. It then takes about a
+minute and a half, plus 18 seconds for each 1,000 holders, and overdue issues wait their turn.
+- That needs a server that's already running. One that's started meanwhile doesn't come up until the
+  database is quicker.
+- An allotment that needs over 30 minutes is undone and begun again. At 4 seconds, 100,000 holders only
+  just fit, so a register of that size may have to wait until the database is quicker.
+- Nothing slower than 4 seconds has been tried, and at 15 seconds Postgres ends the transaction.
+- Only the allotment is made to cope. Mail may wait while answers take over 2 seconds, and requests fail
+  sooner. At 1.5 seconds a choice took up to 27 seconds, and at 1.9 choices got 503.
+
+A batch of holders fails much sooner. It has 30 seconds, and waits for one answer for each address that
+has no account yet. **On a busy machine, a batch of 1,000 new holders was entered when each answer took
+26 ms, but not at 28 ms.** One that fails gets 503 and enters nobody, so send smaller batches: at most
+500 at 50 ms, or 100 at 200 ms. A quiet machine did only a little better:
+
+| Each answer's delay | None | 10 ms | 20 ms | 28 ms | 30 ms |
+|-|-|-|-|-|-|
+| Measured time for 1,000 new holders | 0.3 s | 11 s | 22 s | 29.8 s | 503 |
+
+Batches and `POST /invitations` wait for each other, and that counts toward the 30 seconds, so send a
+distant database one batch at a time.
+
 ## What's proved, and what isn't
+A rule that's proved holds for every input, and `stet prove` checks that. A rule that's only tested has
+held in the cases that `stet test --scripts` tries. The database also checks some rules as the portal runs.
+
 ### Proved
 The proofs cover the calculations and decisions below. They don't cover reading a request, fetching the
 right terms, choices and time, or saving and sending each result for the right holder. The next two
@@ -208,3 +251,13 @@ Their allotment took about 17 seconds, and a strike a tenth of a second.
 slow/slow_database.py is run by hand too. It allots 5,000 holders over a link that delays each of a
 real database's answers by 4 seconds. So are slow/distant_batch.py, which measured the table above, and
 slow/busy_relay.py, in which three codes came in 0.3 seconds while 12,000 holders were being invited.
+
+## Upgrading from an older build
+Stop every copy of the older build before you start this one.
+- A build from before auctions can't allot an issue any more, and its confirmations would leave out the
+  shares that were bought. One that allowed several registrars would still mail allocations to its own
+  address. Neither can start again afterward.
+- The first start works out the amounts due in issues that were allotted without them, which takes about
+  2 seconds for 100,000 holdings. None of their mail is sent again.
+- If the older build had one queue for all invitations, those that it left waiting hold up reset codes
+  until they're sent. Such a build doesn't send the invitations that this one leaves.
