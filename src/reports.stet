@@ -7,9 +7,9 @@ import server/jobs
 import server/jobs_sql
 import server/row
 import ./access
-import ./allotment { Allotment, Totals }
+import ./allotment { Totals }
 import ./appointment
-import ./holdings { FinalPosition, Position }
+import ./holdings { FinalPosition }
 import ./issues { Issue }
 import ./mailer
 import ./money { Amount }
@@ -149,28 +149,31 @@ data Line is csv.Csv {
   amount_due: Amount,
 }
 
-fn line_for(issue: Issue, position: Position, allotted: Allotment) -> Line {
+fn line_for(issue: Issue, final: FinalPosition) -> Line {
   // The registrar is given the figures that were saved, and no others.
-  claim result.shares_from_rights == allotted.shares_from_rights
-  claim result.extra_shares_allotted == allotted.extra_shares_allotted
-  claim result.shares_bought == allotted.shares_bought
-  claim result.rights_sold == allotted.rights_sold
-  claim result.rights_cost == allotted.rights_cost
-  claim result.sale_proceeds == allotted.sale_proceeds
-  claim result.amount_due == allotted.amount_due
+  claim result.shares_from_rights == final.allotment.shares_from_rights
+  claim result.extra_shares_allotted == final.allotment.extra_shares_allotted
+  claim result.shares_bought == final.allotment.shares_bought
+  claim result.rights_sold == final.allotment.rights_sold
+  claim result.rights_cost == final.allotment.rights_cost
+  claim result.sale_proceeds == final.allotment.sale_proceeds
+  claim result.amount_due == final.allotment.amount_due
   claim result.shares_allotted
     == result.shares_from_rights + result.shares_bought + result.extra_shares_allotted
 
   // The row is this holder's, and has the choice that they made.
-  claim result.holder_id == position.id and result.rights == position.rights
-  claim result.rights_exercised == position.choice.exercise
-  claim result.rights_for_sale == position.choice.sell
-  claim result.extra_shares_applied_for == position.choice.extra_shares
+  claim result.holder_id == final.position.id and result.rights == final.position.rights
+  claim result.rights_exercised == final.position.choice.exercise
+  claim result.rights_for_sale == final.position.choice.sell
+  claim result.extra_shares_applied_for == final.position.choice.extra_shares
 
   // Each of the holder's rights is accounted for.
-  claim position.rights == result.rights_exercised + result.rights_for_sale + result.rights_lapsed
-  claim result.rights_left_over == position.choice.exercise % issue.rights_per_new_share
+  claim final.position.rights
+    == result.rights_exercised + result.rights_for_sale + result.rights_lapsed
+  claim result.rights_left_over == final.position.choice.exercise % issue.rights_per_new_share
 
+  position = final.position
+  allotted = final.allotment
   outcome = position.outcome(issue)
   Line {
     holder_id: position.id,
@@ -200,7 +203,7 @@ fn spreadsheet(issue: Issue, positions: [FinalPosition]) -> Text {
   var writer = csv.Writer.for_people(',', columns + List.filled(14, csv.ColumnFormat.general))
   writer.write_header<Line>()
   for final in positions {
-    writer.write_record(line_for(issue, final.position, final.allotment)) catch _ {
+    writer.write_record(line_for(issue, final)) catch _ {
       panic("a line has only numbers and text, under its own header")
     }
   }

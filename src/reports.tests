@@ -16,7 +16,7 @@ test "a holder's row has their allotment, and their name can't run as a formula"
       + `"price":2.5,"currency":"GBP","deadline":"2027-03-01T12:00:00Z","is_allotted":true}`
   )
 
-  position = Position {
+  position = holdings.Position {
     id: 9,
     name: "=Ann, Jr",
     email: "ann@example.com",
@@ -26,7 +26,7 @@ test "a holder's row has their allotment, and their name can't run as a formula"
     chosen_at: none,
   }
 
-  allotted = Allotment {
+  allotted = allotment.Allotment {
     shares_from_rights: 4,
     extra_shares_allotted: 12,
     shares_bought: 1,
