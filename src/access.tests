@@ -1,4 +1,4 @@
-// Two holders of the same issue can neither see nor make each other's choice.
+// A holder can neither see nor make another's choice, whether or not they're in the same issue.
 import server/access_test { Customer }
 import server/scenarios { anonymous, checkpoint, wait }
 import server/two_worlds

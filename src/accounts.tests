@@ -1,4 +1,4 @@
-import server/scenarios { anonymous, checkpoint, day, move_clock }
+import server/scenarios { anonymous, checkpoint, move_clock }
 import ./scenes {
   Terms, accept_invitation, email_of, mail_to, new_holder, new_issue, post_issue, try_password,
   use_code, with_server,

@@ -1,8 +1,8 @@
 import sql
 import tasks
 import server/scenarios {
-  Reply, anonymous, checkpoint, consistently, move_clock, TestClient, becomes_true, kill, start,
-  set_peer, wait,
+  anonymous, checkpoint, consistently, move_clock, TestClient, becomes_true, kill, start, set_peer,
+  wait,
 }
 import ./scenes {
   Terms, before_commit_of, bid_for, choose, day_later, enter, extend, first_deadline, is_conflict,

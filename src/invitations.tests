@@ -1,6 +1,6 @@
 import server/scenarios {
-  Checkpoint, TestClient, anonymous, becomes_true, checkpoint, consistently, day, kill, move_clock,
-  set_peer, start, wait,
+  TestClient, anonymous, becomes_true, checkpoint, consistently, day, kill, move_clock, set_peer,
+  start, wait,
 }
 import server/test_db
 import ./code_mail

@@ -1,5 +1,5 @@
 import tasks
-import server/scenarios { Reply, TestClient, anonymous, checkpoint, set_peer, wait }
+import server/scenarios { anonymous }
 import ./scenes { Terms, log_in, new_issue, post_issue, try_sql, with_server }
 
 with scenarios

@@ -1,6 +1,6 @@
 import tasks
 import server/scenarios {
-  Reply, TestClient, becomes_true, checkpoint, consistently, day, move_clock, set_peer, wait,
+  TestClient, becomes_true, checkpoint, consistently, move_clock, set_peer, wait,
 }
 import server/test_db
 import ./scenes {

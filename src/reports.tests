@@ -1,4 +1,4 @@
-import server/scenarios { Reply, becomes_true, checkpoint, set_peer }
+import server/scenarios { Reply, checkpoint, set_peer }
 import ./rights { Choice }
 import ./scenes {
   choose, log_in, mail_to, new_holder, new_issue, pass_deadline, try_sql, with_server,

@@ -17,7 +17,7 @@ const terms_are_final: db.Step = db_rules.on_update(
 // Replaced by `election_is_kept_or_struck`, in election.stet.
 const election_is_kept: db.Step = db_rules.on_delete("election_is_kept", "election", "false")
 
-// Replaced by `spare_rights_are_shared_out`.
+// Replaced by `spare_rights_are_shared_out`, in figures.stet.
 const unused_rights_are_shared_out: db.Step = db_rules.on_insert(
   "unused_rights_are_shared_out",
   "allocation",
